@@ -2,6 +2,7 @@ import test_tabs { css, open_tab }
 import server/scenarios { TestClient, anonymous, kill, start, wait }
 import ./account { join_by_form, joined, signed_in }
 import ./main { play }
+import ./people { invited }
 import ./state { DutyName, Needed }
 
 with scenarios
@@ -18,7 +19,7 @@ fn saved_details(user: TestClient) -> List<DutyDetails> {
 test "a lead adds several duties in a row, which are listed by name" with test_tabs {
   play(() => {
     lead = signed_in("admin")
-    tab = lead.open_tab("/")
+    tab = lead.open_tab("/duties")
     tab.click("Add a duty")
     tab.type("Name", "Payroll")
     tab.type("How often", "Monthly")
@@ -38,7 +39,7 @@ test "a duty needs somebody, and a name of its own" with test_tabs {
   play(() => {
     lead = signed_in("admin")
     _ = add_duty(lead, "Payroll", 1)
-    tab = lead.open_tab("/")
+    tab = lead.open_tab("/duties")
     tab.click("Add a duty")
     tab.type("Name", " PAYROLL ")
     tab.type("Capable people needed", "0")
@@ -54,7 +55,7 @@ test "a duty needs somebody, and a name of its own" with test_tabs {
 test "a duty is added once whatever the network does, and outlasts a restart" with test_tabs {
   play(() => {
     lead = signed_in("admin")
-    tab = lead.open_tab("/")
+    tab = lead.open_tab("/duties")
     tab.click("Add a duty")
     tab.type("Name", "Payroll")
     tab.set_network(each(:lost_request(1), :lost_reply(1), :repeat(5s)))
@@ -70,7 +71,7 @@ test "a duty is added once whatever the network does, and outlasts a restart" wi
 test "a member can't add a duty, and a visitor can't see any" with test_tabs {
   play(() => {
     ann = joined("ann")
-    expect not ann.open_tab("/").is_visible("Add a duty")
+    expect not ann.open_tab("/duties").is_visible("Add a duty")
     expect add_duty(ann, "Payroll", 1) fails e and e.kind is :forbidden
     expect anonymous().send(Server.duties.list()) fails e and e.kind is :signed_out
   })
@@ -79,10 +80,74 @@ test "a member can't add a duty, and a visitor can't see any" with test_tabs {
 test "a sign-out clears the duties from every tab" with test_tabs {
   play(() => {
     _ = add_duty(signed_in("admin"), "Payroll", 1)
-    tab = open_tab("/")
+    tab = open_tab("/duties")
     join_by_form(tab, "ann")
     expect tab.screen().contains("Payroll")
-    open_tab("/").click("Sign out")
+    open_tab("/duties").click("Sign out")
     expect tab.is_visible("Sign in") and not tab.screen().contains("Payroll")
+  })
+}
+
+test "a lead's edit doesn't overwrite another's until they say so" with test_tabs {
+  play(() => {
+    (admin, (lee, _)) = (signed_in("admin"), invited("lee", :lead))
+    address = "/duties/{add_duty(admin, "Payroll", 1)}"
+    (first, second) = (admin.open_tab(address), lee.open_tab(address))
+    first.click("Edit")
+    second.click("Edit")
+    first.type("Capable people needed", "2")
+    second.type("Capable people needed", "3")
+    first.click("Save")
+    second.click("Save")
+    expect second.screen().contains("while you were editing")
+    expect first.is_visible("Weekly · needs 2 people")
+    wait(1s)
+    second.click("Keep mine")
+    second.click("Save")
+    expect saved_details(admin)[0].needed == 3
+  })
+}
+
+test "a lead retires a duty, and brings it back" with test_tabs {
+  play(() => {
+    lead = signed_in("admin")
+    tab = lead.open_tab("/duties/{add_duty(lead, "Payroll", 1)}")
+    tab.click("Retire")
+    tab.click("Retire it")
+    expect tab.address() == "/duties" and saved_details(lead).is_empty()
+    expect add_duty(lead, "payroll", 1) fails e
+      and e.message == "There's already a retired duty called “Payroll”."
+    tab.click("Retired duties (1)")
+    tab.click("Bring back Payroll")
+    expect saved_details(lead).size == 1 and not tab.screen().contains("Retired")
+  })
+}
+
+test "a duty isn't retired from a screen that's out of date, or renamed to another's name" {
+  play(() => {
+    lead = signed_in("admin")
+    (id, _) = (add_duty(lead, "Payroll", 2), add_duty(lead, "Rota", 2))
+    details = DutyDetails { name: "Payroll" }
+    expect lead.send(Server.duties.update(id, Edit.of(details, DutyDetails {
+      name: "rota",
+    }))) fails e and e.message == "There's already a duty called “Rota”."
+
+    _ = lead.send(Server.duties.update(id, Edit.of(details, DutyDetails { name: "Pensions" })))
+    expect lead.send(Server.duties.retire(Seen.of(Duty { id, details }))) fails e
+      and e.code == "changed_elsewhere"
+  })
+}
+
+test "a member can't edit a duty, retire it or bring it back" with test_tabs {
+  play(() => {
+    (id, ann) = (add_duty(signed_in("admin"), "Payroll", 2), joined("ann"))
+    tab = ann.open_tab("/duties/{id}")
+    expect tab.is_visible("Payroll") and not tab.is_visible("Edit") and not tab.is_visible("Retire")
+    details = DutyDetails { name: "Payroll" }
+    expect ann.send(Server.duties.update(id, Edit.of(details, details))) fails e
+      and e.kind is :forbidden
+    expect ann.send(Server.duties.retire(Seen.of(Duty { id, details }))) fails e
+      and e.kind is :forbidden
+    expect ann.send(Server.duties.bring_back(id)) fails e and e.kind is :forbidden
   })
 }

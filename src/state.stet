@@ -25,7 +25,8 @@ pub data DutyDetails {
   description: Description = "",
 }
 
-pub data SavedDuty { details: DutyDetails }
+// A duty is retired and never deleted, since deleting it would remove other people's ratings.
+pub data SavedDuty { details: DutyDetails, is_retired: Bool = false }
 
 pub data DutyIndexes { name: store.Index<Text> }
 

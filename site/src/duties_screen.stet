@@ -5,7 +5,7 @@ import ../../src/duties
 import ./duty_forms { NewDutyDialog }
 import ./layout { Shell }
 
-view DutiesScreen() at "/" in Shell {
+view DutiesScreen() at "/duties" in Shell {
   live is_lead = await Server.account.is_lead()
   live listed = await Server.duties.list()
   var is_adding = false
@@ -21,6 +21,33 @@ view DutiesScreen() at "/" in Shell {
   </header>
   if @is_adding { <NewDutyDialog on.close={@is_adding = false}/> }
   <ul class="list">
-    for duty in @listed { <li>"{duty.details.name} needs {duty.details.needed}"</li> }
+    for duty in @listed {
+      <li><a href="/duties/{duty.id}">{duty.details.name}</a></li>
+    }
   </ul>
+  if @is_lead { <RetiredDuties/> }
+}
+
+view RetiredDuties() {
+  live retired = Server.duties.retired()
+
+  if @retired is some(found) and not found.is_empty() {
+    <details class="retired">
+      <summary>"Retired duties ({found.size})"</summary>
+      <ul class="list">
+        for duty in found {
+          <li>
+            <div>{duty.details.name}</div>
+            <button
+              class="small"
+              aria-label="Bring back {duty.details.name}"
+              on.click={await Server.duties.bring_back(duty.id)}
+            >
+              "Bring back"
+            </button>
+          </li>
+        }
+      </ul>
+    </details>
+  }
 }

@@ -3,6 +3,7 @@ import editing { Draft }
 import widgets/dialog
 import widgets/toasts
 import ../../share/cadence { Cadence }
+import ../../src/access { Duty }
 import ../../src/duties
 import ../../src/state { DutyDetails }
 import ./layout { Field }
@@ -28,6 +29,31 @@ pub view NewDutyDialog(on.close) {
       <footer>
         <button type="button" on.click={on.close()}>"Close"</button>
         <button class="primary">"Add duty"</button>
+      </footer>
+    </form>
+  </dialog.Dialog>
+}
+
+pub view EditDutyDialog(duty: Duty, on.close) {
+  var draft = Draft.of(duty.details)
+
+  <dialog.Dialog aria-label="Edit duty" on.close={on.close()}>
+    <h2>"Edit duty"</h2>
+    <form
+      edits={edit @draft}
+      key={duty.id}
+      on.submit={
+        await Server.duties.update(duty.id, form)
+        on.close()
+      }
+    >
+      <DutyFields details={edit @draft}/>
+      <p class="muted">
+        "Everyone's ratings stay. If it has become a different job, add a new duty."
+      </p>
+      <footer>
+        <button type="button" on.click={on.close()}>"Cancel"</button>
+        <button class="primary">"Save"</button>
       </footer>
     </form>
   </dialog.Dialog>

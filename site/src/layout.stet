@@ -31,7 +31,7 @@ pub view Shell(children: view()) in Layout {
     <header>
       <Brand/>
       <nav>
-        <a href="/" aria-current={if @section == "" { "page" }}>
+        <a href="/duties" aria-current={if @section == "duties" { "page" }}>
           <Icon name={icons.clipboard_list}/>"Duties"
         </a>
         if @is_lead {

@@ -1,0 +1,52 @@
+// One duty, with the buttons that a lead edits or retires it by.
+import calls
+import icons { Icon }
+import router
+import widgets/dialog
+import ../../src/access { Duty }
+import ../../src/account
+import ../../src/duties
+import ./duty_forms { EditDutyDialog }
+import ./layout { Shell }
+import ./wording
+
+view DutyScreen(id: Text) at "/duties/{id}" in Shell {
+  live is_lead = await Server.account.is_lead()
+  live duty = await Server.duties.one(id)
+  live details = @duty.details
+
+  <title>{@details.name}</title>
+  <header>
+    <hgroup><h1>{@details.name}</h1><p>{wording.requirement(@details)}</p></hgroup>
+    if @is_lead { <DutyButtons duty={@duty}/> }
+  </header>
+  if not @details.description.is_blank() { <p class="description">{@details.description}</p> }
+}
+
+view DutyButtons(duty: Duty) {
+  live decision = calls.deciding_on(duty)
+  var is_editing = false
+
+  <div class="row">
+    <button on.click={@is_editing = true}><Icon name={icons.pencil}/>"Edit"</button>
+    <button
+      class="ghost"
+      on.click={
+        detail = "It will stop counting. Everyone's ratings are kept, in case you bring it back."
+        if await dialog.confirm(
+          "Retire “{duty.details.name}”?",
+          detail: detail,
+          accept: "Retire it",
+        ) {
+          await Server.duties.retire(@decision.seen)
+          router.push("/duties")
+        }
+      }
+    >
+      <Icon name={icons.archive}/>"Retire"
+    </button>
+  </div>
+  if @is_editing {
+    <EditDutyDialog duty={duty} on.close={@is_editing = false}/>
+  }
+}

@@ -2,7 +2,13 @@
 // test the user themselves. An export that's only for leads says so by taking `Staff`.
 import calls
 import extra/text_order
+import server/backend { User }
+import server/private_rows
+import ../share/answer { Answer }
+import ./roles { Role }
 import ./state { DutyDetails, State }
+
+pub fn is_lead(user: User) -> Bool { user.role >= Role.lead.rank() }
 
 // ## Duties
 // Everyone in the team may see every duty.
@@ -29,4 +35,20 @@ pub fn duty(db: State, id: Str) -> Duty {
   }
 
   Duty { id, details: saved.details }
+}
+
+// ## Answers
+
+// Returns as much of a person's answer as `user` may see. Another member only learns whether they
+// can do the duty alone or teach it, and anything less looks like no answer at all.
+pub fn answer_of(db: State, user: User, duty_id: Str, person_id: Str) -> Answer {
+  claim if user.role < Role.lead.rank() and user.id != person_id {
+    not result.wants_to_learn and result.level is none | some(:alone | :teach)
+  }
+
+  stored = db.answers.get((duty_id, person_id)) else return Answer {}
+  whole =
+    stored.read(private_rows.read_as(person_id)) else panic("an answer is under its owner's id")
+  if is_lead(user) or user.id == person_id { return whole }
+  if whole.can_cover() { Answer { level: whole.level } } else { Answer {} }
 }

@@ -2,8 +2,11 @@ import server/access_test { Customer }
 import server/scenarios { anonymous }
 import server/two_worlds
 import ./account { joined, signed_in }
+import ./duties { add_duty }
 import ./main { play }
 import ./people { invited }
+import ./skills
+import ./state { DutyName }
 
 // This fails if a member can see or change what's another's, or use what's only for leads. It finds
 // each export by itself, so the list has just what the app is meant to share.
@@ -13,6 +16,8 @@ test "each route keeps users apart" with scenarios {
     :shared("/_calls/account/join"),
     :shared("/_calls/reset/*"),
     :shared("/_calls/duties/list /_calls/duties/one"),
+    :shared_input("/_calls/skills/*", "duty_id"),
+    :shared_reply("/_calls/skills/mine"),  // It has the duties' names.
   ])
 }
 
@@ -31,6 +36,19 @@ test "only a lead can tell what a member's email address is" with scenarios {
   })
 }
 
+test "a member can't tell that another needs help with a duty, or would like to learn it"
+    with scenarios {
+  set_time_limit(5m)
+  two_worlds.run(play, worlds => {
+    (payroll, ann, bo) = (add_duty(signed_in("admin"), "Payroll", 2), joined("ann"), joined("bo"))
+    bo.send(Server.skills.rate(payroll, :teach))
+    _ = worlds.secretly(owner: ann, outsiders: [bo, anonymous()], () => {
+      ann.send(Server.skills.rate(payroll, :with_help))
+      ann.post_call(Server.skills.ask_to_learn(payroll, true))
+    })
+  })
+}
+
 // List what a lower role may use after `except`, so that a route that's added later is refused too.
 const only_for_admins = """
   /_calls/people/* except /_calls/people/list /_calls/people/invite /_calls/people/withdraw
@@ -44,6 +62,9 @@ fn set_up_users(name: Str) -> Customer {
   expect signed_out.post("/_calls/sign_out", "").status() == 204
   ((clerk, _), (leaver, leaver_id)) =
     (invited("clerk-{name}", :lead), invited("left-{name}", :lead))
+  duty_id = add_duty(admin, DutyName.of("Duty of {name}") else panic("that's a short name"), 2)
+  user.send(Server.skills.rate(duty_id, :with_help))
+  user.send(Server.skills.ask_to_learn(duty_id, true))
   Customer {
     people: [user],
     staff: [copy admin, copy clerk],  // They may see every user's data.

@@ -12,6 +12,10 @@ pub fn add_duty(lead: TestClient, name: DutyName, needed: Needed) -> Text {
   lead.send(Server.duties.add(DutyDetails { name, needed }))
 }
 
+pub fn retire_duty(lead: TestClient, id: Str) {
+  lead.send(Server.duties.retire(Seen.of(lead.send(Server.duties.one(id)))))
+}
+
 fn saved_details(user: TestClient) -> List<DutyDetails> {
   user.send(Server.duties.list()).map(duty => duty.details)
 }

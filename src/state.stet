@@ -2,8 +2,10 @@
 // synced to a log on disk before the reply is sent.
 import unicode
 import server/members
+import server/private_rows { Private }
 import server/saved_state
 import server/store
+import ../share/answer { Answer }
 import ../share/cadence { Cadence }
 import ./roles { Role }
 
@@ -40,6 +42,9 @@ pub type State {
   // By user id. Show these to others, and not email addresses.
   pub names: store.Table<Text, UserName> = store.Table(),
   pub duties: store.Table<Text, SavedDuty, store.InMemory, DutyIndexes> = store.Table(),  // by id
+
+  // By the ids of the duty and the person. Only access.answer_of can look inside one.
+  pub answers: store.Table<(Text, Text), Private<Answer>> = store.Table(),
 }
 
 pub State is store.Tables
@@ -64,7 +69,7 @@ pub State is saved_state.Stored {
   // This runs after every change, whichever mutation, job or sign-up made it. If a rule is broken,
   // nothing is saved. Each `proved require` has the prover show that no mutation breaks its rule.
   fn rules(before: State, after: State, edit tx: saved_state.Tx) {
-    State { names, duties } = after
+    State { names, duties, answers } = after
     is_lead = tx.role >= Role.lead.rank()
 
     only_own_name = names.all_changes(before.names, (member_id, _, _) => member_id == tx.user_id)
@@ -73,5 +78,10 @@ pub State is saved_state.Stored {
     same_duties = duties.all_changes(before.duties, (_, _, _) => false)
     kept_duties = tx.keeps_rule("only a lead changes the duties", is_lead or same_duties)
     proved require kept_duties
+
+    only_own_answers = answers.all_changes(before.answers, (key, _, _) => key.1 == tx.user_id)
+      and answers.all_new_values(before.answers, row => row.owner, id => id == tx.user_id)
+    kept_answers = tx.keeps_rule("nobody changes someone else's ratings or ticks", only_own_answers)
+    proved require kept_answers
   }
 }

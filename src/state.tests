@@ -6,6 +6,7 @@ fn duty_called(name: DutyName) -> SavedDuty { SavedDuty { details: DutyDetails {
 fn sample_state() -> State {
   var sample = State {}
   sample.duties.insert("payroll", duty_called("Payroll"))
+  sample.answers.insert(("payroll", "ann"), Private("ann", Answer { level: :teach }))
   sample
 }
 
@@ -30,4 +31,21 @@ test "only a lead changes the duties" {
   expect is_allowed("ann", role, db => db.duties.put("rota", duty_called("Rota"))) == may
   expect is_allowed("ann", role, db => db.duties.put("payroll", duty_called("Pay"))) == may
   expect is_allowed("ann", role, db => db.duties.remove("payroll")) == may
+}
+
+test "nobody changes someone else's ratings or ticks, whatever their role" {
+  (user_id, role) = (each("ann", "bo"), each(Role.member, Role.lead, Role.admin))
+  may = user_id == "ann"
+  changed = Private(user_id, Answer { wants_to_learn: true })
+  expect is_allowed(user_id, role, db => db.answers.put(("payroll", "ann"), changed)) == may
+  expect is_allowed(user_id, role, db => db.answers.put(("rota", "ann"), changed)) == may
+  expect is_allowed(user_id, role, db => db.answers.remove(("payroll", "ann"))) == may
+}
+
+test "nobody saves an answer as someone else's" {
+  expect not is_allowed(
+    "bo",
+    :admin,
+    db => db.answers.put(("payroll", "bo"), Private("ann", Answer {})),
+  )
 }

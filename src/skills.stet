@@ -1,0 +1,45 @@
+// A person's own ratings, and the duties that they'd like to learn. No export here takes a person's
+// id, so each can only act for whoever calls it.
+import calls
+import server/backend { Tx, User }
+import server/private_rows { Private }
+import ../share/answer { Answer, Level }
+import ./access
+import ./access { Duty }
+import ./state { State }
+
+pub data Skill { duty: Duty, answer: Answer }
+
+export query mine(user: User, db: State) -> List<Skill> {
+  access.duties(db)
+    .map(duty => Skill { duty, answer: access.answer_of(db, user, duty.id, user.id) })
+}
+
+// A `level` of none takes the rating back.
+export mutation rate(user: User, edit db: State, edit tx: Tx, duty_id: Text, level: Level?) {
+  saved = own_answer(db, user, duty_id)
+  save(edit db, tx, duty_id, Answer { ..saved, level })
+}
+
+export mutation ask_to_learn(
+  user: User,
+  edit db: State,
+  edit tx: Tx,
+  duty_id: Text,
+  wants_to_learn: Bool,
+) {
+  saved = own_answer(db, user, duty_id)
+  if wants_to_learn and saved.can_cover() {
+    fail calls.invalid("You've said that you can already do this one alone.")
+  }
+
+  save(edit db, tx, duty_id, Answer { ..saved, wants_to_learn })
+}
+
+fn own_answer(db: State, user: User, duty_id: Str) -> Answer {
+  access.answer_of(db, user, access.duty(db, duty_id).id, user.id)
+}
+
+fn save(edit db: State, tx: Tx, duty_id: Str, given: Answer) {
+  db.answers.put((duty_id, tx.user_id), Private(tx.user_id, given))
+}

@@ -1,0 +1,80 @@
+import tasks
+import server/scenarios { TestClient, anonymous }
+import ./account { joined, signed_in }
+import ./duties { add_duty, retire_duty }
+import ./main { play }
+
+with scenarios
+
+fn answers_of(person: TestClient) -> List<Answer> {
+  person.send(Server.skills.mine()).map(skill => skill.answer)
+}
+
+test "a rating and a tick are saved apart, and only for whoever gave them" {
+  play(() => {
+    (lead, ann) = (signed_in("admin"), joined("ann"))
+    (payroll, _) = (add_duty(lead, "Payroll", 1), add_duty(lead, "Rota", 1))
+    ann.send(Server.skills.ask_to_learn(payroll, true))
+    ann.send(Server.skills.rate(payroll, :with_help))
+    lead.send(Server.skills.rate(payroll, :teach))
+    expect answers_of(ann) == [Answer { level: :with_help, wants_to_learn: true }, Answer {}]
+    expect answers_of(lead) == [Answer { level: :teach }, Answer {}]
+  })
+}
+
+test "nobody asks to learn what they can already do alone" {
+  play(() => {
+    (payroll, ann) = (add_duty(signed_in("admin"), "Payroll", 1), joined("ann"))
+    ann.send(Server.skills.rate(payroll, :alone))
+    expect ann.send(Server.skills.ask_to_learn(payroll, true)) fails e
+      and e.message == "You've said that you can already do this one alone."
+  })
+}
+
+test "a retired duty can't be rated, and comes back with its ratings" {
+  play(() => {
+    (lead, ann) = (signed_in("admin"), joined("ann"))
+    payroll = add_duty(lead, "Payroll", 1)
+    ann.send(Server.skills.rate(payroll, :alone))
+    retire_duty(lead, payroll)
+    expect answers_of(ann).is_empty()
+    expect ann.send(Server.skills.rate(payroll, :teach)) fails e
+      and e.message == "“Payroll” has been retired."
+    lead.send(Server.duties.bring_back(payroll))
+    expect answers_of(ann) == [Answer { level: :alone }]
+  })
+}
+
+test "a visitor can't rate anything, and nobody can rate a made-up duty" {
+  play(() => {
+    lead = signed_in("admin")
+    rating = Server.skills.rate(add_duty(lead, "Payroll", 1), :teach)
+    expect anonymous().send(rating) fails e and e.kind is :signed_out
+    expect lead.send(Server.skills.rate("made-up", :teach)) fails e and e.kind is :not_found
+  })
+}
+
+test "ratings and ticks that arrive at the same time are all kept" {
+  play(() => {
+    payroll = add_duty(signed_in("admin"), "Payroll", 1)
+    people = ["ann", "bo", "cy"].map(name => joined(name))
+    changes = [Server.skills.rate(payroll, :with_help), Server.skills.ask_to_learn(payroll, true)]
+    simulate(only: [], () => {
+      _ = tasks.map_index(6, i => people[i / 2].post_call(changes[i % 2]))
+    })
+
+    for person in people {
+      expect answers_of(person) == [Answer { level: :with_help, wants_to_learn: true }]
+    }
+  })
+}
+
+test "a rating that's sent again after a crash or a failed disk is saved" {
+  play(() => {
+    (payroll, ann) = (add_duty(signed_in("admin"), "Payroll", 1), joined("ann"))
+    same_call = ann.with_header("idempotency-key", "first-rating")
+    _ = simulate(() => same_call.post_call(Server.skills.rate(payroll, :alone)))
+    same_call.send(Server.skills.rate(payroll, :alone))
+    expect answers_of(ann) == [Answer { level: :alone }]
+  })
+}

@@ -3,6 +3,10 @@
 /* The brand is blue, so that red, amber and green are free to say how well a duty is covered. */
 @palette { color: #3554a5 }
 
+:root { --able: light-dark(#1b7f56, #56c596) }
+
+a.title { color: inherit; font-weight: 600; text-decoration: none }
+a.title:hover { text-decoration: underline }
 .field-pair { display: grid; grid-template-columns: 1fr 1fr; gap: 1rem; align-items: start }
 
 .sign-in { width: 100%; max-width: 24rem; margin-inline: auto }

@@ -1,5 +1,6 @@
 import tasks
-import server/scenarios { TestClient, anonymous }
+import test_tabs { css }
+import server/scenarios { TestClient, anonymous, wait }
 import ./account { joined, signed_in }
 import ./duties { add_duty, retire_duty }
 import ./main { play }
@@ -75,6 +76,63 @@ test "a rating that's sent again after a crash or a failed disk is saved" {
     same_call = ann.with_header("idempotency-key", "first-rating")
     _ = simulate(() => same_call.post_call(Server.skills.rate(payroll, :alone)))
     same_call.send(Server.skills.rate(payroll, :alone))
+    expect answers_of(ann) == [Answer { level: :alone }]
+  })
+}
+
+// ## Through the page
+
+test "a member rates themselves, ticks a duty and takes a rating back" with test_tabs {
+  play(() => {
+    (lead, ann) = (signed_in("admin"), joined("ann"))
+    tab = ann.open_tab("/")
+    expect tab.screen().contains("There's nothing to rate")
+    _ = (add_duty(lead, "Backups", 1), add_duty(lead, "Payroll", 1), add_duty(lead, "Rota", 1))
+    wait(3s)
+    tab.click("Backups: Can teach")
+    tab.click("Payroll: Unfamiliar")
+    tab.click("I'd like to learn Rota")
+    tab.reload()
+    expect tab.texts(css("[aria-pressed=true]")) == ["Can teach", "Unfamiliar"]
+    expect tab.texts(css(".progress")) == ["2 of 3 rated"]
+    expect tab.is_checked("I'd like to learn Rota")
+      and not tab.is_visible("I'd like to learn Backups")
+
+    tab.click("Backups: Can teach")
+    expect answers_of(ann)
+      == [Answer {}, Answer { level: :unfamiliar }, Answer { wants_to_learn: true }]
+  })
+}
+
+test "a rating shows at once, and goes back if it can't be saved" with test_tabs {
+  play(() => {
+    _ = add_duty(signed_in("admin"), "Payroll", 1)
+    tab = joined("ann").open_tab("/my-skills")
+    tab.set_network(:offline)
+    tab.click("Payroll: Alone")
+    expect tab.is_visible("You count as cover")
+    wait(1m)
+    expect tab.is_visible("Not rated") and tab.screen().contains("The server can't be reached")
+  })
+}
+
+test "the last of two quick choices stands, on a bad network" with test_tabs {
+  play(() => {
+    (_, ann) = (add_duty(signed_in("admin"), "Payroll", 1), joined("ann"))
+    tab = ann.open_tab("/my-skills")
+    tab.set_network(each(:late_request(5s), :lost_request(1), :lost_reply(1), :repeat(5s)))
+    tab.click("Payroll: Alone")
+    tab.set_network(:ok)
+    tab.click("Payroll: With help")
+    wait(45s)
+    expect answers_of(ann) == [Answer { level: :with_help }]
+  })
+}
+
+test "a double click on a rating doesn't take it back" with test_tabs {
+  play(() => {
+    (_, ann) = (add_duty(signed_in("admin"), "Payroll", 1), joined("ann"))
+    ann.open_tab("/my-skills").double_click("Payroll: Alone")
     expect answers_of(ann) == [Answer { level: :alone }]
   })
 }

@@ -9,13 +9,14 @@ import ./duties_screen
 import ./duty_screen
 import ./people_screen
 import ./reset_screens
+import ./skills_screen
 import ./sign_in { SignInForm }
 
 // The page's settings, which an ordinary app leaves as they are.
 const config = site.Config {}
 
 view Home() at "/" in Shell {
-  task go_on { router.replace("/duties") }
+  task go_on { router.replace("/my-skills") }
 }
 
 // This takes a screen's place if there's no such address, or if a query that the screen awaits is

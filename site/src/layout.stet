@@ -23,7 +23,6 @@ pub view Layout(children: view()) {
 pub view Shell(children: view()) in Layout {
   live name = await Server.account.my_name()
   live is_lead = await Server.account.is_lead()
-  live section = router.segments().first() else ""
 
   task live { await Server.follow_changes() }
 
@@ -31,13 +30,10 @@ pub view Shell(children: view()) in Layout {
     <header>
       <Brand/>
       <nav>
-        <a href="/duties" aria-current={if @section == "duties" { "page" }}>
-          <Icon name={icons.clipboard_list}/>"Duties"
-        </a>
+        <NavLink section="my-skills"><Icon name={icons.user_check}/>"My skills"</NavLink>
+        <NavLink section="duties"><Icon name={icons.clipboard_list}/>"Duties"</NavLink>
         if @is_lead {
-          <a href="/people" aria-current={if @section == "people" { "page" }}>
-            <Icon name={icons.users}/>"People"
-          </a>
+          <NavLink section="people"><Icon name={icons.users}/>"People"</NavLink>
         }
       </nav>
       <div class="row signed-in">
@@ -57,6 +53,13 @@ pub view Shell(children: view()) in Layout {
   </div>
   <dialog.ConfirmDialog/>
   <toasts.ToastList/>
+}
+
+// A link to the screens whose path begins with `section`.
+view NavLink(section: Str, children: view()) {
+  <a href="/{section}" aria-current={if router.segments().first() == section { "page" }}>
+    children()
+  </a>
 }
 
 // Goes around the screens that a visitor may see.

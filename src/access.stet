@@ -5,10 +5,23 @@ import extra/text_order
 import server/backend { User }
 import server/private_rows
 import ../share/answer { Answer }
+import ./cover { Rating }
 import ./roles { Role }
 import ./state { DutyDetails, State }
 
 pub fn is_lead(user: User) -> Bool { user.role >= Role.lead.rank() }
+
+// ## People
+
+pub data Teammate { key id: Text, name: Text }
+
+// Everyone whose account isn't disabled, in the order of their names.
+pub fn team(db: State) -> List<Teammate> {
+  var found = db.names.all().map(row => Teammate { id: row.key(), name: row.value() })
+  found.retain(it => not db.departures.has(it.id))
+  text_order.sort_by(edit found, it => it.name)
+  found
+}
 
 // ## Duties
 // Everyone in the team may see every duty.
@@ -51,4 +64,13 @@ pub fn answer_of(db: State, user: User, duty_id: Str, person_id: Str) -> Answer 
     stored.read(private_rows.read_as(person_id)) else panic("an answer is under its owner's id")
   if is_lead(user) or user.id == person_id { return whole }
   if whole.can_cover() { Answer { level: whole.level } } else { Answer {} }
+}
+
+// Each teammate's answer for a duty, as far as `user` may see it.
+pub fn ratings(db: State, user: User, teammates: [Teammate], duty_id: Str) -> List<Rating> {
+  teammates.map(it => Rating {
+    person_id: it.id,
+    name: it.name,
+    answer: answer_of(db, user, duty_id, it.id),
+  })
 }

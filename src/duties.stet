@@ -2,13 +2,31 @@
 import calls { Edit, Seen }
 import unicode
 import server/backend { Staff, Tx, User }
+import ../share/status { Status }
 import ./access
 import ./access { Duty }
+import ./cover { Rating }
 import ./state { DutyDetails, SavedDuty, State }
 
-export query list(_user: User, db: State) -> List<Duty> { access.duties(db) }
+pub data DutyCover { duty: Duty, covering: List<Rating>, status: Status }
 
-export query one(_user: User, db: State, id: Text) -> Duty { access.duty(db, id) }
+pub fn DutyCover.new(duty: Duty, ratings: [Rating], away: [Text] = []) -> DutyCover {
+  covering = cover.covering(ratings, away)
+  DutyCover { duty, status: cover.status_of(covering.size, duty.details.needed), covering }
+}
+
+export query list(user: User, db: State) -> List<DutyCover> {
+  team = access.team(db)
+  access.duties(db).map(duty => DutyCover(duty, access.ratings(db, user, team, duty.id)))
+}
+
+pub data DutyPage { cover: DutyCover, ratings: List<Rating> }
+
+export query one(user: User, db: State, id: Text) -> DutyPage {
+  duty = access.duty(db, id)
+  ratings = access.ratings(db, user, access.team(db), id)
+  DutyPage { cover: DutyCover(duty, ratings), ratings }
+}
 
 export query retired(_lead: Staff, db: State) -> List<Duty> { access.duties(db, is_retired: true) }
 

@@ -1,8 +1,9 @@
 import test_tabs { css, open_tab }
-import server/scenarios { TestClient, anonymous, kill, start, wait }
+import server/scenarios { TestClient, anonymous, becomes_true, kill, start, wait }
 import ./account { join_by_form, joined, signed_in }
 import ./main { play }
 import ./people { invited }
+import ./sample_team { SampleTeam }
 import ./state { DutyName, Needed }
 
 with scenarios
@@ -13,11 +14,11 @@ pub fn add_duty(lead: TestClient, name: DutyName, needed: Needed) -> Text {
 }
 
 pub fn retire_duty(lead: TestClient, id: Str) {
-  lead.send(Server.duties.retire(Seen.of(lead.send(Server.duties.one(id)))))
+  lead.send(Server.duties.retire(Seen.of(lead.send(Server.duties.one(id)).cover.duty)))
 }
 
 fn saved_details(user: TestClient) -> List<DutyDetails> {
-  user.send(Server.duties.list()).map(duty => duty.details)
+  user.send(Server.duties.list()).map(it => it.duty.details)
 }
 
 test "a lead adds several duties in a row, which are listed by name" with test_tabs {
@@ -153,5 +154,46 @@ test "a member can't edit a duty, retire it or bring it back" with test_tabs {
     expect ann.send(Server.duties.retire(Seen.of(Duty { id, details }))) fails e
       and e.kind is :forbidden
     expect ann.send(Server.duties.bring_back(id)) fails e and e.kind is :forbidden
+  })
+}
+
+test "the list shows leads and members the same cover for each duty" with test_tabs {
+  play(() => {
+    team = SampleTeam()
+    for person in [team.lead, team.di.client] {
+      tab = person.open_tab("/duties")
+      expect tab.texts(css("tbody td")).chunks(5).map(row => row.join(" | ")) == [
+        "Backups | Weekly | Ann | Has 1, needs 1 | Rests on one",
+        "Invoices | Weekly | Ann and Bo | Has 2, needs 2 | Just enough",
+        "Payroll | Weekly | Ann | Has 1, needs 2 | Short-handed",
+        "Rota | Weekly | Ann, Bo and Cy | Has 3, needs 1 | Well covered",
+        "Tax | Weekly | Nobody | Has 0, needs 1 | Uncovered",
+      ]
+      expect tab.count(css(".filled")) == 7 and tab.count(css(".missing")) == 2
+    }
+  })
+}
+
+test "a duty's screen shows a lead every rating, and a member just those that cover it"
+    with test_tabs {
+  play(() => {
+    team = SampleTeam()
+    tab = team.lead.open_tab("/duties/{team.payroll}")
+    rungs = [1, 2, 3, 4, 5].map(n => tab.texts(css(".ladder > :nth-child({n}) .name")).join(" "))
+    expect rungs == ["Ann", "", "Cy", "Bo", "Admin Di"]
+    expect tab.texts(css(".ladder .row:has(.badge) .name")) == ["Bo", "Di"]
+    expect team.di.client.open_tab("/duties/{team.payroll}").texts(css(".ladder .name")) == ["Ann"]
+  })
+}
+
+test "someone whose account is disabled stops counting, on a screen that's already open"
+    with test_tabs {
+  play(() => {
+    team = SampleTeam()
+    tab = team.di.client.open_tab("/duties/{team.backups}")
+    team.lead.send(Server.people.set_disabled(team.ann.id, true))
+    expect becomes_true(5s, () => tab.is_visible("Uncovered"))
+    team.lead.send(Server.people.set_disabled(team.ann.id, false))
+    expect becomes_true(5s, () => tab.is_visible("Rests on one"))
   })
 }

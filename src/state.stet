@@ -41,6 +41,11 @@ pub DutyIndexes is store.Indexes<Text, SavedDuty> {
 pub type State {
   // By user id. Show these to others, and not email addresses.
   pub names: store.Table<Text, UserName> = store.Table(),
+
+  // When each disabled account was disabled, by user id. A query that reads the State can't see the
+  // accounts themselves, so people.set_disabled changes both at once.
+  pub departures: store.Table<Text, Moment> = store.Table(),
+
   pub duties: store.Table<Text, SavedDuty, store.InMemory, DutyIndexes> = store.Table(),  // by id
 
   // By the ids of the duty and the person. Only access.answer_of can look inside one.
@@ -69,11 +74,15 @@ pub State is saved_state.Stored {
   // This runs after every change, whichever mutation, job or sign-up made it. If a rule is broken,
   // nothing is saved. Each `proved require` has the prover show that no mutation breaks its rule.
   fn rules(before: State, after: State, edit tx: saved_state.Tx) {
-    State { names, duties, answers } = after
+    State { names, departures, duties, answers } = after
     is_lead = tx.role >= Role.lead.rank()
 
     only_own_name = names.all_changes(before.names, (member_id, _, _) => member_id == tx.user_id)
     tx.guard_rule("only a lead can set someone else's name", only_own_name or is_lead)
+
+    same_team = departures.all_changes(before.departures, (_, _, _) => false)
+    kept_team = tx.keeps_rule("only a lead says who has left the team", is_lead or same_team)
+    proved require kept_team
 
     same_duties = duties.all_changes(before.duties, (_, _, _) => false)
     kept_duties = tx.keeps_rule("only a lead changes the duties", is_lead or same_duties)

@@ -25,6 +25,11 @@ test "only a lead can set someone else's name" {
   expect is_allowed("bo", :lead, db => db.names.put("ann", "Ann"))
 }
 
+test "only a lead says who has left the team" {
+  expect is_allowed("bo", :lead, db => db.departures.put("ann", Moment.epoch()))
+  expect not is_allowed("bo", :member, db => db.departures.put("ann", Moment.epoch()))
+}
+
 test "only a lead changes the duties" {
   role = each(Role.member, Role.lead, Role.admin)
   may = role != :member

@@ -3,6 +3,7 @@ import icons { Icon }
 import ../../src/account
 import ../../src/duties
 import ./duty_forms { NewDutyDialog }
+import ./duty_table { DutyTable }
 import ./layout { Shell }
 
 view DutiesScreen() at "/duties" in Shell {
@@ -20,11 +21,13 @@ view DutiesScreen() at "/duties" in Shell {
     }
   </header>
   if @is_adding { <NewDutyDialog on.close={@is_adding = false}/> }
-  <ul class="list">
-    for duty in @listed {
-      <li><a href="/duties/{duty.id}">{duty.details.name}</a></li>
-    }
-  </ul>
+  if @listed.is_empty() {
+    <p class="empty">
+      "No duties are listed yet. A duty is anything that has to keep happening, such as running the payroll or opening up."
+    </p>
+  } else {
+    <DutyTable covers={@listed}/>
+  }
   if @is_lead { <RetiredDuties/> }
 }
 

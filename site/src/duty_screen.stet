@@ -1,4 +1,4 @@
-// One duty, with the buttons that a lead edits or retires it by.
+// One duty, and where each person stands with it.
 import calls
 import icons { Icon }
 import router
@@ -7,12 +7,15 @@ import ../../src/access { Duty }
 import ../../src/account
 import ../../src/duties
 import ./duty_forms { EditDutyDialog }
+import ./ladder { Ladder }
 import ./layout { Shell }
+import ./marks { Seats, StatusBadge }
 import ./wording
 
 view DutyScreen(id: Text) at "/duties/{id}" in Shell {
   live is_lead = await Server.account.is_lead()
-  live duty = await Server.duties.one(id)
+  live page = await Server.duties.one(id)
+  live duty = @page.cover.duty
   live details = @duty.details
 
   <title>{@details.name}</title>
@@ -21,6 +24,14 @@ view DutyScreen(id: Text) at "/duties/{id}" in Shell {
     if @is_lead { <DutyButtons duty={@duty}/> }
   </header>
   if not @details.description.is_blank() { <p class="description">{@details.description}</p> }
+  <section>
+    <header>
+      <h2>"Who could cover it"</h2>
+      <Seats count={@page.cover.covering.size} needed={@details.needed}/>
+      <StatusBadge status={@page.cover.status}/>
+    </header>
+    <Ladder ratings={@page.ratings} has_lower_rungs={@is_lead}/>
+  </section>
 }
 
 view DutyButtons(duty: Duty) {

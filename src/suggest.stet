@@ -1,0 +1,66 @@
+// Who should learn a duty, and from whom. These are pure functions. `unavailable` has the ids of
+// the people who mustn't be chosen, such as those who are away.
+import ../share/answer { Level }
+import ./cover { Rating }
+
+// How many pairings each person is already part of, by id. It spreads the work among equals.
+pub type Workload = Map<Text, Int>
+
+pub data Suggestion { learner: Rating?, teacher: Rating? }
+
+pub fn pair(ratings: [Rating], unavailable: [Text], workload: Workload) -> Suggestion {
+  // Nobody is sent to learn what they already know, or to learn it from someone who doesn't.
+  claim if result.learner is some(it) { it.answer.level is not some(:alone | :teach) }
+  claim if result.teacher is some(it) { it.answer.level is some(:teach) }
+
+  Suggestion {
+    learner: best_learner(ratings, unavailable, workload),
+    teacher: best_teacher(ratings, unavailable, workload),
+  }
+}
+
+spec fn may_learn(rating: Rating, unavailable: [Text]) -> Bool {
+  rating.answer.wants_to_learn
+    and rating.answer.level is none | some(:unfamiliar | :with_help)
+    and not unavailable.has(rating.person_id)
+}
+
+spec fn may_teach(rating: Rating, unavailable: [Text]) -> Bool {
+  rating.answer.level is some(:teach) and not unavailable.has(rating.person_id)
+}
+
+spec fn is_closer(a: Level?, b: Level?) -> Bool {
+  (a, b) is (some(:with_help), none | some(:unfamiliar))
+}
+
+fn best_learner(ratings: [Rating], unavailable: [Text], workload: Workload) -> Rating? {
+  claim if result is some(chosen) { ratings.has(chosen) and may_learn(chosen, unavailable) }
+
+  // Somebody is chosen if anyone could be, and nobody who could be is closer.
+  claim every other in ratings {
+    if may_learn(other, unavailable) {
+      result is some(chosen) and not is_closer(other.answer.level, chosen.answer.level)
+    }
+  }
+
+  willing =
+    ratings.filter(it => it.answer.is_willing_learner() and not unavailable.has(it.person_id))
+  willing.min_by(it => (steps_to_go(it.answer.level), workload.get(it.person_id) else 0))
+}
+
+// An unanswered rating counts for nothing, so it's as far off as an unfamiliar one.
+table steps_to_go(level: Level?) -> Int {
+  none or some(:unfamiliar)    => 2
+  some(:with_help)             => 1
+  some(:alone) or some(:teach) => 0
+}
+
+fn best_teacher(ratings: [Rating], unavailable: [Text], workload: Workload) -> Rating? {
+  claim if result is some(chosen) { ratings.has(chosen) and may_teach(chosen, unavailable) }
+  claim every other in ratings {
+    if may_teach(other, unavailable) { result is not none }
+  }
+
+  able = ratings.filter(it => it.answer.can_teach() and not unavailable.has(it.person_id))
+  able.min_by(it => workload.get(it.person_id) else 0)
+}

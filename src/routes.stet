@@ -5,6 +5,7 @@ import ./account
 import ./account_mail
 import ./duties
 import ./people
+import ./report
 import ./reset
 import ./skills
 import ./state { database }
@@ -21,6 +22,7 @@ pub fn add(edit router: backend.Router) {
   account.add_routes(edit router)
   duties.add_routes(edit router)
   people.add_routes(edit router)
+  report.add_routes(edit router)
   reset.add_routes(edit router)
   skills.add_routes(edit router)
   backend.add_sign_out(edit router, database)

@@ -3,8 +3,10 @@
 import calls { CallError }
 import router
 import site
+import ../../src/account
 import ./layout { Entrance, Shell }
 import ./account_screen
+import ./cover_screen
 import ./duties_screen
 import ./duty_screen
 import ./people_screen
@@ -16,7 +18,11 @@ import ./sign_in { SignInForm }
 const config = site.Config {}
 
 view Home() at "/" in Shell {
-  task go_on { router.replace("/my-skills") }
+  live is_lead = await Server.account.is_lead()
+
+  task go_on {
+    router.replace(if @is_lead { "/cover" } else { "/my-skills" })
+  }
 }
 
 // This takes a screen's place if there's no such address, or if a query that the screen awaits is

@@ -30,6 +30,9 @@ pub view Shell(children: view()) in Layout {
     <header>
       <Brand/>
       <nav>
+        if @is_lead {
+          <NavLink section="cover"><Icon name={icons.shield_half}/>"Cover"</NavLink>
+        }
         <NavLink section="my-skills"><Icon name={icons.user_check}/>"My skills"</NavLink>
         <NavLink section="duties"><Icon name={icons.clipboard_list}/>"Duties"</NavLink>
         if @is_lead {

@@ -20,3 +20,4 @@
 
 .person { display: inline-flex; align-items: center; gap: 0.5rem; min-width: 0; font-weight: 500 }
 .name { overflow-wrap: anywhere }
+.note { display: block; color: var(--muted-foreground); font-weight: 400; line-height: 1.2 }

@@ -27,8 +27,12 @@ pub view Seats(count: Int, needed: Int) {
   </span>
 }
 
-pub view PersonTag(name: Str) {
+pub view PersonTag(name: Str, note: Str = "") {
   <span class="person">
-    <Avatar name={name} aria-hidden="true"/><span class="name">{name}</span>
+    <Avatar name={name} aria-hidden="true"/>
+    <span>
+      <span class="name">{name}</span>
+      if not note.is_empty() { <small class="note">{note}</small> }
+    </span>
   </span>
 }

@@ -1,0 +1,100 @@
+// The lead's main screen, which shows where the team is thin and what to do about it.
+import ../../share/status { Status }
+import ../../src/report { Finding }
+import ./cover_asides { CoveredDuties, KeyPeople, StillToRate }
+import ./layout { Shell }
+import ./weak_spot { WeakSpot }
+
+view CoverScreen() at "/cover" in Shell {
+  live found = await Server.report.current()
+
+  <title>"Cover"</title>
+  <header>
+    <hgroup><h1>"Cover"</h1><p>"Where the team is thin, and who could step in."</p></hgroup>
+  </header>
+  if @found.findings.is_empty() {
+    <GettingStarted/>
+  } else {
+    <Totals findings={@found.findings}/>
+    <div class="columns">
+      <WeakSpots findings={@found.findings.filter(it => it.cover.status.is_weak)}/>
+      <div class="stack asides">
+        <KeyPeople people={@found.people}/>
+        <CoveredDuties findings={@found.findings}/>
+        <StillToRate people={@found.people}/>
+      </div>
+    </div>
+  }
+}
+
+view Totals(findings: List<Finding>) {
+  live on_one = findings.count(it => it.cover.covering.size == 1)
+  live also_short = @on_one - count_with(findings, :one_person)
+
+  <dl class="stats">
+    <div>
+      <dt>"Uncovered"</dt>
+      <dd>{count_with(findings, :uncovered)}</dd>
+      <dd>"Nobody can do it alone"</dd>
+    </div>
+    <div>
+      <dt>"Short-handed"</dt><dd>{count_with(findings, :short)}</dd><dd>"Some can, but too few"</dd>
+    </div>
+    <div>
+      <dt>"Resting on one person"</dt>
+      <dd>{@on_one}</dd>
+      <dd>
+        if @also_short > 0 {
+          "Including {@also_short} short-handed"
+        } else {
+          "One absence from uncovered"
+        }
+      </dd>
+    </div>
+    <div>
+      <dt>"Covered"</dt>
+      <dd>{findings.count(it => not it.cover.status.is_weak)}</dd>
+      <dd>"Out of {findings.size.with_noun("duty", "duties")}"</dd>
+    </div>
+  </dl>
+}
+
+fn count_with(findings: [Finding], wanted: Status) -> Int {
+  findings.count(it => it.cover.status == wanted)
+}
+
+view WeakSpots(findings: List<Finding>) {
+  <section class="wide">
+    <h2>"Weak spots"</h2>
+    if findings.is_empty() {
+      <p class="empty">"Every duty has the people it needs, and none rests on one person."</p>
+    }
+    for finding in findings key finding.cover.duty.id { <WeakSpot finding={finding}/> }
+  </section>
+}
+
+view GettingStarted() {
+  <ol class="steps">
+    <li class="card stack">
+      <h2>"List the duties"</h2>
+      <p class="muted">
+        "Write down the work that keeps coming round, and how many capable people each needs."
+      </p>
+      <a class="button primary" href="/duties">"Go to Duties"</a>
+    </li>
+    <li class="card stack">
+      <h2>"Invite the team"</h2>
+      <p class="muted">
+        "Each person gets a link, rates themselves and ticks what they'd like to learn."
+      </p>
+      <a class="button" href="/people">"Go to People"</a>
+    </li>
+    <li class="card stack">
+      <h2>"Rate yourself too"</h2>
+      <p class="muted">
+        "Then come back here to see the weak spots, and to try out who could be away."
+      </p>
+      <a class="button" href="/my-skills">"Go to My skills"</a>
+    </li>
+  </ol>
+}

@@ -1,0 +1,77 @@
+// These read the Cover screen back, against answers worked out by hand from sample_team.tests.
+import test_tabs { BrowserTab, css }
+import server/scenarios
+import ./account { joined, signed_in }
+import ./duties { add_duty, retire_duty }
+import ./main { play }
+import ./sample_team { SampleTeam }
+import ./state { DutyDetails }
+
+with scenarios, test_tabs
+
+// Gives each weak spot's duty, status, cover, suggested learner and suggested teacher.
+pub fn weak_spots(tab: BrowserTab) -> List<Text> {
+  List.filled_by(tab.count(css(".weak-spot")), i => {
+    parts = ":is(h3, .badge, .seats, .pair .name, .pair p)"
+    tab.texts(css(".weak-spot:nth-of-type({i + 1}) {parts}")).join(" | ")
+  })
+}
+
+fn totals(tab: BrowserTab) -> List<Text> { tab.texts(css(".stats dt + dd")) }
+
+test "a lead sees the weak spots, worst first, each with a learner and a teacher" {
+  play(() => {
+    tab = SampleTeam().lead.open_tab("/")
+    expect weak_spots(tab) == [
+      "Tax | Uncovered | Has 0, needs 1 | Nobody has asked to learn it. | Nobody can teach it.",
+      "Payroll | Short-handed | Has 1, needs 2 | Bo | Ann",
+      "Backups | Rests on one | Has 1, needs 1 | Bo | Ann",
+    ]
+    expect tab.texts(css(".learner .note")) == ["Unfamiliar", "Able with help"]
+    expect tab.texts(css(".closest")) == [
+      "Bo can do it with help, but hasn't asked to learn it.",
+      "Cy can do it with help, but hasn't asked to learn it.",
+    ]
+  })
+}
+
+test "the totals and the lists beside the weak spots are right" {
+  play(() => {
+    tab = SampleTeam().lead.open_tab("/cover")
+    expect totals(tab) == ["1", "1", "2", "2"]
+    expect tab.is_visible("Including 1 short-handed") and tab.is_visible("Out of 5 duties")
+    expect tab.texts(css(".key-people :is(strong, small)")) == ["Ann", "Payroll · Backups"]
+    expect tab.texts(css(".covered :is(a, small)"))
+      == ["Invoices", "Ann and Bo", "Rota", "Ann, Bo and Cy"]
+    expect tab.texts(css(".still-to-rate li > *")).chunks(2).map(it => it.join(": "))
+      == ["Admin: 5 not rated", "Ann: 1 not rated", "Cy: 1 not rated", "Di: 4 not rated"]
+  })
+}
+
+test "suggestions are shared out among equals, and the more frequent duty chooses first" {
+  play(() => {
+    team = SampleTeam()
+    for id in [team.backups, team.payroll, team.tax] { retire_duty(team.lead, id) }
+    audit = add_duty(team.lead, "Audit", 3)
+    post =
+      team.lead.send(Server.duties.add(DutyDetails { name: "Post", cadence: :daily, needed: 3 }))
+    for id in [audit, post] {
+      for teacher in [team.ann, team.bo] { teacher.says(id, :teach) }
+      for learner in [team.cy, team.di] { learner.says(id, :with_help, wants_to_learn: true) }
+    }
+
+    expect weak_spots(team.lead.open_tab("/cover")) == [
+      "Post | Short-handed | Has 2, needs 3 | Cy | Ann",
+      "Audit | Short-handed | Has 2, needs 3 | Di | Bo",
+    ]
+  })
+}
+
+test "a new lead is told how to begin, and a member can't see the report" {
+  play(() => {
+    expect signed_in("admin").open_tab("/").is_visible("List the duties")
+    ann = joined("ann")
+    expect ann.open_tab("/").texts(css("nav a")) == ["My skills", "Duties"]
+    expect ann.send(Server.report.current()) fails e and e.kind is :forbidden
+  })
+}

@@ -72,6 +72,68 @@ test "a new lead is told how to begin, and a member can't see the report" {
     expect signed_in("admin").open_tab("/").is_visible("List the duties")
     ann = joined("ann")
     expect ann.open_tab("/").texts(css("nav a")) == ["My skills", "Duties"]
-    expect ann.send(Server.report.current()) fails e and e.kind is :forbidden
+    expect ann.send(Server.report.without([])) fails e and e.kind is :forbidden
+  })
+}
+
+// ## Absences
+
+fn effects(tab: BrowserTab) -> List<Text> { tab.texts(css(".effects > *")) }
+
+test "a lead sees what one absence would leave uncovered, and then a second" {
+  play(() => {
+    tab = SampleTeam().lead.open_tab("/cover")
+    tab.click("Ann is away")
+    expect effects(tab) == [
+      "With Ann away",
+      "Would go uncovered: Backups · Payroll",
+      "Would be short-handed: Invoices",
+    ]
+    expect totals(tab) == ["3", "1", "1", "1"]
+
+    tab.click("Bo is away")
+    expect effects(tab) == [
+      "With Ann and Bo away",
+      "Would go uncovered: Backups · Invoices · Payroll",
+      "Would rest on one person: Rota",
+    ]
+    no_ann = "Nobody can teach it but Ann, who would be away."
+    expect weak_spots(tab) == [
+      "Backups | Uncovered | Has 0, needs 1 | Cy | {no_ann}",
+      "Invoices | Uncovered | Has 0, needs 2 | Nobody has asked to learn it. | Nobody can teach it.",
+      "Payroll | Uncovered | Has 0, needs 2 | Di | {no_ann}",
+      "Tax | Uncovered | Has 0, needs 1 | Nobody has asked to learn it. | Nobody can teach it.",
+      "Rota | Rests on one | Has 1, needs 1 | Di | Cy",
+    ]
+    expect tab.is_visible("Weekly · Without Ann and Bo, only Cy can do it.")
+    expect tab.texts(css(".key-people :is(strong, small)")) == ["Cy", "Rota"]
+  })
+}
+
+test "a trial lasts through a reload, but is only in its own tab" {
+  play(() => {
+    lead = SampleTeam().lead
+    tab = lead.open_tab("/cover")
+    tab.click("Ann is away")
+    tab.reload()
+    expect totals(tab) == ["3", "1", "1", "1"]
+    expect totals(lead.open_tab("/cover", browser: "phone")) == ["1", "1", "2", "2"]
+    tab.click("Di is away")
+    tab.click("Ann is away")
+    expect effects(tab) == ["With Di away", "No new weak spots, and none gets worse."]
+    tab.click("Bring everyone back")
+    expect tab.address() == "/cover" and effects(tab).is_empty()
+  })
+}
+
+test "with everyone away nothing is covered, and an unknown id changes nothing" {
+  play(() => {
+    lead = SampleTeam().lead
+    usual = lead.send(Server.report.without([]))
+    expect lead.send(Server.report.without(["a stranger", ""])) == usual
+    for finding in lead.send(Server.report.without(usual.people.map(it => it.id))).findings {
+      expect finding.cover.status is :uncovered
+      expect finding.suggestion == Suggestion { learner: none, teacher: none }
+    }
   })
 }

@@ -1,12 +1,15 @@
 // The lead's main screen, which shows where the team is thin and what to do about it.
 import ../../share/status { Status }
 import ../../src/report { Finding }
+import ./absences { Absences }
 import ./cover_asides { CoveredDuties, KeyPeople, StillToRate }
 import ./layout { Shell }
 import ./weak_spot { WeakSpot }
 
-view CoverScreen() at "/cover" in Shell {
-  live found = await Server.report.current()
+// `away` is in the address, as ids with commas between them, so a trial can be bookmarked or sent
+// to another lead.
+view CoverScreen(edit away: Text = "") at "/cover" in Shell {
+  live found = await Server.report.without(ids_in(@away))
 
   <title>"Cover"</title>
   <header>
@@ -15,6 +18,7 @@ view CoverScreen() at "/cover" in Shell {
   if @found.findings.is_empty() {
     <GettingStarted/>
   } else {
+    <Absences found={@found} away={ids_in(@away)} on.change={@away = value.join(",")}/>
     <Totals findings={@found.findings}/>
     <div class="columns">
       <WeakSpots findings={@found.findings.filter(it => it.cover.status.is_weak)}/>
@@ -25,6 +29,10 @@ view CoverScreen() at "/cover" in Shell {
       </div>
     </div>
   }
+}
+
+fn ids_in(text: Str) -> List<Text> {
+  text.split(',').list().filter(id => not id.is_empty()).map(id => Text(id))
 }
 
 view Totals(findings: List<Finding>) {

@@ -1,0 +1,65 @@
+// Where a lead marks people as away, and reads what that would change.
+import avatar { Avatar }
+import ../../share/status { Status }
+import ../../src/report { Finding, Report }
+import ./wording
+
+// `away` is the choice as it's made, and `found` catches up with it when the server replies.
+pub view Absences(found: Report, away: List<Text>, on.change: List<Text>) {
+  live absent = found.people.filter(it => it.is_away).map(it => it.name)
+
+  <div class="card stack absences">
+    <div class="row">
+      <h2>"What if they were away?"</h2>
+      if not away.is_empty() {
+        <button class="link end" on.click={on.change([])}>"Bring everyone back"</button>
+      }
+    </div>
+    <div class="row" role="group" aria-label="Who is away">
+      for person in found.people {
+        is_away = away.has(person.id)
+        <button
+          class="teammate"
+          aria-label="{person.name} is away"
+          aria-pressed={is_away}
+          on.click={on.change(
+            if is_away { away.filter(id => id != person.id) } else { away + [person.id] }
+          )}
+        >
+          <Avatar name={person.name} aria-hidden="true"/><span>{person.name}</span>
+        </button>
+      }
+    </div>
+    <div role="status">
+      if @absent.is_empty() {
+        <p class="muted">
+          "Pick any number of people. It's only a trial, so nothing is saved and nobody is told."
+        </p>
+      } else {
+        <Effects absent={@absent} findings={found.findings}/>
+      }
+    </div>
+  </div>
+}
+
+view Effects(absent: List<Text>, findings: List<Finding>) {
+  live hit = findings.filter(
+    it => it.cover.status.is_weak and it.absent.any(rating => rating.answer.can_cover())
+  )
+
+  <div class="effects">
+    <strong>"With {wording.listed(absent)} away"</strong>
+    if @hit.is_empty() { <p>"No new weak spots, and none gets worse."</p> }
+    <Effect label="Would go uncovered" status={:uncovered} hit={@hit}/>
+    <Effect label="Would be short-handed" status={:short} hit={@hit}/>
+    <Effect label="Would rest on one person" status={:one_person} hit={@hit}/>
+  </div>
+}
+
+view Effect(label: Str, status: Status, hit: List<Finding>) {
+  live names = hit.filter(it => it.cover.status == status).map(it => it.cover.duty.details.name)
+
+  if not @names.is_empty() {
+    <p><span class="{status.tone}">"{label}: "</span>{@names.join(" · ")}</p>
+  }
+}

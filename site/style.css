@@ -7,6 +7,10 @@
 
 a.title { color: inherit; font-weight: 600; text-decoration: none }
 a.title:hover { text-decoration: underline }
+.card p { margin-block: 0 }
+.list small { white-space: normal }
+.description { white-space: pre-line }
+td.wrap { padding-block: 0.625rem }
 .field-pair { display: grid; grid-template-columns: 1fr 1fr; gap: 1rem; align-items: start }
 
 .sign-in { width: 100%; max-width: 24rem; margin-inline: auto }

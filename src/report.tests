@@ -88,6 +88,7 @@ test "a lead sees what one absence would leave uncovered, and then a second" {
       "With Ann away",
       "Would go uncovered: Backups · Payroll",
       "Would be short-handed: Invoices",
+      "Uncovered either way: Tax",
     ]
     expect totals(tab) == ["3", "1", "1", "1"]
 
@@ -96,6 +97,7 @@ test "a lead sees what one absence would leave uncovered, and then a second" {
       "With Ann and Bo away",
       "Would go uncovered: Backups · Invoices · Payroll",
       "Would rest on one person: Rota",
+      "Uncovered either way: Tax",
     ]
     no_ann = "Nobody can teach it but Ann, who would be away."
     expect weak_spots(tab) == [
@@ -120,7 +122,8 @@ test "a trial lasts through a reload, but is only in its own tab" {
     expect totals(lead.open_tab("/cover", browser: "phone")) == ["1", "1", "2", "2"]
     tab.click("Di is away")
     tab.click("Ann is away")
-    expect effects(tab) == ["With Di away", "No new weak spots, and none gets worse."]
+    expect effects(tab)
+      == ["With Di away", "No new weak spots, and none gets worse.", "Uncovered either way: Tax"]
     tab.click("Bring everyone back")
     expect tab.address() == "/cover" and effects(tab).is_empty()
   })

@@ -43,23 +43,28 @@ pub view Absences(found: Report, away: List<Text>, on.change: List<Text>) {
 }
 
 view Effects(absent: List<Text>, findings: List<Finding>) {
-  live hit = findings.filter(
-    it => it.cover.status.is_weak and it.absent.any(rating => rating.answer.can_cover())
-  )
+  live hit = findings.filter(it => it.cover.status.is_weak and has_lost_cover(it))
 
   <div class="effects">
     <strong>"With {wording.listed(absent)} away"</strong>
     if @hit.is_empty() { <p>"No new weak spots, and none gets worse."</p> }
-    <Effect label="Would go uncovered" status={:uncovered} hit={@hit}/>
-    <Effect label="Would be short-handed" status={:short} hit={@hit}/>
-    <Effect label="Would rest on one person" status={:one_person} hit={@hit}/>
+    <Effect label="Would go uncovered" status={:uncovered} among={@hit}/>
+    <Effect label="Would be short-handed" status={:short} among={@hit}/>
+    <Effect label="Would rest on one person" status={:one_person} among={@hit}/>
+    <Effect
+      label="Uncovered either way"
+      status={:uncovered}
+      among={findings.filter(it => not has_lost_cover(it))}
+    />
   </div>
 }
 
-view Effect(label: Str, status: Status, hit: List<Finding>) {
-  live names = hit.filter(it => it.cover.status == status).map(it => it.cover.duty.details.name)
+fn has_lost_cover(finding: Finding) -> Bool { finding.absent.any(it => it.answer.can_cover()) }
+
+view Effect(label: Str, status: Status, among: List<Finding>) {
+  live names = among.filter(it => it.cover.status == status).map(it => it.cover.duty.details.name)
 
   if not @names.is_empty() {
-    <p><span class="{status.tone}">"{label}: "</span>{@names.join(" · ")}</p>
+    <p><span class={status.tone}>"{label}: "</span>{@names.join(" · ")}</p>
   }
 }

@@ -20,7 +20,7 @@ view CoverScreen(edit away: Text = "") at "/cover" in Shell {
   } else {
     <Absences found={@found} away={ids_in(@away)} on.change={@away = value.join(",")}/>
     <Totals findings={@found.findings}/>
-    <div class="columns">
+    <div class="report">
       <WeakSpots findings={@found.findings.filter(it => it.cover.status.is_weak)}/>
       <div class="stack asides">
         <KeyPeople people={@found.people}/>
@@ -40,31 +40,37 @@ view Totals(findings: List<Finding>) {
   live also_short = @on_one - count_with(findings, :one_person)
 
   <dl class="stats">
-    <div>
-      <dt>"Uncovered"</dt>
-      <dd>{count_with(findings, :uncovered)}</dd>
-      <dd>"Nobody can do it alone"</dd>
-    </div>
-    <div>
-      <dt>"Short-handed"</dt><dd>{count_with(findings, :short)}</dd><dd>"Some can, but too few"</dd>
-    </div>
-    <div>
-      <dt>"Resting on one person"</dt>
-      <dd>{@on_one}</dd>
-      <dd>
-        if @also_short > 0 {
-          "Including {@also_short} short-handed"
-        } else {
-          "One absence from uncovered"
-        }
-      </dd>
-    </div>
-    <div>
-      <dt>"Covered"</dt>
-      <dd>{findings.count(it => not it.cover.status.is_weak)}</dd>
-      <dd>"Out of {findings.size.with_noun("duty", "duties")}"</dd>
-    </div>
+    <Total label="Uncovered" count={count_with(findings, :uncovered)} status={:uncovered}>
+      "Nobody can do it alone"
+    </Total>
+    <Total label="Short-handed" count={count_with(findings, :short)} status={:short}>
+      "Some can, but too few"
+    </Total>
+    <Total label="Resting on one person" count={@on_one} status={:one_person}>
+      if @also_short > 0 {
+        "Including {@also_short} short-handed"
+      } else {
+        "One absence from uncovered"
+      }
+    </Total>
+    <Total
+      label="Covered"
+      count={findings.count(it => not it.cover.status.is_weak)}
+      status={:spare}
+    >
+      "Out of {findings.size.with_noun("duty", "duties")}"
+    </Total>
   </dl>
+}
+
+view Total(label: Str, count: Int, status: Status, children: view()) {
+  <div>
+    <dt>{label}</dt>
+    <dd class={if count > 0 { status.tone } else { "muted" }}>
+      {count}
+    </dd>
+    <dd>children()</dd>
+  </div>
 }
 
 fn count_with(findings: [Finding], wanted: Status) -> Int {
@@ -72,7 +78,7 @@ fn count_with(findings: [Finding], wanted: Status) -> Int {
 }
 
 view WeakSpots(findings: List<Finding>) {
-  <section class="wide">
+  <section>
     <h2>"Weak spots"</h2>
     if findings.is_empty() {
       <p class="empty">"Every duty has the people it needs, and none rests on one person."</p>

@@ -12,7 +12,7 @@
 .level-mark.alone, .level-mark.teach { color: var(--able); background: currentColor }
 .level-mark.teach { outline: 2px solid; outline-offset: 2px; scale: 0.8 }
 
-.seats { display: inline-flex; align-items: center; gap: 3px; white-space: nowrap }
+.seats { display: inline-flex; align-items: center; gap: 3px; vertical-align: middle; white-space: nowrap }
 .seats i { width: 0.625rem; height: 1rem; border-radius: 3px; print-color-adjust: exact }
 .seats .filled { background: var(--able) }
 .seats .missing { border: 1.5px dashed var(--destructive) }

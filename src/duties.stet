@@ -15,7 +15,9 @@ pub fn DutyCover.new(duty: Duty, ratings: [Rating], away: [Text] = []) -> DutyCo
   DutyCover { duty, status: cover.status_of(covering.size, duty.details.needed), covering }
 }
 
-export query list(user: User, db: State) -> List<DutyCover> {
+export query list(user: User, db: State) -> List<DutyCover> { covers(db, user) }
+
+pub fn covers(db: State, user: User) -> List<DutyCover> {
   team = access.team(db)
   access.duties(db).map(duty => DutyCover(duty, access.ratings(db, user, team, duty.id)))
 }

@@ -5,14 +5,15 @@ import server/backend { Tx, User }
 import server/private_rows { Private }
 import ../share/answer { Answer, Level }
 import ./access
-import ./access { Duty }
+import ./duties { DutyCover }
 import ./state { State }
 
-pub data Skill { duty: Duty, answer: Answer }
+// It comes with the duty's cover, so that people can see where learning would help most.
+pub data Skill { cover: DutyCover, answer: Answer }
 
 export query mine(user: User, db: State) -> List<Skill> {
-  access.duties(db)
-    .map(duty => Skill { duty, answer: access.answer_of(db, user, duty.id, user.id) })
+  duties.covers(db, user)
+    .map(cover => Skill { answer: access.answer_of(db, user, cover.duty.id, user.id), cover })
 }
 
 // A `level` of none takes the rating back.

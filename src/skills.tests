@@ -4,6 +4,7 @@ import server/scenarios { TestClient, anonymous, wait }
 import ./account { joined, signed_in }
 import ./duties { add_duty, retire_duty }
 import ./main { play }
+import ./sample_team { SampleTeam }
 
 with scenarios
 
@@ -134,5 +135,12 @@ test "a double click on a rating doesn't take it back" with test_tabs {
     (_, ann) = (add_duty(signed_in("admin"), "Payroll", 1), joined("ann"))
     ann.open_tab("/my-skills").double_click("Payroll: Alone")
     expect answers_of(ann) == [Answer { level: :alone }]
+  })
+}
+
+test "a member sees which duties need more people" with test_tabs {
+  play(() => {
+    tab = SampleTeam().di.client.open_tab("/my-skills")
+    expect tab.texts(css(".skill:has(.warning) a")) == ["Backups", "Payroll", "Tax"]
   })
 }

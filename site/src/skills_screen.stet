@@ -24,7 +24,7 @@ view SkillsScreen() at "/my-skills" in Shell {
     <p class="empty">"There's nothing to rate until a lead has listed the team's duties."</p>
   } else {
     <ul class="list">
-      for skill in @mine key skill.duty.id { <SkillRow skill={skill}/> }
+      for skill in @mine key skill.cover.duty.id { <SkillRow skill={skill}/> }
     </ul>
     <p class="muted">
       "Your teammates can see what you can do alone or teach. The rest is only for you and the leads, though a teacher sees whom they've been paired with. To take a rating back, press it again."
@@ -33,8 +33,8 @@ view SkillsScreen() at "/my-skills" in Shell {
 }
 
 view SkillRow(skill: Skill) {
-  live id = skill.duty.id
-  live details = skill.duty.details
+  live id = skill.cover.duty.id
+  live details = skill.cover.duty.details
   live shown = Answer {
     level: if Server.skills.rate.pending_for(@id) is some(call) {
       call.level
@@ -55,6 +55,7 @@ view SkillRow(skill: Skill) {
     <div>
       <a class="title" href="/duties/{@id}">{@details.name}</a>
       if @shown.level is none { <span class="badge primary">"Not rated"</span> }
+      if skill.cover.status.is_weak { <span class="badge warning">"Needs more people"</span> }
       <small>
         {@details.cadence.label}
         if not @details.description.is_blank() { " · {@details.description}" }

@@ -3,11 +3,11 @@
 import calls
 import extra/text_order
 import server/backend { User }
-import server/private_rows
 import ../share/answer { Answer }
+import ../share/stage { Stage }
 import ./cover { Rating }
 import ./roles { Role }
-import ./state { DutyDetails, State }
+import ./state { DutyDetails, Pairing, State }
 
 pub fn is_lead(user: User) -> Bool { user.role >= Role.lead.rank() }
 
@@ -21,6 +21,12 @@ pub fn team(db: State) -> List<Teammate> {
   found.retain(it => not db.departures.has(it.id))
   text_order.sort_by(edit found, it => it.name)
   found
+}
+
+pub fn teammate(db: State, id: Str) -> Teammate {
+  name = db.names.get(id) else fail calls.not_found("There's no such person in the team.")
+  if db.departures.has(id) { fail calls.invalid("{name} has left the team.") }
+  Teammate { id, name }
 }
 
 // ## Duties
@@ -59,9 +65,7 @@ pub fn answer_of(db: State, user: User, duty_id: Str, person_id: Str) -> Answer 
     not result.wants_to_learn and result.level is none | some(:alone | :teach)
   }
 
-  stored = db.answers.get((duty_id, person_id)) else return Answer {}
-  whole =
-    stored.read(private_rows.read_as(person_id)) else panic("an answer is under its owner's id")
+  whole = db.whole_answer(duty_id, person_id)
   if is_lead(user) or user.id == person_id { return whole }
   if whole.can_cover() { Answer { level: whole.level } } else { Answer {} }
 }
@@ -73,4 +77,31 @@ pub fn ratings(db: State, user: User, teammates: [Teammate], duty_id: Str) -> Li
     name: it.name,
     answer: answer_of(db, user, duty_id, it.id),
   })
+}
+
+// ## Pairings
+
+// A pairing gives away a wish to learn, so a member sees only their own, and only while it's under
+// way.
+pub fn pairing_of(db: State, user: User, duty_id: Str, learner_id: Str) -> (Pairing, Stage)? {
+  claim if user.role < Role.lead.rank() and result is some(shown) {
+    shown.1 is :under_way and (user.id == learner_id or user.id == shown.0.teacher_id)
+  }
+
+  pairing = try db.pairings.get((duty_id, learner_id))
+  current = stage_of(db, duty_id, learner_id, pairing.teacher_id)
+  is_own = user.id == learner_id or user.id == pairing.teacher_id
+  if is_lead(user) or (is_own and current is :under_way) { (pairing, current) } else { none }
+}
+
+fn stage_of(db: State, duty_id: Str, learner_id: Str, teacher_id: Str) -> Stage {
+  (learner, teacher) = (db.whole_answer(duty_id, learner_id), db.whole_answer(duty_id, teacher_id))
+  if db.departures.has(learner_id) { return :learner_stopped }
+  if learner.can_cover() { return :learned }
+  if not learner.wants_to_learn { return :learner_stopped }
+  if teacher.can_teach() and not db.departures.has(teacher_id) {
+    :under_way
+  } else {
+    :needs_teacher
+  }
 }

@@ -7,6 +7,7 @@ import ./main { play }
 import ./people { invited }
 import ./skills
 import ./state { DutyName }
+import ./training
 
 // This fails if a member can see or change what's another's, or use what's only for leads. It finds
 // each export by itself, so the list has just what the app is meant to share.
@@ -17,7 +18,7 @@ test "each route keeps users apart" with scenarios {
     :shared("/_calls/reset/*"),
     :shared("/_calls/duties/list /_calls/duties/one"),
     :shared_input("/_calls/skills/*", "duty_id"),
-    :shared_reply("/_calls/skills/mine"),  // It has the duties' names.
+    :shared_reply("/_calls/skills/mine"),  // It has the duties, and who covers them.
   ])
 }
 
@@ -36,15 +37,18 @@ test "only a lead can tell what a member's email address is" with scenarios {
   })
 }
 
-test "a member can't tell that another needs help with a duty, or would like to learn it"
+test "a member can't tell that another needs help, wants to learn or is being taught"
     with scenarios {
   set_time_limit(5m)
   two_worlds.run(play, worlds => {
-    (payroll, ann, bo) = (add_duty(signed_in("admin"), "Payroll", 2), joined("ann"), joined("bo"))
+    (lead, (ann, ann_id), (cy, cy_id)) = (signed_in("admin"), invited("ann"), invited("cy"))
+    (payroll, bo) = (add_duty(lead, "Payroll", 3), joined("bo"))
     bo.send(Server.skills.rate(payroll, :teach))
+    cy.send(Server.skills.rate(payroll, :teach))
     _ = worlds.secretly(owner: ann, outsiders: [bo, anonymous()], () => {
       ann.send(Server.skills.rate(payroll, :with_help))
-      ann.post_call(Server.skills.ask_to_learn(payroll, true))
+      ann.send(Server.skills.ask_to_learn(payroll, true))
+      lead.post_call(Server.training.start(payroll, ann_id, cy_id))
     })
   })
 }
@@ -58,19 +62,22 @@ const only_for_admins = """
 // This is called for each of two users, on one server. If the test can't make an export work, it
 // prints a line to add here, and a release waits for that.
 fn set_up_users(name: Str) -> Customer {
-  (user, signed_out, admin) = (joined(name), joined("old-{name}"), signed_in("admin"))
+  ((user, user_id), signed_out, admin) = (invited(name), joined("old-{name}"), signed_in("admin"))
   expect signed_out.post("/_calls/sign_out", "").status() == 204
   ((clerk, _), (leaver, leaver_id)) =
     (invited("clerk-{name}", :lead), invited("left-{name}", :lead))
   duty_id = add_duty(admin, DutyName.of("Duty of {name}") else panic("that's a short name"), 2)
   user.send(Server.skills.rate(duty_id, :with_help))
   user.send(Server.skills.ask_to_learn(duty_id, true))
+  leaver.send(Server.skills.rate(duty_id, :teach))
+  admin.send(Server.training.start(duty_id, user_id, leaver_id))
   Customer {
     people: [user],
     staff: [copy admin, copy clerk],  // They may see every user's data.
     staff_only: [
       "/_calls/people/*",
       "/_calls/report/*",
+      "/_calls/training/* except /_calls/training/list",
       "/_calls/duties/* except /_calls/duties/list /_calls/duties/one",
     ],
     refused: [(signed_out, "/_calls/account/my_name"), (clerk, only_for_admins)],

@@ -17,8 +17,13 @@ import ./people
 import ./routes
 import ./state { database }
 
-// Only access.answer_of can look inside a saved answer.
-claim never uses private_rows.read_as except [access.answer_of]
+// Only these can look inside a saved answer. The first two each have a claim about what they give
+// to whom.
+claim never uses private_rows.read_as except [
+  access.answer_of,
+  access.pairing_of,
+  state.State.rules,
+]
 
 fn main() {
   system.private_file_modes()  // so that this machine's other users can't read what it saves

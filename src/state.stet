@@ -38,6 +38,8 @@ pub DutyIndexes is store.Indexes<Text, SavedDuty> {
   }
 }
 
+pub data Pairing { teacher_id: Text, started_at: Moment }
+
 pub type State {
   // By user id. Show these to others, and not email addresses.
   pub names: store.Table<Text, UserName> = store.Table(),
@@ -48,11 +50,25 @@ pub type State {
 
   pub duties: store.Table<Text, SavedDuty, store.InMemory, DutyIndexes> = store.Table(),  // by id
 
-  // By the ids of the duty and the person. Only access.answer_of can look inside one.
+  // By the ids of the duty and the person. main.stet lists the code that may look inside one.
   pub answers: store.Table<(Text, Text), Private<Answer>> = store.Table(),
+
+  // By the ids of the duty and the learner.
+  pub pairings: store.Table<(Text, Text), Pairing> = store.Table(),
 }
 
 pub State is store.Tables
+
+// Returns all of a person's answer. A claim in main.stet limits who may call this, so a query has
+// to go through access.stet.
+pub fn State.whole_answer(self, duty_id: Str, person_id: Str) -> Answer {
+  claim if not @answers.has((duty_id, person_id)) {
+    result.level is none and not result.wants_to_learn
+  }
+
+  stored = @answers.get((duty_id, person_id)) else return Answer {}
+  stored.read(private_rows.read_as(person_id)) else panic("an answer is under its owner's id")
+}
 
 pub const database = saved_state.Database<State>.new()
 
@@ -74,7 +90,7 @@ pub State is saved_state.Stored {
   // This runs after every change, whichever mutation, job or sign-up made it. If a rule is broken,
   // nothing is saved. Each `proved require` has the prover show that no mutation breaks its rule.
   fn rules(before: State, after: State, edit tx: saved_state.Tx) {
-    State { names, departures, duties, answers } = after
+    State { names, departures, duties, answers, pairings } = after
     is_lead = tx.role >= Role.lead.rank()
 
     only_own_name = names.all_changes(before.names, (member_id, _, _) => member_id == tx.user_id)
@@ -92,5 +108,19 @@ pub State is saved_state.Stored {
       and answers.all_new_values(before.answers, row => row.owner, id => id == tx.user_id)
     kept_answers = tx.keeps_rule("nobody changes someone else's ratings or ticks", only_own_answers)
     proved require kept_answers
+
+    same_pairings = pairings.all_changes(before.pairings, (_, _, _) => false)
+    kept_pairings = tx.keeps_rule("only a lead pairs people", is_lead or same_pairings)
+    proved require kept_pairings
+
+    are_suited = pairings.all_changes(before.pairings, ((duty_id, learner_id), _, new_pairing) => {
+      pairing = new_pairing else return true
+      after.whole_answer(duty_id, learner_id)
+          is Answer { level: none | some(:unfamiliar | :with_help), wants_to_learn: true }
+        and after.whole_answer(duty_id, pairing.teacher_id).level is some(:teach)
+    })
+
+    kept_suited = tx.keeps_rule("a pairing starts with a willing learner and a teacher", are_suited)
+    proved require kept_suited
   }
 }

@@ -3,11 +3,26 @@
 
 fn duty_called(name: DutyName) -> SavedDuty { SavedDuty { details: DutyDetails { name } } }
 
+// Ann can teach the payroll, and Bo is learning it from her. Cy would like to as well. Di hasn't
+// asked to, and Ed has learned it since he asked.
 fn sample_state() -> State {
   var sample = State {}
   sample.duties.insert("payroll", duty_called("Payroll"))
-  sample.answers.insert(("payroll", "ann"), Private("ann", Answer { level: :teach }))
+  answers: List<(Text, Answer)> = [
+    ("ann", Answer { level: :teach }),
+    ("bo", Answer { level: :with_help, wants_to_learn: true }),
+    ("cy", Answer { wants_to_learn: true }),
+    ("di", Answer { level: :with_help }),
+    ("ed", Answer { level: :alone, wants_to_learn: true }),
+  ]
+
+  for (id, given) in answers { sample.answers.insert(("payroll", id), Private(id, given)) }
+  force_pairing(edit sample, "bo", "ann")
   sample
+}
+
+fn force_pairing(edit db: State, learner_id: Str, teacher_id: Str) {
+  db.pairings.put(("payroll", learner_id), Pairing { teacher_id, started_at: Moment.epoch() })
 }
 
 // Returns whether the rules let `user_id` make this edit to the sample.
@@ -53,4 +68,16 @@ test "nobody saves an answer as someone else's" {
     :admin,
     db => db.answers.put(("payroll", "bo"), Private("ann", Answer {})),
   )
+}
+
+test "only a lead pairs people" {
+  role = each(Role.member, Role.lead)
+  expect is_allowed("cy", role, db => force_pairing(edit db, "cy", "ann")) == (role is :lead)
+  expect is_allowed("bo", role, db => db.pairings.remove(("payroll", "bo"))) == (role is :lead)
+}
+
+test "a pairing starts with a willing learner and a teacher" {
+  other = each("di", "ed", "someone who hasn't answered")
+  expect not is_allowed("lee", :lead, db => force_pairing(edit db, other, "ann"))
+  expect not is_allowed("lee", :lead, db => force_pairing(edit db, each("bo", "cy"), other))
 }

@@ -1,0 +1,75 @@
+// The pairings of a learner with a teacher that a lead has agreed to.
+import calls { Seen }
+import server/backend { Staff, Tx, User }
+import ../share/stage { Stage }
+import ./access
+import ./access { Duty, Teammate }
+import ./account
+import ./state { Pairing, State }
+
+pub data Training {
+  duty_id: Text,
+  duty_name: Text,
+  learner: Teammate,
+  teacher: Teammate,
+  started_at: Moment,
+  stage: Stage,
+}
+
+// Returns none if there's no such pairing, or if `user` may not see it.
+fn find(db: State, user: User, duty: Duty, learner_id: Str) -> Training? {
+  (pairing, stage) = try access.pairing_of(db, user, duty.id, learner_id)
+  Training {
+    duty_id: duty.id,
+    duty_name: duty.details.name,
+    learner: Teammate { id: learner_id, name: account.name_of(db, learner_id) },
+    teacher: Teammate { id: pairing.teacher_id, name: account.name_of(db, pairing.teacher_id) },
+    started_at: pairing.started_at,
+    stage,
+  }
+}
+
+pub fn visible_to(db: State, user: User) -> List<Training> {
+  access.duties(db).flat_map(duty => {
+    db.pairings.all()
+      .under(duty.id)
+      .keys()
+      .filter_map(((_, learner_id)) => find(db, user, duty, learner_id))
+  })
+}
+
+export query list(user: User, db: State) -> List<Training> { visible_to(db, user) }
+
+// A suggestion may have been on the lead's screen for a while, so this checks both people afresh.
+export mutation start(
+  lead: Staff,
+  edit db: State,
+  edit tx: Tx,
+  duty_id: Text,
+  learner_id: Text,
+  teacher_id: Text,
+) {
+  (user, duty) = (User.of_staff(lead), access.duty(db, duty_id))
+  (learner, teacher) = (access.teammate(db, learner_id), access.teammate(db, teacher_id))
+  if not access.answer_of(db, user, duty_id, learner_id).is_willing_learner() {
+    fail calls.invalid("{learner.name} isn't asking to learn this duty.")
+  }
+
+  if not access.answer_of(db, user, duty_id, teacher_id).can_teach() {
+    fail calls.invalid("{teacher.name} doesn't rate themselves as able to teach this duty.")
+  }
+
+  if find(db, user, duty, learner_id) is some(earlier) and earlier.stage is :under_way {
+    if earlier.teacher.id == teacher_id { return }
+    fail calls.invalid("{learner.name} is already learning this from {earlier.teacher.name}.")
+  }
+
+  db.pairings.put((duty_id, learner_id), Pairing { teacher_id, started_at: tx.now })
+}
+
+export mutation remove(lead: Staff, edit db: State, seen: Seen<Training>) {
+  (duty, learner_id) = (access.duty(db, seen.value.duty_id), seen.value.learner.id)
+  current = find(db, User.of_staff(lead), duty, learner_id) else return
+  seen.check_unchanged(current)
+  db.pairings.remove((duty.id, learner_id))
+}

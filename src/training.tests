@@ -1,0 +1,110 @@
+import tasks
+import server/scenarios { TestClient, kill }
+import ./duties { retire_duty }
+import ./main { play }
+import ./people
+import ./sample_team { Member, SampleTeam }
+import ./skills
+
+with scenarios
+
+pub fn pair_up(team: SampleTeam, duty_id: Str, learner: Member, teacher: Member) {
+  team.lead.send(Server.training.start(duty_id, learner.id, teacher.id))
+}
+
+fn seen_by(person: TestClient) -> List<Text> {
+  person.send(Server.training.list())
+    .map(it => "{it.duty_name}: {it.learner.name} from {it.teacher.name}, {it.stage.name}")
+}
+
+test "a pairing is seen by the leads and its two people, and outlasts a restart" {
+  play(() => {
+    team = SampleTeam()
+    pair_up(team, team.payroll, team.bo, team.ann)
+    kill()
+    scenarios.start([])
+    for person in [team.lead, team.ann.client, team.bo.client] {
+      expect seen_by(person) == ["Payroll: Bo from Ann, under_way"]
+    }
+
+    expect seen_by(team.cy.client).is_empty()
+  })
+}
+
+test "only a willing learner and a teacher who are both in the team can be paired" {
+  play(() => {
+    team = SampleTeam()
+    expect pair_up(team, team.payroll, team.cy, team.ann) fails e
+      and e.message == "Cy isn't asking to learn this duty."
+    expect pair_up(team, team.invoices, team.bo, team.ann) fails e
+      and e.message == "Bo isn't asking to learn this duty."
+    expect pair_up(team, team.rota, team.di, team.ann) fails e
+      and e.message == "Ann doesn't rate themselves as able to teach this duty."
+    team.lead.send(Server.people.set_disabled(team.bo.id, true))
+    expect pair_up(team, team.rota, team.di, team.bo) fails e
+      and e.message == "Bo has left the team."
+    expect seen_by(team.lead).is_empty()
+  })
+}
+
+test "a pairing follows its people's answers, and only the lead sees one that has ended" {
+  play(() => {
+    team = SampleTeam()
+    pair_up(team, team.backups, team.bo, team.ann)
+    pair_up(team, team.payroll, team.di, team.ann)
+    pair_up(team, team.rota, team.di, team.cy)
+    team.bo.says(team.backups, :alone)
+    team.di.client.send(Server.skills.ask_to_learn(team.payroll, false))
+    team.cy.says(team.rota, :alone)
+    expect seen_by(team.lead) == [
+      "Backups: Bo from Ann, learned",
+      "Payroll: Di from Ann, learner_stopped",
+      "Rota: Di from Cy, needs_teacher",
+    ]
+    expect seen_by(team.ann.client).is_empty()
+
+    pair_up(team, team.rota, team.di, team.bo)
+    expect seen_by(team.di.client) == ["Rota: Di from Bo, under_way"]
+  })
+}
+
+test "a pairing stops when either person leaves, and goes with a retired duty" {
+  play(() => {
+    team = SampleTeam()
+    pair_up(team, team.payroll, team.bo, team.ann)
+    pair_up(team, team.rota, team.di, team.bo)
+    team.lead.send(Server.people.set_disabled(team.bo.id, true))
+    expect seen_by(team.lead)
+      == ["Payroll: Bo from Ann, learner_stopped", "Rota: Di from Bo, needs_teacher"]
+    retire_duty(team.lead, team.payroll)
+    expect seen_by(team.lead) == ["Rota: Di from Bo, needs_teacher"]
+  })
+}
+
+test "of two leads who give a learner different teachers at once, the second is told" {
+  play(() => {
+    team = SampleTeam()
+    team.lead.send(Server.people.set_role(team.ann.id, :lead))
+    (leads, teachers) = ([team.lead, team.ann.client], [team.bo.id, team.cy.id])
+    replies = simulate(only: [], () => tasks.map_index(2, i => {
+      leads[i].post_call(Server.training.start(team.rota, team.di.id, teachers[i]))
+    }))
+
+    expect replies.count(it => it.status() == 200) == 1
+    expect replies.count(it => it.contains("Di is already learning this from")) == 1
+  })
+}
+
+test "a member can't start or remove a pairing, and nor can a lead remove one that has changed" {
+  play(() => {
+    team = SampleTeam()
+    expect team.di.client.send(Server.training.start(team.rota, team.di.id, team.bo.id)) fails e
+      and e.kind is :forbidden
+    pair_up(team, team.rota, team.di, team.bo)
+    removal = Server.training.remove(Seen.of(team.lead.send(Server.training.list())[0]))
+    expect team.di.client.send(removal) fails e and e.kind is :forbidden
+    team.lead.send(removal)
+    pair_up(team, team.rota, team.di, team.cy)
+    expect team.lead.send(removal) fails e and e.code == "changed_elsewhere"
+  })
+}

@@ -77,7 +77,7 @@ fn set_up_users(name: Str) -> Customer {
     staff_only: [
       "/_calls/people/*",
       "/_calls/report/*",
-      "/_calls/training/* except /_calls/training/list",
+      "/_calls/training/* except /_calls/training/mine",
       "/_calls/duties/* except /_calls/duties/list /_calls/duties/one",
     ],
     refused: [(signed_out, "/_calls/account/my_name"), (clerk, only_for_admins)],

@@ -7,6 +7,7 @@ import ./access
 import ./access { Duty }
 import ./cover { Rating }
 import ./state { DutyDetails, SavedDuty, State }
+import ./training { Training }
 
 pub data DutyCover { duty: Duty, covering: List<Rating>, status: Status }
 
@@ -22,12 +23,13 @@ pub fn covers(db: State, user: User) -> List<DutyCover> {
   access.duties(db).map(duty => DutyCover(duty, access.ratings(db, user, team, duty.id)))
 }
 
-pub data DutyPage { cover: DutyCover, ratings: List<Rating> }
+pub data DutyPage { cover: DutyCover, ratings: List<Rating>, trainings: List<Training> }
 
 export query one(user: User, db: State, id: Text) -> DutyPage {
   duty = access.duty(db, id)
   ratings = access.ratings(db, user, access.team(db), id)
-  DutyPage { cover: DutyCover(duty, ratings), ratings }
+  trainings = training.for_duty(db, user, duty)
+  DutyPage { cover: DutyCover(duty, ratings), ratings, trainings }
 }
 
 export query retired(_lead: Staff, db: State) -> List<Duty> { access.duties(db, is_retired: true) }

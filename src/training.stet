@@ -29,16 +29,30 @@ fn find(db: State, user: User, duty: Duty, learner_id: Str) -> Training? {
   }
 }
 
-pub fn visible_to(db: State, user: User) -> List<Training> {
-  access.duties(db).flat_map(duty => {
-    db.pairings.all()
-      .under(duty.id)
-      .keys()
-      .filter_map(((_, learner_id)) => find(db, user, duty, learner_id))
-  })
+pub fn for_duty(db: State, user: User, duty: Duty) -> List<Training> {
+  keys = db.pairings.all().under(duty.id).keys()
+  keys.filter_map(((_, learner_id)) => find(db, user, duty, learner_id))
 }
 
-export query list(user: User, db: State) -> List<Training> { visible_to(db, user) }
+fn visible_to(db: State, user: User) -> List<Training> {
+  access.duties(db).flat_map(duty => for_duty(db, user, duty))
+}
+
+pub fn under_way(db: State, user: User) -> List<Training> {
+  visible_to(db, user).filter(it => it.stage is :under_way)
+}
+
+export query list(lead: Staff, db: State) -> List<Training> { visible_to(db, User.of_staff(lead)) }
+
+pub data OwnTraining { learning: List<Training>, teaching: List<Training> }
+
+export query mine(user: User, db: State) -> OwnTraining {
+  current = under_way(db, user)
+  OwnTraining {
+    learning: current.filter(it => it.learner.id == user.id),
+    teaching: current.filter(it => it.teacher.id == user.id),
+  }
+}
 
 // A suggestion may have been on the lead's screen for a while, so this checks both people afresh.
 export mutation start(

@@ -1,5 +1,6 @@
 import tasks
-import server/scenarios { TestClient, kill }
+import test_tabs { css }
+import server/scenarios { TestClient, kill, wait }
 import ./duties { retire_duty }
 import ./main { play }
 import ./people
@@ -12,9 +13,15 @@ pub fn pair_up(team: SampleTeam, duty_id: Str, learner: Member, teacher: Member)
   team.lead.send(Server.training.start(duty_id, learner.id, teacher.id))
 }
 
-fn seen_by(person: TestClient) -> List<Text> {
-  person.send(Server.training.list())
-    .map(it => "{it.duty_name}: {it.learner.name} from {it.teacher.name}, {it.stage.name}")
+fn described(it: Training) -> Text {
+  "{it.duty_name}: {it.learner.name} from {it.teacher.name}, {it.stage.name}"
+}
+
+fn seen_by(lead: TestClient) -> List<Text> { lead.send(Server.training.list()).map(described) }
+
+fn own(member: Member) -> List<Text> {
+  found = member.client.send(Server.training.mine())
+  (found.learning + found.teaching).map(described)
 }
 
 test "a pairing is seen by the leads and its two people, and outlasts a restart" {
@@ -23,11 +30,10 @@ test "a pairing is seen by the leads and its two people, and outlasts a restart"
     pair_up(team, team.payroll, team.bo, team.ann)
     kill()
     scenarios.start([])
-    for person in [team.lead, team.ann.client, team.bo.client] {
-      expect seen_by(person) == ["Payroll: Bo from Ann, under_way"]
-    }
-
-    expect seen_by(team.cy.client).is_empty()
+    expect seen_by(team.lead) == ["Payroll: Bo from Ann, under_way"]
+    expect own(team.ann) == seen_by(team.lead) and own(team.bo) == seen_by(team.lead)
+    expect own(team.cy).is_empty()
+    expect team.cy.client.send(Server.duties.one(team.payroll)).trainings.is_empty()
   })
 }
 
@@ -61,10 +67,11 @@ test "a pairing follows its people's answers, and only the lead sees one that ha
       "Payroll: Di from Ann, learner_stopped",
       "Rota: Di from Cy, needs_teacher",
     ]
-    expect seen_by(team.ann.client).is_empty()
+    expect own(team.ann).is_empty()
+    expect team.ann.client.send(Server.duties.one(team.payroll)).trainings.is_empty()
 
     pair_up(team, team.rota, team.di, team.bo)
-    expect seen_by(team.di.client) == ["Rota: Di from Bo, under_way"]
+    expect own(team.di) == ["Rota: Di from Bo, under_way"]
   })
 }
 
@@ -106,5 +113,44 @@ test "a member can't start or remove a pairing, and nor can a lead remove one th
     team.lead.send(removal)
     pair_up(team, team.rota, team.di, team.cy)
     expect team.lead.send(removal) fails e and e.code == "changed_elsewhere"
+  })
+}
+
+// ## Through the page
+
+test "a lead pairs two people, who both see it, until the learner can do it alone" with test_tabs {
+  play(() => {
+    team = SampleTeam()
+    lead = team.lead.open_tab("/duties/{team.payroll}")
+    expect lead.texts(css("option")) == ["Choose…", "Bo", "Di", "Choose…", "Ann"]
+    lead.type("Learner", "Di")
+    lead.type("Teacher", "Ann")
+    lead.click("Pair them")
+    expect lead.texts(css("option")) == ["Choose…", "Bo", "Choose…", "Ann"]
+    lead.visit("/training")
+    row = css(".training :is(.name, .note, a, .badge)")
+    expect lead.texts(row) == ["Di", "with Ann", "Payroll", "Under way"]
+
+    (ann, di) = (team.ann.client.open_tab("/"), team.di.client.open_tab("/"))
+    expect ann.texts(css(".own-training p")) == ["You're teaching Payroll to Di."]
+    expect di.texts(css(".own-training p")) == ["You're learning Payroll from Ann."]
+    di.click("Payroll: Alone")
+    wait(3s)
+    expect ann.count(css(".own-training")) == 0
+    expect lead.texts(row) == ["Di", "with Ann", "Payroll", "Learned"]
+  })
+}
+
+test "a lead is asked before ending a pairing that's under way" with test_tabs {
+  play(() => {
+    team = SampleTeam()
+    pair_up(team, team.rota, team.di, team.bo)
+    tab = team.lead.open_tab("/training")
+    tab.click("Remove Di from Rota")
+    tab.click("Cancel")
+    expect own(team.di).size == 1
+    tab.click("Remove Di from Rota")
+    tab.click("End it")
+    expect tab.is_visible("Nobody has been paired yet.") and own(team.di).is_empty()
   })
 }

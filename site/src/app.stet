@@ -12,6 +12,7 @@ import ./duty_screen
 import ./people_screen
 import ./reset_screens
 import ./skills_screen
+import ./training_screen
 import ./sign_in { SignInForm }
 
 // The page's settings, which an ordinary app leaves as they are.

@@ -10,6 +10,7 @@ import ./duty_forms { EditDutyDialog }
 import ./ladder { Ladder }
 import ./layout { Shell }
 import ./marks { Seats, StatusBadge }
+import ./training_list { PairForm, TrainingList }
 import ./wording
 
 view DutyScreen(id: Text) at "/duties/{id}" in Shell {
@@ -32,6 +33,13 @@ view DutyScreen(id: Text) at "/duties/{id}" in Shell {
     </header>
     <Ladder ratings={@page.ratings} has_lower_rungs={@is_lead}/>
   </section>
+  if @is_lead {
+    <section>
+      <h2>"Training"</h2>
+      if not @page.trainings.is_empty() { <TrainingList trainings={@page.trainings}/> }
+      <PairForm duty_id={id} ratings={@page.ratings} trainings={@page.trainings}/>
+    </section>
+  }
 }
 
 view DutyButtons(duty: Duty) {

@@ -1,11 +1,14 @@
 // Where a person rates themselves. Each choice shows at once, and is saved in the background.
+import icons { Icon }
 import ../../share/answer { Answer, Level }
 import ../../src/skills { Skill }
+import ../../src/training { OwnTraining }
 import ./layout { Shell }
 import ./marks { LevelMark }
 
 view SkillsScreen() at "/my-skills" in Shell {
   live mine = await Server.skills.mine()
+  live own_training = await Server.training.mine()
   live rated = @mine.count(skill => skill.answer.level is not none)
 
   <title>"My skills"</title>
@@ -20,6 +23,7 @@ view SkillsScreen() at "/my-skills" in Shell {
       </label>
     }
   </header>
+  <TrainingNotice own={@own_training}/>
   if @mine.is_empty() {
     <p class="empty">"There's nothing to rate until a lead has listed the team's duties."</p>
   } else {
@@ -29,6 +33,22 @@ view SkillsScreen() at "/my-skills" in Shell {
     <p class="muted">
       "Your teammates can see what you can do alone or teach. The rest is only for you and the leads, though a teacher sees whom they've been paired with. To take a rating back, press it again."
     </p>
+  }
+}
+
+view TrainingNotice(own: OwnTraining) {
+  if own.learning.size + own.teaching.size > 0 {
+    <div class="alert primary own-training">
+      <Icon name={icons.graduation_cap}/>
+      <div>
+        for it in own.learning key it.duty_id {
+          <p>"You're learning " <strong>{it.duty_name}</strong> " from {it.teacher.name}."</p>
+        }
+        for it in own.teaching key "{it.duty_id} {it.learner.id}" {
+          <p>"You're teaching " <strong>{it.duty_name}</strong> " to {it.learner.name}."</p>
+        }
+      </div>
+    </div>
   }
 }
 

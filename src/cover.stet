@@ -39,3 +39,10 @@ pub fn status_of(count: Size, needed: Int) -> Status {
     else => :spare
   }
 }
+
+// How many more capable people it would take for a duty not to be a weak spot.
+pub fn people_wanted(count: Size, needed: Int) -> Int {
+  claim (result > 0) == status_of(count, needed).is_weak
+
+  max(max(needed, 2) - count, 0)
+}

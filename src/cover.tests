@@ -32,3 +32,5 @@ fn statuses(needed: Int) -> List<Status> { [0, 1, 2, 3].map(count => status_of(c
 expect statuses(1) == [Status.uncovered, :one_person, :spare, :spare]
 expect statuses(2) == [Status.uncovered, :short, :just_enough, :spare]
 expect statuses(3) == [Status.uncovered, :short, :short, :just_enough]
+
+expect people_wanted(0, 1) == 2 and people_wanted(1, 4) == 3 and people_wanted(3, 2) == 0

@@ -6,13 +6,16 @@ import ./cover { Rating }
 import ./duties { DutyCover }
 import ./state { State }
 import ./suggest { Suggestion, Workload }
+import ./training { Training }
 
-// `absent` has the answers of those who are away. Only a weak spot has a suggestion.
+// `absent` has the answers of those who are away. A weak spot has a suggestion, unless enough
+// people are already learning it.
 pub data Finding {
   cover: DutyCover,
   absent: List<Rating>,
   closest: List<Rating>,
-  suggestion: Suggestion? = none,
+  trainings: List<Training>,
+  suggestion: Suggestion?,
 }
 
 // `sole_duties` names the duties that they cover, and nobody else who is present does.
@@ -33,33 +36,58 @@ export query without(lead: Staff, db: State, away: List<Text>) -> Report {
 
   assessed.sort_by(it => (Int(it.cover.status), Int(it.cover.duty.details.cadence)))
   Report {
-    findings: findings(assessed, away),
+    findings: findings(assessed, away, training.under_way(db, user)),
     people: team.map(person => standing(person, assessed, away)),
   }
 }
 
-fn findings(assessed: [Assessed], away: [Text]) -> List<Finding> {
-  var found = List<Finding>(), workload = Workload()
+fn findings(assessed: [Assessed], away: [Text], under_way: [Training]) -> List<Finding> {
+  var found = List<Finding>(), workload = workload_from(under_way)
   for duty in assessed {
-    var finding = Finding {
+    trainings = under_way.filter(it => it.duty_id == duty.cover.duty.id)
+    found.push(Finding {
       cover: duty.cover,
       absent: duty.ratings.filter(it => away.has(it.person_id)),
       closest: cover.closest(duty.ratings, away),
-    }
-
-    if duty.cover.status.is_weak {
-      finding.suggestion = next_suggestion(duty.ratings, away, edit workload)
-    }
-
-    found.push(finding)
+      suggestion: next_suggestion(duty, away, trainings, edit workload),
+      trainings,
+    })
   }
 
   found
 }
 
+fn workload_from(trainings: [Training]) -> Workload {
+  var workload = Workload()
+  for it in trainings {
+    workload.get_or_insert(it.learner.id, 0) += 1
+    workload.get_or_insert(it.teacher.id, 0) += 1
+  }
+
+  workload
+}
+
 // A suggestion adds to its people's workload, so that the next one goes to someone else if it can.
-fn next_suggestion(ratings: [Rating], unavailable: [Text], edit workload: Workload) -> Suggestion {
-  suggestion = suggest.pair(ratings, unavailable, workload)
+fn next_suggestion(
+  duty: Assessed,
+  away: [Text],
+  trainings: [Training],
+  edit workload: Workload,
+) -> Suggestion? {
+  claim if result is some(pair) and pair.learner is some(it) {
+    duty.ratings.has(it) and it.answer.wants_to_learn and not away.has(it.person_id)
+  }
+
+  claim if result is some(pair) and pair.teacher is some(it) {
+    duty.ratings.has(it) and it.answer.level is some(:teach) and not away.has(it.person_id)
+  }
+
+  // A pairing is no help while either of its people is away.
+  going_on = trainings.filter(it => not away.has(it.learner.id) and not away.has(it.teacher.id))
+  wanted = cover.people_wanted(duty.cover.covering.size, duty.cover.duty.details.needed)
+  if going_on.size >= wanted { return none }
+
+  suggestion = suggest.pair(duty.ratings, away + going_on.map(it => it.learner.id), workload)
   if suggestion.learner is some(it) { workload.get_or_insert(it.person_id, 0) += 1 }
   if suggestion.teacher is some(it) { workload.get_or_insert(it.person_id, 0) += 1 }
   suggestion

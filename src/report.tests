@@ -1,11 +1,13 @@
 // These read the Cover screen back, against answers worked out by hand from sample_team.tests.
 import test_tabs { BrowserTab, css }
-import server/scenarios
+import server/scenarios { becomes_true }
 import ./account { joined, signed_in }
 import ./duties { add_duty, retire_duty }
 import ./main { play }
 import ./sample_team { SampleTeam }
+import ./skills
 import ./state { DutyDetails }
+import ./training { pair_up }
 
 with scenarios, test_tabs
 
@@ -138,5 +140,56 @@ test "with everyone away nothing is covered, and an unknown id changes nothing" 
       expect finding.cover.status is :uncovered
       expect finding.suggestion == Suggestion { learner: none, teacher: none }
     }
+  })
+}
+
+// ## Acting on a suggestion
+
+test "a suggestion that's accepted becomes training, and frees the next for someone less busy" {
+  play(() => {
+    tab = SampleTeam().lead.open_tab("/cover")
+    tab.click("Pair them for Backups")
+    expect tab.texts(css(".under-way")) == ["Bo is learning it from Ann."]
+    expect weak_spots(tab)[1..] == [
+      "Payroll | Short-handed | Has 1, needs 2 | Di | Ann",
+      "Backups | Rests on one | Has 1, needs 1",
+    ]
+  })
+}
+
+test "learners are suggested until there are enough, or none is left" {
+  play(() => {
+    team = SampleTeam()
+    audit = add_duty(team.lead, "Audit", 4)
+    team.ann.says(audit, :teach)
+    for learner in [team.bo, team.cy] { learner.says(audit, :with_help, wants_to_learn: true) }
+    pair_up(team, audit, team.bo, team.ann)
+    tab = team.lead.open_tab("/cover")
+    expect weak_spots(tab)[1] == "Audit | Short-handed | Has 1, needs 4 | Cy | Ann"
+    tab.click("Pair them for Audit")
+    expect weak_spots(tab)[1].ends_with("| Nobody else has asked to learn it. | Ann")
+  })
+}
+
+test "if a learner's teacher is away, another is suggested" {
+  play(() => {
+    team = SampleTeam()
+    pair_up(team, team.rota, team.di, team.bo)
+    tab = team.lead.open_tab("/cover?away={team.ann.id},{team.bo.id}")
+    expect weak_spots(tab).last() == "Rota | Rests on one | Has 1, needs 1 | Di | Cy"
+    expect not tab.is_visible("Pair them for Rota")
+  })
+}
+
+test "a suggestion isn't accepted once its learner has taken back their tick" {
+  play(() => {
+    team = SampleTeam()
+    tab = team.lead.open_tab("/cover")
+    tab.set_network(:late_request(2s))
+    tab.click("Pair them for Backups")
+    team.bo.client.send(Server.skills.ask_to_learn(team.backups, false))
+    expect becomes_true(10s, () => tab.is_visible("Bo isn't asking to learn this duty."))
+    expect becomes_true(10s, () => weak_spots(tab)[2].ends_with("| Cy | Ann"))
+    expect team.lead.send(Server.training.list()).is_empty()
   })
 }

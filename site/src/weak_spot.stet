@@ -1,7 +1,9 @@
 // The card for one weak spot: who covers it now, and who could be trained.
+import icons { Icon }
 import ../../src/cover { Rating }
 import ../../src/report { Finding }
 import ../../src/suggest { Suggestion }
+import ../../src/training
 import ./marks { PersonTag, Seats, StatusBadge }
 import ./wording
 
@@ -20,8 +22,14 @@ pub view WeakSpot(finding: Finding) {
     <p class="situation">
       <span class="muted">"{@duty.details.cadence.label} · "</span>{situation(finding)}
     </p>
+    for it in finding.trainings key it.learner.id {
+      <p class="under-way">
+        <Icon name={icons.graduation_cap}/>
+        "{it.learner.name} is learning it from {it.teacher.name}."
+      </p>
+    }
     if finding.suggestion is some(suggestion) {
-      <SuggestedPair suggestion={suggestion} absent={finding.absent}/>
+      <SuggestedPair suggestion={suggestion} finding={finding}/>
     }
     if not @unasked.is_empty() {
       <p class="muted closest">
@@ -41,16 +49,14 @@ fn situation(finding: Finding) -> Text {
   }
 }
 
-view SuggestedPair(suggestion: Suggestion, absent: List<Rating>) {
+view SuggestedPair(suggestion: Suggestion, finding: Finding) {
   <div class="pair">
     <div class="learner">
       <small>"Suggested learner"</small>
       if suggestion.learner is some(learner) {
-        <PersonTag name={learner.name} note={starting_point(learner)}/>
+        <PersonTag name={learner.name} note={learner.answer.level?.label else "Not rated"}/>
       } else {
-        <p>
-          {nobody("has asked to learn it", absent.filter(it => it.answer.is_willing_learner()))}
-        </p>
+        <p>{why_no_learner(finding)}</p>
       }
     </div>
     <div class="teacher">
@@ -58,19 +64,37 @@ view SuggestedPair(suggestion: Suggestion, absent: List<Rating>) {
       if suggestion.teacher is some(teacher) {
         <PersonTag name={teacher.name} note="Able to teach"/>
       } else {
-        <p>{nobody("can teach it", absent.filter(it => it.answer.can_teach()))}</p>
+        <p>
+          "Nobody can teach it{apart_from(finding.absent.filter(it => it.answer.can_teach()))}."
+        </p>
       }
     </div>
+    <span class="accept">
+      if suggestion.learner is some(learner)
+          and suggestion.teacher is some(teacher)
+          and not finding.trainings.any(it => it.learner.id == learner.person_id) {
+        duty = finding.cover.duty
+        <button
+          class="primary"
+          aria-label="Pair them for {duty.details.name}"
+          on.click={await Server.training.start(duty.id, learner.person_id, teacher.person_id)}
+        >
+          "Pair them"
+        </button>
+      }
+    </span>
   </div>
 }
 
-fn starting_point(learner: Rating) -> Text { learner.answer.level?.label else "Not rated" }
+fn why_no_learner(finding: Finding) -> Text {
+  paired = finding.trainings.map(it => it.learner.id)
+  absent =
+    finding.absent.filter(it => it.answer.is_willing_learner() and not paired.has(it.person_id))
+  nobody = if paired.is_empty() { "Nobody" } else { "Nobody else" }
+  "{nobody} has asked to learn it{apart_from(absent)}."
+}
 
 // If the right person is only away, the lead could still arrange something before they go.
-fn nobody(who: Str, absent: [Rating]) -> Text {
-  if absent.is_empty() {
-    "Nobody {who}."
-  } else {
-    "Nobody {who} but {wording.names(absent)}, who would be away."
-  }
+fn apart_from(absent: [Rating]) -> Text {
+  if absent.is_empty() { "" } else { " but {wording.names(absent)}, who would be away" }
 }

@@ -25,3 +25,8 @@ pub fn Answer.can_teach(self) -> Bool { @level is some(:teach) }
 // A tick is kept once they can cover the duty, so that a slip of the hand can be taken back, but
 // it no longer means anything.
 pub fn Answer.is_willing_learner(self) -> Bool { @wants_to_learn and not @can_cover() }
+
+pub fn Answer.described(self) -> Text {
+  rating = @level?.label else "Not rated"
+  if @is_willing_learner() { "{rating} (wants to learn)" } else { rating }
+}

@@ -76,6 +76,7 @@ fn set_up_users(name: Str) -> Customer {
     staff: [copy admin, copy clerk],  // They may see every user's data.
     staff_only: [
       "/_calls/people/*",
+      "/_calls/grid/* /skills.csv",
       "/_calls/report/*",
       "/_calls/training/* except /_calls/training/mine",
       "/_calls/duties/* except /_calls/duties/list /_calls/duties/one",

@@ -1,9 +1,11 @@
 // The server's routes.
 import server/backend
 import server/http
+import server/verbs { Verbs }
 import ./account
 import ./account_mail
 import ./duties
+import ./grid
 import ./people
 import ./report
 import ./reset
@@ -22,11 +24,13 @@ pub fn config() -> http.Config {
 pub fn add(edit router: backend.Router) {
   account.add_routes(edit router)
   duties.add_routes(edit router)
+  grid.add_routes(edit router)
   people.add_routes(edit router)
   report.add_routes(edit router)
   reset.add_routes(edit router)
   skills.add_routes(edit router)
   training.add_routes(edit router)
+  router.read("GET /skills.csv", grid.download)
   backend.add_sign_out(edit router, database)
   router.background(() => account_mail.send_codes(database))
   router.background(() => account_mail.send_links(database))

@@ -9,6 +9,7 @@ import ./account_screen
 import ./cover_screen
 import ./duties_screen
 import ./duty_screen
+import ./grid_screen
 import ./people_screen
 import ./reset_screens
 import ./skills_screen

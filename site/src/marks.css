@@ -11,6 +11,7 @@
 .level-mark.with_help { background: linear-gradient(to right, currentColor 50%, transparent 50%) }
 .level-mark.alone, .level-mark.teach { color: var(--able); background: currentColor }
 .level-mark.teach { outline: 2px solid; outline-offset: 2px; scale: 0.8 }
+.learn-mark { display: inline-flex; color: var(--primary-text) }
 
 .seats { display: inline-flex; align-items: center; gap: 3px; vertical-align: middle; white-space: nowrap }
 .seats i { width: 0.625rem; height: 1rem; border-radius: 3px; print-color-adjust: exact }

@@ -1,5 +1,6 @@
 // The small drawings that several screens use. Each has words beside it, or a label.
 import avatar { Avatar }
+import icons { Icon }
 import ../../share/answer { Level }
 import ../../share/status { Status }
 
@@ -7,6 +8,8 @@ import ../../share/status { Status }
 pub view LevelMark(level: Level) {
   <span class="level-mark {level.name}" aria-hidden="true"></span>
 }
+
+pub view LearnMark() { <span class="learn-mark"><Icon name={icons.hand}/></span> }
 
 pub view StatusBadge(status: Status) { <span class="badge {status.tone}">{status.label}</span> }
 

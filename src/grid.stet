@@ -1,0 +1,52 @@
+// Everyone's answer for every duty, for a lead to look over or take away.
+import csv
+import server/backend { Staff, User }
+import server/http { Request }
+import server/sheets
+import ./access
+import ./access { Teammate }
+import ./cover { Rating }
+import ./duties { DutyCover }
+import ./state { database, State }
+
+// A row's `ratings` are in the same order as the grid's `people`.
+pub data GridRow { cover: DutyCover, ratings: List<Rating> }
+pub data Grid { people: List<Teammate>, rows: List<GridRow> }
+
+fn Grid.new(db: State, user: User) -> Grid {
+  people = access.team(db)
+  rows = access.duties(db).map(duty => {
+    ratings = access.ratings(db, user, people, duty.id)
+    GridRow { cover: DutyCover(duty, ratings), ratings }
+  })
+
+  Grid { people, rows }
+}
+
+export query whole(lead: Staff, db: State) -> Grid { Grid(db, User.of_staff(lead)) }
+
+pub fn download(lead: Staff, request: Request) -> http.Response {
+  database.read(
+    request,
+    db => sheets.download("skills.csv", as_sheet(Grid(db, User.of_staff(lead)))),
+  )
+}
+
+fn as_sheet(grid: Grid) -> csv.Writer {
+  var sheet = csv.Writer.for_people(',')
+  headings: List<Text> = ["Duty", "How often", "Needs", "Has", "Status"]
+  sheet.write_row(headings + grid.people.map(it => it.name))
+  for row in grid.rows {
+    details = row.cover.duty.details
+    about: List<Text> = [
+      details.name,
+      details.cadence.label,
+      "{details.needed}",
+      "{row.cover.covering.size}",
+      row.cover.status.label,
+    ]
+    sheet.write_row(about + row.ratings.map(it => it.answer.described()))
+  }
+
+  sheet
+}

@@ -12,6 +12,12 @@ a.title:hover { text-decoration: underline }
 .description { white-space: pre-line }
 td.wrap { padding-block: 0.625rem }
 .field-pair { display: grid; grid-template-columns: 1fr 1fr; gap: 1rem; align-items: start }
+.account { align-items: center }
+.with-aside { display: grid; grid-template-columns: minmax(0, 1fr); gap: 2.5rem; align-items: start }
+
+@media (width >= 70rem) {
+  .with-aside { grid-template-columns: minmax(0, 1fr) 18rem }
+}
 
 .sign-in { width: 100%; max-width: 24rem; margin-inline: auto }
 .signed-out { visibility: hidden }

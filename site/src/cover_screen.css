@@ -1,11 +1,5 @@
 .stats { margin-top: 2rem }
-.report { display: grid; grid-template-columns: minmax(0, 1fr); gap: 2.5rem; align-items: start }
-.report > section { display: grid; grid-template-columns: minmax(0, 1fr); gap: 0.75rem }
-
-@media (width >= 70rem) {
-  .report { grid-template-columns: minmax(0, 1fr) 18rem }
-}
-
+.with-aside > section { display: grid; grid-template-columns: minmax(0, 1fr); gap: 0.75rem }
 .asides { --gap: 2rem }
 
 .steps { display: grid; grid-template-columns: repeat(auto-fit, minmax(14rem, 1fr)); gap: 1rem; padding: 0 }

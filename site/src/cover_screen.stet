@@ -20,7 +20,7 @@ view CoverScreen(edit away: Text = "") at "/cover" in Shell {
   } else {
     <Absences found={@found} away={ids_in(@away)} on.change={@away = value.join(",")}/>
     <Totals findings={@found.findings}/>
-    <div class="report">
+    <div class="with-aside">
       <WeakSpots findings={@found.findings.filter(it => it.cover.status.is_weak)}/>
       <div class="stack asides">
         <KeyPeople people={@found.people}/>

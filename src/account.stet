@@ -1,5 +1,6 @@
 // Joining, signing in, and a user's own account.
-import calls
+import calls { Edit }
+import unicode
 import server/backend { Password, Session, User }
 import ../share/joining { anyone_may_join }
 import ./access
@@ -11,7 +12,26 @@ pub type UserName = state.UserName
 
 pub fn name_of(db: State, user_id: Str) -> Text { db.names.get(user_id) else "" }
 
-export query my_name(user: User, db: State) -> Text { name_of(db, user.id) }
+fn own_name(db: State, user: User) -> UserName {
+  db.names.get(user.id) else panic("every account has a name")
+}
+
+export query my_name(user: User, db: State) -> UserName { own_name(db, user) }
+
+export mutation rename(user: User, edit db: State, change: Edit<UserName>) -> UserName {
+  name = change.over(own_name(db, user))
+  check_name_is_free(db, name, user.id)
+  db.names.put(user.id, name)
+  name
+}
+
+// The screens show people only by name, so a lead couldn't tell two Sams apart.
+pub fn check_name_is_free(db: State, name: Str, own_id: Str) {
+  wanted = unicode.name_key(name)
+  if access.team(db).any(it => it.id != own_id and unicode.name_key(it.name) == wanted) {
+    fail calls.invalid("Someone in the team already has that name. Add a surname or an initial.")
+  }
+}
 
 export query is_lead(user: User) -> Bool { access.is_lead(user) }
 export query is_admin(user: User) -> Bool { user.role >= Role.admin.rank() }

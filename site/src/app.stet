@@ -14,7 +14,7 @@ import ./people_screen
 import ./reset_screens
 import ./skills_screen
 import ./training_screen
-import ./sign_in { SignInForm }
+import ./welcome { Welcome }
 
 // The page's settings, which an ordinary app leaves as they are.
 const config = site.Config {}
@@ -32,7 +32,7 @@ view Home() at "/" in Shell {
 view ErrorPage(error: CallError) at else in Entrance {
   // If a session has just ended, the layout is already offering a sign-in.
   if error.kind is :signed_out and not Server.session_ended {
-    <SignInForm/>
+    <Welcome/>
   } else {
     <h1>{error.message}</h1>
     <a href="/">"Go to the start"</a>

@@ -1,6 +1,6 @@
 // These read the Cover screen back, against answers worked out by hand from sample_team.tests.
 import test_tabs { BrowserTab, css }
-import server/scenarios { becomes_true }
+import server/scenarios { becomes_true, wait }
 import ./account { joined, signed_in }
 import ./duties { add_duty, retire_duty }
 import ./main { play }
@@ -128,6 +128,18 @@ test "a trial lasts through a reload, but is only in its own tab" {
       == ["With Di away", "No new weak spots, and none gets worse.", "Uncovered either way: Tax"]
     tab.click("Bring everyone back")
     expect tab.address() == "/cover" and effects(tab).is_empty()
+  })
+}
+
+test "two people who are picked quickly on a slow network are both away" {
+  play(() => {
+    tab = SampleTeam().lead.open_tab("/cover")
+    tab.set_network(:late_request(3s), only: "report/without")
+    tab.click("Ann is away")
+    tab.click("Bo is away")
+    expect tab.count(css("[aria-pressed=true]")) == 2
+    wait(10s)  // The first reply arrives last, and mustn't replace the second.
+    expect effects(tab).first() == "With Ann and Bo away"
   })
 }
 

@@ -38,7 +38,7 @@ fn columns() -> List<data_table.Column> {
   [
     data_table.column("name", "Duty", cell_class: "wrap"),
     data_table.column("cadence", "How often", options: cadences),
-    data_table.column("people", "Who can do it", sortable: false, cell_class: "wrap"),
+    data_table.column("people", "Who can do it", sortable: false, cell_class: "wrap wide-only"),
     data_table.column("count", "Cover", searchable: false),
     data_table.column("status", "Status", options: statuses, cell_class: "card-top"),
   ]

@@ -39,10 +39,10 @@ TableRow is fields.Fields
 // A person's column has their id as its field.
 fn columns(people: [Teammate]) -> List<data_table.Column> {
   about: List<data_table.Column> = [
-    data_table.column("name", "Duty", cell_class: "wrap"),
-    data_table.column("status", "Status"),
+    data_table.column("name", "Duty", width: 170, cell_class: "wrap"),
+    data_table.column("status", "Status", width: 124),
   ]
-  about + people.map(it => data_table.column(it.id, it.name, has_data: false))
+  about + people.map(it => data_table.column(it.id, it.name, width: 80, has_data: false))
 }
 
 view GridTable(whole: Grid) {

@@ -42,8 +42,9 @@ pub view Shell(children: view()) in Layout {
         }
       </nav>
       <div class="row signed-in">
-        <Avatar name={@name}/>
-        <a href="/account">{@name}</a>
+        <a class="row title" href="/account" aria-label="Your account, {@name}">
+          <Avatar name={@name}/><span class="wide-only">{@name}</span>
+        </a>
         <button
           class="ghost icon end"
           aria-label="Sign out"
@@ -72,7 +73,7 @@ pub view Entrance(children: view()) in Layout {
   <main class="flow narrow entrance"><Brand/> children()</main>
 }
 
-view Brand() {
+pub view Brand() {
   <a class="brand" href="/"><Icon name={icons.umbrella}/>"Who Could Cover It"</a>
 }
 

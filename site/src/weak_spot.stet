@@ -75,7 +75,7 @@ view SuggestedPair(suggestion: Suggestion, finding: Finding) {
           and not finding.trainings.any(it => it.learner.id == learner.person_id) {
         duty = finding.cover.duty
         <button
-          class="primary"
+          class="primary small"
           aria-label="Pair them for {duty.details.name}"
           on.click={await Server.training.start(duty.id, learner.person_id, teacher.person_id)}
         >

@@ -76,3 +76,17 @@ test "an invitation that's withdrawn leaves the team, and its link stops working
     expect anonymous().send(Server.reset.set_password(code, "a-password")) fails _
   })
 }
+
+test "inviting someone again doesn't rename a teammate, or bring back one who was disabled"
+    with scenarios {
+  play(() => {
+    (admin, _) = (signed_in("admin"), invited("ann"))
+    expect admin.send(Server.people.invite("amy", "ann@example.com", :member)) fails _
+    admin.send(Server.people.invite("bo", "bo@example.com", :member))
+    admin.send(Server.people.set_disabled(id_of(admin, "bo"), true))
+    _ = admin.post_call(Server.people.invite("bo", "bo@example.com", :member))
+    enabled = admin.send(Server.people.list()).filter(it => not it.is_disabled)
+    expect enabled.map(it => it.name) == ["Admin", "ann"]
+    expect admin.send(Server.grid.whole()).people.map(it => it.name) == ["Admin", "ann"]
+  })
+}

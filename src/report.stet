@@ -1,7 +1,7 @@
 // The lead's report on the team's weak spots, with any set of people away.
 import server/backend { Staff, User }
 import ./access
-import ./access { Duty, Teammate }
+import ./access { Teammate }
 import ./cover { Rating }
 import ./duties { DutyCover }
 import ./state { State }
@@ -80,6 +80,12 @@ fn next_suggestion(
 
   claim if result is some(pair) and pair.teacher is some(it) {
     duty.ratings.has(it) and it.answer.level is some(:teach) and not away.has(it.person_id)
+  }
+
+  // With nobody in training, exactly the weak spots get a suggestion.
+  claim if trainings.is_empty() {
+    (result is not none)
+      == cover.status_of(duty.cover.covering.size, duty.cover.duty.details.needed).is_weak
   }
 
   // A pairing is no help while either of its people is away.

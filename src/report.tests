@@ -8,6 +8,7 @@ import ./sample_team { SampleTeam }
 import ./skills
 import ./state { DutyDetails }
 import ./training { pair_up }
+import ./people
 
 with scenarios, test_tabs
 
@@ -75,6 +76,18 @@ test "a new lead is told how to begin, and a member can't see the report" {
     ann = joined("ann")
     expect ann.open_tab("/").texts(css("nav a")) == ["My skills", "Duties"]
     expect ann.send(Server.report.without([])) fails e and e.kind is :forbidden
+  })
+}
+
+test "a lead who is demoted loses the report that's open on their screen" {
+  play(() => {
+    team = SampleTeam()
+    team.lead.send(Server.people.set_role(team.ann.id, :lead))
+    tab = team.ann.client.open_tab("/cover")
+    expect weak_spots(tab).size == 3
+    team.lead.send(Server.people.set_role(team.ann.id, :member))
+    expect becomes_true(1m, () => tab.is_visible("You don't have permission to do that."))
+    expect weak_spots(tab).is_empty()
   })
 }
 

@@ -51,6 +51,14 @@ test "the totals and the lists beside the weak spots are right" {
   })
 }
 
+test "the person on whom most duties rest is listed first" {
+  play(() => {
+    team = SampleTeam()
+    team.lead.send(Server.skills.rate(team.tax, :alone))
+    expect team.lead.open_tab("/cover").texts(css(".key-people strong")) == ["Ann", "Admin"]
+  })
+}
+
 test "suggestions are shared out among equals, and the more frequent duty chooses first" {
   play(() => {
     team = SampleTeam()
@@ -127,6 +135,21 @@ test "a lead sees what one absence would leave uncovered, and then a second" {
   })
 }
 
+test "someone who is away isn't called close, and a volunteer who is away is only mentioned" {
+  play(() => {
+    team = SampleTeam()
+    tab = team.lead.open_tab("/cover?away={team.bo.id},{team.di.id}")
+    only_cy = "Cy can do it with help, but hasn't asked to learn it."
+    expect tab.texts(css(".weak-spot :is(h3, .closest)"))
+      == ["Tax", "Invoices", only_cy, "Payroll", only_cy, "Backups"]
+    expect tab.texts(css(".learner p")) == [
+      "Nobody has asked to learn it.",
+      "Nobody has asked to learn it.",
+      "Nobody has asked to learn it but Bo and Di, who would be away.",
+    ]
+  })
+}
+
 test "a trial lasts through a reload, but is only in its own tab" {
   play(() => {
     lead = SampleTeam().lead
@@ -193,6 +216,26 @@ test "learners are suggested until there are enough, or none is left" {
     expect weak_spots(tab)[1] == "Audit | Short-handed | Has 1, needs 4 | Cy | Ann"
     tab.click("Pair them for Audit")
     expect weak_spots(tab)[1].ends_with("| Nobody else has asked to learn it. | Ann")
+  })
+}
+
+test "a teacher who already has a learner is passed over for one who hasn't" {
+  play(() => {
+    team = SampleTeam()
+    audit = add_duty(team.lead, "Audit", 3)
+    for teacher in [team.bo, team.cy] { teacher.says(audit, :teach) }
+    pair_up(team, team.rota, team.di, team.bo)
+    expect weak_spots(team.lead.open_tab("/cover"))[1]
+      == "Audit | Short-handed | Has 2, needs 3 | Nobody has asked to learn it. | Cy"
+  })
+}
+
+test "if a learner is away, another is suggested" {
+  play(() => {
+    team = SampleTeam()
+    pair_up(team, team.backups, team.bo, team.ann)
+    tab = team.lead.open_tab("/cover?away={team.bo.id}")
+    expect weak_spots(tab).last() == "Backups | Rests on one | Has 1, needs 1 | Cy | Ann"
   })
 }
 

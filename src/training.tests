@@ -33,6 +33,7 @@ test "a pairing is seen by the leads and its two people, and outlasts a restart"
     expect seen_by(team.lead) == ["Payroll: Bo from Ann, under_way"]
     expect own(team.ann) == seen_by(team.lead) and own(team.bo) == seen_by(team.lead)
     expect own(team.cy).is_empty()
+    expect team.lead.send(Server.training.mine()) == OwnTraining { learning: [], teaching: [] }
     expect team.cy.client.send(Server.duties.one(team.payroll)).trainings.is_empty()
   })
 }

@@ -8,6 +8,7 @@ The brief is silent on these, and each has the answer that the app gives today.
 - **Is a duty weak if it needs one person and has exactly one?** Yes, since it rests on that person. One that needs two and has two is "just enough", and isn't a weak spot.
 - **Who sees a rating?** The whole team sees who can do a duty alone or teach it. Lower ratings, and what someone would like to learn, are between that person and the leads, so that it's easy to be honest.
 - **Can someone who is away be the suggested learner?** No. Both people in a suggestion are present.
+- **Does a tick count if there's no rating beside it?** Yes. They've asked to learn, and are ranked like someone who is unfamiliar.
 
 ## Rules that always hold
 
@@ -33,8 +34,18 @@ The brief is silent on these, and each has the answer that the app gives today.
 - Nobody is suggested as a learner, or paired as one, unless they've asked to learn that duty and can't yet do it alone.
 - Nobody is suggested as a teacher, or paired as one, unless they say that they can teach that duty.
 - Nobody who is away is suggested.
-- A weak spot gets a learner whenever a willing one is present, and a teacher whenever one is present.
+- A weak spot gets a learner whenever a willing one is present, and a teacher whenever one is present, until enough people are learning it for it to stop being weak.
 - Only a lead pairs people, or removes a pairing.
 
 ## Other rules that a user would notice
-None yet.
+- Weak spots are listed as uncovered, then short-handed, then resting on one. Within each, the more frequent duty comes first, and then they go by name.
+- The suggested learner is one who can do it with help, if there is one. Among equal learners or teachers, it's whoever is in the fewest pairings and earlier suggestions, and then the first by name.
+- Someone who can do a weak duty with help, but hasn't asked to learn it, is mentioned to the lead and never suggested.
+- A trial of absences is kept only in the page's address. During one, a pairing doesn't count if either of its people is away.
+- A rating can be taken back. A tick is ignored while its owner can do the duty alone, and comes back if they lower their rating.
+- A learner has one teacher for a duty at a time. To change the teacher of a pairing that's under way, remove it first.
+- A pairing's stage follows from its people's current answers, so one that has stopped goes on again if they change them back. It stays in the leads' list until one of them removes it. Nobody is mailed about a pairing.
+- A duty is retired and never deleted, and comes back with its ratings and pairings. Editing a duty keeps its ratings.
+- No two duties share a name, whatever its case, even if one is retired. A name has up to 80 characters and a description up to 600, and a duty needs up to 99 people.
+- Nobody can take, or be invited under, the name of a current teammate.
+- Someone who has been invited is listed in the team at once, with nothing rated. Someone who is enabled again gets their ratings back.

@@ -65,6 +65,14 @@ pub fn answer_of(db: State, user: User, duty_id: Str, person_id: Str) -> Answer 
     not result.wants_to_learn and result.level is none | some(:alone | :teach)
   }
 
+  // What isn't hidden is what the person saved.
+  spec saved = db.saved_answer(duty_id, person_id)
+  claim if user.role >= Role.lead.rank() or user.id == person_id { result == saved }
+  claim if saved.level is some(:alone | :teach) { result.level == saved.level }
+
+  // Nobody is shown with a rating that they didn't give.
+  claim result.level is none or result.level == saved.level
+
   whole = db.whole_answer(duty_id, person_id)
   if is_lead(user) or user.id == person_id { return whole }
   if whole.can_cover() { Answer { level: whole.level } } else { Answer {} }

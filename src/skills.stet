@@ -16,8 +16,20 @@ export query mine(user: User, db: State) -> List<Skill> {
     .map(cover => Skill { answer: access.answer_of(db, user, cover.duty.id, user.id), cover })
 }
 
-// A `level` of none takes the rating back.
+// A `level` of none takes the rating back. The server always makes `tx` for `user`, but a proof
+// doesn't know that, so the claims of both mutations have to suppose it.
 export mutation rate(user: User, edit db: State, edit tx: Tx, duty_id: Text, level: Level?) {
+  claim succeeds == (old db).is_current_duty(duty_id)
+  claim if succeeds and tx.user_id == user.id {
+    db.saved_answer(duty_id, user.id) == Answer { ..(old db).saved_answer(duty_id, user.id), level }
+  }
+
+  claim every other: Text {
+    if other != duty_id {
+      db.saved_answer(other, user.id) == (old db).saved_answer(other, user.id)
+    }
+  }
+
   saved = own_answer(db, user, duty_id)
   save(edit db, tx, duty_id, Answer { ..saved, level })
 }
@@ -29,6 +41,20 @@ export mutation ask_to_learn(
   duty_id: Text,
   wants_to_learn: Bool,
 ) {
+  spec earlier = (old db).saved_answer(duty_id, user.id)
+  claim succeeds
+    == ((old db).is_current_duty(duty_id)
+      and not (wants_to_learn and earlier.level is some(:alone | :teach)))
+  claim if succeeds and tx.user_id == user.id {
+    db.saved_answer(duty_id, user.id) == Answer { ..earlier, wants_to_learn }
+  }
+
+  claim every other: Text {
+    if other != duty_id {
+      db.saved_answer(other, user.id) == (old db).saved_answer(other, user.id)
+    }
+  }
+
   saved = own_answer(db, user, duty_id)
   if wants_to_learn and saved.can_cover() {
     fail calls.invalid("You've said that you can already do this one alone.")

@@ -59,9 +59,21 @@ pub type State {
 
 pub State is store.Tables
 
+pub spec fn State.is_current_duty(self, id: Str) -> Bool {
+  @duties.row(id) is some(duty) and not duty.is_retired
+}
+
+// What a person last saved for a duty. The claims about what's shown are all in terms of this.
+pub spec fn State.saved_answer(self, duty_id: Str, person_id: Str) -> Answer {
+  stored = @answers.row((duty_id, person_id))
+    else return Answer { level: none, wants_to_learn: false }
+  stored.read(private_rows.read_as(person_id)) else Answer { level: none, wants_to_learn: false }
+}
+
 // Returns all of a person's answer. A claim in main.stet limits who may call this, so a query has
 // to go through access.stet.
 pub fn State.whole_answer(self, duty_id: Str, person_id: Str) -> Answer {
+  claim result == @saved_answer(duty_id, person_id)
   claim if not @answers.has((duty_id, person_id)) {
     result.level is none and not result.wants_to_learn
   }

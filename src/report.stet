@@ -88,6 +88,18 @@ fn next_suggestion(
       == cover.status_of(duty.cover.covering.size, duty.cover.duty.details.needed).is_weak
   }
 
+  // Otherwise a duty gets one if it would still be weak once its learners could do it.
+  spec helpful = trainings.filter(it => not away.has(it.learner.id) and not away.has(it.teacher.id))
+  spec able_soon = duty.cover.covering.size + helpful.size
+  claim (result is not none) == (able_soon < duty.cover.duty.details.needed or able_soon < 2)
+
+  // It has a learner and a teacher if there's one who is present, and isn't learning it already.
+  spec unavailable = away + helpful.map(it => it.learner.id)
+  claim if result is some(pair) {
+    suggest.is_right_learner(pair.learner, duty.ratings, unavailable)
+      and suggest.is_right_teacher(pair.teacher, duty.ratings, unavailable)
+  }
+
   // A pairing is no help while either of its people is away.
   going_on = trainings.filter(it => not away.has(it.learner.id) and not away.has(it.teacher.id))
   wanted = cover.people_wanted(duty.cover.covering.size, duty.cover.duty.details.needed)

@@ -9,6 +9,9 @@ pub type Workload = Map<Text, Int>
 pub data Suggestion { learner: Rating?, teacher: Rating? }
 
 pub fn pair(ratings: [Rating], unavailable: [Text], workload: Workload) -> Suggestion {
+  claim is_right_learner(result.learner, ratings, unavailable)
+  claim is_right_teacher(result.teacher, ratings, unavailable)
+
   // Nobody is sent to learn what they already know, or to learn it from someone who doesn't.
   claim if result.learner is some(it) { it.answer.level is not some(:alone | :teach) }
   claim if result.teacher is some(it) { it.answer.level is some(:teach) }
@@ -33,15 +36,21 @@ spec fn is_closer(a: Level?, b: Level?) -> Bool {
   (a, b) is (some(:with_help), none | some(:unfamiliar))
 }
 
-fn best_learner(ratings: [Rating], unavailable: [Text], workload: Workload) -> Rating? {
-  claim if result is some(chosen) { ratings.has(chosen) and may_learn(chosen, unavailable) }
-
-  // Somebody is chosen if anyone could be, and nobody who could be is closer.
-  claim every other in ratings {
-    if may_learn(other, unavailable) {
-      result is some(chosen) and not is_closer(other.answer.level, chosen.answer.level)
-    }
+// Somebody is chosen if anyone could be, and nobody who could be is closer.
+pub spec fn is_right_learner(choice: Rating?, ratings: [Rating], unavailable: [Text]) -> Bool {
+  chosen = choice else return every it in ratings { not may_learn(it, unavailable) }
+  ratings.has(chosen) and may_learn(chosen, unavailable) and every other in ratings {
+    if may_learn(other, unavailable) { not is_closer(other.answer.level, chosen.answer.level) }
   }
+}
+
+pub spec fn is_right_teacher(choice: Rating?, ratings: [Rating], unavailable: [Text]) -> Bool {
+  chosen = choice else return every it in ratings { not may_teach(it, unavailable) }
+  ratings.has(chosen) and may_teach(chosen, unavailable)
+}
+
+fn best_learner(ratings: [Rating], unavailable: [Text], workload: Workload) -> Rating? {
+  claim is_right_learner(result, ratings, unavailable)
 
   willing =
     ratings.filter(it => it.answer.is_willing_learner() and not unavailable.has(it.person_id))
@@ -56,10 +65,7 @@ table steps_to_go(level: Level?) -> Int {
 }
 
 fn best_teacher(ratings: [Rating], unavailable: [Text], workload: Workload) -> Rating? {
-  claim if result is some(chosen) { ratings.has(chosen) and may_teach(chosen, unavailable) }
-  claim every other in ratings {
-    if may_teach(other, unavailable) { result is not none }
-  }
+  claim is_right_teacher(result, ratings, unavailable)
 
   able = ratings.filter(it => it.answer.can_teach() and not unavailable.has(it.person_id))
   able.min_by(it => workload.get(it.person_id) else 0)

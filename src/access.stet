@@ -89,17 +89,52 @@ pub fn ratings(db: State, user: User, teammates: [Teammate], duty_id: Str) -> Li
 
 // ## Pairings
 
+pub data ShownPairing { learner_id: Text, pairing: Pairing, stage: Stage }
+
 // A pairing gives away a wish to learn, so a member sees only their own, and only while it's under
 // way.
-pub fn pairing_of(db: State, user: User, duty_id: Str, learner_id: Str) -> (Pairing, Stage)? {
+pub spec fn may_see_pairing(db: State, user: User, duty_id: Str, learner_id: Str) -> Bool {
+  pairing = db.saved_pairing(duty_id, learner_id) else return false
+  user.role >= Role.lead.rank()
+    or (db.is_under_way(duty_id, learner_id)
+      and (user.id == learner_id or user.id == pairing.teacher_id))
+}
+
+pub spec fn ShownPairing.is_as_saved(self, db: State, duty_id: Str) -> Bool {
+  db.saved_pairing(duty_id, @learner_id) == some(@pairing)
+    and (@stage is :under_way) == db.is_under_way(duty_id, @learner_id)
+}
+
+pub fn pairing_of(db: State, user: User, duty_id: Str, learner_id: Str) -> ShownPairing? {
   claim if user.role < Role.lead.rank() and result is some(shown) {
-    shown.1 is :under_way and (user.id == learner_id or user.id == shown.0.teacher_id)
+    shown.stage is :under_way and (user.id == learner_id or user.id == shown.pairing.teacher_id)
   }
 
-  pairing = try db.pairings.get((duty_id, learner_id))
+  claim (result is not none) == may_see_pairing(db, user, duty_id, learner_id)
+  claim if result is some(shown) {
+    shown.learner_id == learner_id and shown.is_as_saved(db, duty_id)
+  }
+
+  pairing = try db.pairing(duty_id, learner_id)
   current = stage_of(db, duty_id, learner_id, pairing.teacher_id)
   is_own = user.id == learner_id or user.id == pairing.teacher_id
-  if is_lead(user) or (is_own and current is :under_way) { (pairing, current) } else { none }
+  if not is_lead(user) and not (is_own and current is :under_way) { return none }
+  ShownPairing { learner_id, pairing, stage: current }
+}
+
+// Those of a duty's pairings that `user` may see.
+pub fn pairings_of(db: State, user: User, duty_id: Str) -> List<ShownPairing> {
+  claim every it in result {
+    may_see_pairing(db, user, duty_id, it.learner_id) and it.is_as_saved(db, duty_id)
+  }
+
+  claim every id: Text {
+    if may_see_pairing(db, user, duty_id, id) { result.any(it => it.learner_id == id) }
+  }
+
+  claim result.all_distinct(it => it.learner_id)
+
+  db.paired_learners(duty_id).filter_map(id => pairing_of(db, user, duty_id, id))
 }
 
 fn stage_of(db: State, duty_id: Str, learner_id: Str, teacher_id: Str) -> Stage {

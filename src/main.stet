@@ -25,6 +25,10 @@ claim never uses private_rows.read_as except [
   state.State.rules,
 ]
 
+// Only these can find a pairing, and each has a claim about who is given it.
+claim never uses state.State.pairing except [access.pairing_of]
+claim never uses state.State.paired_learners except [access.pairings_of]
+
 fn main() {
   system.private_file_modes()  // so that this machine's other users can't read what it saves
   host = settings.host("HOST") else "127.0.0.1"

@@ -2,7 +2,6 @@
 // id, so each can only act for whoever calls it.
 import calls
 import server/backend { Tx, User }
-import server/private_rows { Private }
 import ../share/answer { Answer, Level }
 import ./access
 import ./duties { DutyCover }
@@ -31,7 +30,7 @@ export mutation rate(user: User, edit db: State, edit tx: Tx, duty_id: Text, lev
   }
 
   saved = own_answer(db, user, duty_id)
-  save(edit db, tx, duty_id, Answer { ..saved, level })
+  db.save_answer(duty_id, tx.user_id, Answer { ..saved, level })
 }
 
 export mutation ask_to_learn(
@@ -60,13 +59,9 @@ export mutation ask_to_learn(
     fail calls.invalid("You've said that you can already do this one alone.")
   }
 
-  save(edit db, tx, duty_id, Answer { ..saved, wants_to_learn })
+  db.save_answer(duty_id, tx.user_id, Answer { ..saved, wants_to_learn })
 }
 
 fn own_answer(db: State, user: User, duty_id: Str) -> Answer {
   access.answer_of(db, user, access.duty(db, duty_id).id, user.id)
-}
-
-fn save(edit db: State, tx: Tx, duty_id: Str, given: Answer) {
-  db.answers.put((duty_id, tx.user_id), Private(tx.user_id, given))
 }

@@ -50,11 +50,14 @@ pub type State {
 
   pub duties: store.Table<Text, SavedDuty, store.InMemory, DutyIndexes> = store.Table(),  // by id
 
-  // By the ids of the duty and the person. main.stet lists the code that may look inside one.
-  pub answers: store.Table<(Text, Text), Private<Answer>> = store.Table(),
+  // The next two are private, since even a key shows that someone has answered or asked to learn.
+  // main.stet lists the code that may call the methods that read them.
+
+  // By the ids of the duty and the person.
+  answers: store.Table<(Text, Text), Private<Answer>> = store.Table(),
 
   // By the ids of the duty and the learner.
-  pub pairings: store.Table<(Text, Text), Pairing> = store.Table(),
+  pairings: store.Table<(Text, Text), Pairing> = store.Table(),
 }
 
 pub State is store.Tables
@@ -80,6 +83,43 @@ pub fn State.whole_answer(self, duty_id: Str, person_id: Str) -> Answer {
 
   stored = @answers.get((duty_id, person_id)) else return Answer {}
   stored.read(private_rows.read_as(person_id)) else panic("an answer is under its owner's id")
+}
+
+pub fn State.save_answer(edit self, duty_id: Str, person_id: Str, given: Answer) {
+  @answers.put((duty_id, person_id), Private(person_id, given))
+}
+
+pub spec fn State.saved_pairing(self, duty_id: Str, learner_id: Str) -> Pairing? {
+  @pairings.row((duty_id, learner_id))
+}
+
+// Neither person has left, the learner still wants to learn it, and the teacher can still teach it.
+pub spec fn State.is_under_way(self, duty_id: Str, learner_id: Str) -> Bool {
+  pairing = @saved_pairing(duty_id, learner_id) else return false
+  @departures.row(learner_id) is none
+    and @departures.row(pairing.teacher_id) is none
+    and @saved_answer(duty_id, learner_id)
+      is Answer { level: none | some(:unfamiliar | :with_help), wants_to_learn: true }
+    and @saved_answer(duty_id, pairing.teacher_id).level is some(:teach)
+}
+
+pub fn State.pairing(self, duty_id: Str, learner_id: Str) -> Pairing? {
+  @pairings.get((duty_id, learner_id))
+}
+
+pub fn State.paired_learners(self, duty_id: Str) -> List<Text> {
+  claim every id: Text { result.has(id) == (@saved_pairing(duty_id, id) is not none) }
+  claim result.all_distinct(id => id)
+
+  @pairings.all().under(duty_id).keys().map(key => key.1)
+}
+
+pub fn State.save_pairing(edit self, duty_id: Str, learner_id: Str, pairing: Pairing) {
+  @pairings.put((duty_id, learner_id), pairing)
+}
+
+pub fn State.remove_pairing(edit self, duty_id: Str, learner_id: Str) {
+  @pairings.remove((duty_id, learner_id))
 }
 
 pub const database = saved_state.Database<State>.new()

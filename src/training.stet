@@ -3,7 +3,7 @@ import calls { Seen }
 import server/backend { Staff, Tx, User }
 import ../share/stage { Stage }
 import ./access
-import ./access { Duty, Teammate }
+import ./access { Duty, ShownPairing, Teammate }
 import ./account
 import ./state { Pairing, State }
 
@@ -16,9 +16,8 @@ pub data Training {
   stage: Stage,
 }
 
-// Returns none if there's no such pairing, or if `user` may not see it.
-fn find(db: State, user: User, duty: Duty, learner_id: Str) -> Training? {
-  (pairing, stage) = try access.pairing_of(db, user, duty.id, learner_id)
+fn Training.new(db: State, duty: Duty, shown: ShownPairing) -> Training {
+  ShownPairing { learner_id, pairing, stage } = shown
   Training {
     duty_id: duty.id,
     duty_name: duty.details.name,
@@ -29,9 +28,13 @@ fn find(db: State, user: User, duty: Duty, learner_id: Str) -> Training? {
   }
 }
 
+// Returns none if there's no such pairing, or if `user` may not see it.
+fn find(db: State, user: User, duty: Duty, learner_id: Str) -> Training? {
+  Training(db, duty, try access.pairing_of(db, user, duty.id, learner_id))
+}
+
 pub fn for_duty(db: State, user: User, duty: Duty) -> List<Training> {
-  keys = db.pairings.all().under(duty.id).keys()
-  keys.filter_map(((_, learner_id)) => find(db, user, duty, learner_id))
+  access.pairings_of(db, user, duty.id).map(shown => Training(db, duty, shown))
 }
 
 fn visible_to(db: State, user: User) -> List<Training> {
@@ -78,12 +81,12 @@ export mutation start(
     fail calls.invalid("{learner.name} is already learning this from {earlier.teacher.name}.")
   }
 
-  db.pairings.put((duty_id, learner_id), Pairing { teacher_id, started_at: tx.now })
+  db.save_pairing(duty_id, learner_id, Pairing { teacher_id, started_at: tx.now })
 }
 
 export mutation remove(lead: Staff, edit db: State, seen: Seen<Training>) {
   (duty, learner_id) = (access.duty(db, seen.value.duty_id), seen.value.learner.id)
   current = find(db, User.of_staff(lead), duty, learner_id) else return
   seen.check_unchanged(current)
-  db.pairings.remove((duty.id, learner_id))
+  db.remove_pairing(duty.id, learner_id)
 }

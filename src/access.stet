@@ -7,7 +7,7 @@ import ../share/answer { Answer }
 import ../share/stage { Stage }
 import ./cover { Rating }
 import ./roles { Role }
-import ./state { DutyDetails, Pairing, State }
+import ./state { DutyDetails, Pairing, SavedDuty, State }
 
 pub fn is_lead(user: User) -> Bool { user.role >= Role.lead.rank() }
 
@@ -15,10 +15,29 @@ pub fn is_lead(user: User) -> Bool { user.role >= Role.lead.rank() }
 
 pub data Teammate { key id: Text, name: Text }
 
+pub spec fn is_the_team(people: [Teammate], db: State) -> Bool {
+  people.all_distinct(it => it.id)
+    and every it in people {
+      db.is_present(it.id, []) and db.names.row(it.id) is some(name) and name == it.name
+    }
+    and every id: Text {
+      if db.is_present(id, []) { people.any(it => it.id == id) }
+    }
+}
+
 // Everyone whose account isn't disabled, in the order of their names.
 pub fn team(db: State) -> List<Teammate> {
-  var found = db.names.all().map(row => Teammate { id: row.key(), name: row.value() })
+  claim is_the_team(result, db)
+
+  var found = db.names.all().to_list().map(((id, name)) => Teammate { id, name })
+  prove found.all_distinct(it => it.id)
+  prove every it in found { db.names.row(it.id) is some(name) and name == it.name }
+  prove every id: Text {
+    if db.is_present(id, []) { found.any(it => it.id == id) }
+  }
+
   found.retain(it => not db.departures.has(it.id))
+  prove is_the_team(found, db)
   text_order.sort_by(edit found, it => it.name)
   found
 }
@@ -36,10 +55,24 @@ pub data Duty { key id: Text, details: DutyDetails }
 
 // Returns the current duties, or else the retired ones, in the order of their names.
 pub fn duties(db: State, is_retired: Bool = false) -> List<Duty> {
-  var found = List<Duty>()
-  for row in db.duties.all() {
-    saved = row.value()
-    if saved.is_retired == is_retired { found.push(Duty { id: row.key(), details: saved.details }) }
+  claim result.all_distinct(it => it.id)
+  claim every it in result {
+    db.duties.row(it.id) == some(SavedDuty { details: it.details, is_retired })
+  }
+
+  claim every id: Text {
+    if db.duties.row(id)?.is_retired == some(is_retired) { result.any(it => it.id == id) }
+  }
+
+  rows = db.duties.all().to_list().filter(((_, saved)) => saved.is_retired == is_retired)
+  prove every id: Text {
+    if db.duties.row(id)?.is_retired == some(is_retired) { rows.any(it => it.0 == id) }
+  }
+
+  var found = rows.map(((id, saved)) => Duty { id, details: saved.details })
+  prove found.all_distinct(it => it.id)
+  prove every id: Text {
+    if db.duties.row(id)?.is_retired == some(is_retired) { found.any(it => it.id == id) }
   }
 
   text_order.sort_by(edit found, it => it.details.name)
@@ -78,8 +111,32 @@ pub fn answer_of(db: State, user: User, duty_id: Str, person_id: Str) -> Answer 
   if whole.can_cover() { Answer { level: whole.level } } else { Answer {} }
 }
 
+// There's one for each teammate, and for nobody else. Even if some of the answers are hidden, they
+// show truly who can cover the duty.
+pub spec fn are_the_ratings(shown: [Rating], db: State, duty_id: Str, are_whole: Bool) -> Bool {
+  shown.all_distinct(it => it.person_id)
+    and every id: Text {
+      if db.is_present(id, []) { shown.any(it => it.person_id == id) }
+    }
+    and every it in shown { is_as_saved(it, db, duty_id, are_whole) }
+}
+
+pub spec fn is_as_saved(shown: Rating, db: State, duty_id: Str, is_whole: Bool) -> Bool {
+  saved = db.saved_answer(duty_id, shown.person_id)
+  may_be_hidden = not is_whole and saved.level is not some(:alone | :teach)
+  db.is_present(shown.person_id, [])
+    and db.names.row(shown.person_id) is some(name)
+    and name == shown.name
+    and (shown.answer.level == saved.level or (may_be_hidden and shown.answer.level is none))
+    and (shown.answer == saved or not is_whole)
+}
+
 // Each teammate's answer for a duty, as far as `user` may see it.
 pub fn ratings(db: State, user: User, teammates: [Teammate], duty_id: Str) -> List<Rating> {
+  proved require is_the_team(teammates, db)
+  claim are_the_ratings(result, db, duty_id, user.role >= Role.lead.rank())
+  claim result.map(it => it.person_id) == teammates.map(it => it.id)
+
   teammates.map(it => Rating {
     person_id: it.id,
     name: it.name,

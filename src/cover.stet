@@ -12,6 +12,9 @@ pub fn covering(ratings: [Rating], away: [Text]) -> List<Rating> {
       and (it.answer.level == some(Level.alone) or it.answer.level == some(Level.teach))
   })
 
+  // Nobody is counted twice.
+  claim if ratings.all_distinct(it => it.person_id) { result.all_distinct(it => it.person_id) }
+
   // A lead is never told to rely on someone who is away, or who hasn't answered.
   claim every it in result { not away.has(it.person_id) and it.answer.level is not none }
 

@@ -16,9 +16,38 @@ pub fn DutyCover.new(duty: Duty, ratings: [Rating], away: [Text] = []) -> DutyCo
   DutyCover { duty, status: cover.status_of(covering.size, duty.details.needed), covering }
 }
 
-export query list(user: User, db: State) -> List<DutyCover> { covers(db, user) }
+// It's for a current duty, and has each person who counts as cover once, and nobody else.
+pub spec fn DutyCover.is_right(self, db: State, away: [Text]) -> Bool {
+  db.duties.row(@duty.id) == some(SavedDuty { details: @duty.details, is_retired: false })
+    and @covering.all_distinct(it => it.person_id)
+    and every it in @covering {
+      db.counts_as_cover(@duty.id, it.person_id, away)
+        and access.is_as_saved(it, db, @duty.id, false)
+    }
+    and every id: Text {
+      if db.counts_as_cover(@duty.id, id, away) { @covering.any(it => it.person_id == id) }
+    }
+    and @status == cover.status_of(@covering.size, @duty.details.needed)
+}
+
+// Each current duty is there once, with the right cover.
+pub spec fn are_the_covers(shown: [DutyCover], db: State, away: [Text]) -> Bool {
+  shown.all_distinct(it => it.duty.id)
+    and every it in shown { it.is_right(db, away) }
+    and every id: Text {
+      if db.is_current_duty(id) { shown.any(it => it.duty.id == id) }
+    }
+}
+
+export query list(user: User, db: State) -> List<DutyCover> {
+  claim succeeds and are_the_covers(result, db, [])
+
+  covers(db, user)
+}
 
 pub fn covers(db: State, user: User) -> List<DutyCover> {
+  claim are_the_covers(result, db, [])
+
   team = access.team(db)
   access.duties(db).map(duty => DutyCover(duty, access.ratings(db, user, team, duty.id)))
 }
@@ -26,6 +55,12 @@ pub fn covers(db: State, user: User) -> List<DutyCover> {
 pub data DutyPage { cover: DutyCover, ratings: List<Rating>, trainings: List<Training> }
 
 export query one(user: User, db: State, id: Text) -> DutyPage {
+  claim succeeds == db.is_current_duty(id)
+  claim if succeeds { result.cover.duty.id == id and result.cover.is_right(db, []) }
+  claim if succeeds {
+    access.are_the_ratings(result.ratings, db, id, access.is_lead(user))
+  }
+
   duty = access.duty(db, id)
   ratings = access.ratings(db, user, access.team(db), id)
   trainings = training.for_duty(db, user, duty)

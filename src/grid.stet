@@ -7,23 +7,41 @@ import ./access
 import ./access { Teammate }
 import ./cover { Rating }
 import ./duties { DutyCover }
+import ./roles { Role }
 import ./state { database, State }
 
 // A row's `ratings` are in the same order as the grid's `people`.
 pub data GridRow { cover: DutyCover, ratings: List<Rating> }
 pub data Grid { people: List<Teammate>, rows: List<GridRow> }
 
+spec fn Grid.is_right(self, db: State) -> Bool {
+  access.is_the_team(@people, db)
+    and duties.are_the_covers(@rows.map(it => it.cover), db, [])
+    and every row in @rows {
+      access.are_the_ratings(row.ratings, db, row.cover.duty.id, true)
+        and row.ratings.map(it => it.person_id) == @people.map(it => it.id)
+    }
+}
+
 fn Grid.new(db: State, user: User) -> Grid {
+  claim if user.role >= Role.lead.rank() { result.is_right(db) }
+
   people = access.team(db)
   rows = access.duties(db).map(duty => {
     ratings = access.ratings(db, user, people, duty.id)
+    prove DutyCover(duty, ratings).is_right(db, [])
     GridRow { cover: DutyCover(duty, ratings), ratings }
   })
 
+  prove duties.are_the_covers(rows.map(it => it.cover), db, [])
   Grid { people, rows }
 }
 
-export query whole(lead: Staff, db: State) -> Grid { Grid(db, User.of_staff(lead)) }
+export query whole(lead: Staff, db: State) -> Grid {
+  claim if lead.role >= Role.lead.rank() { succeeds and result.is_right(db) }
+
+  Grid(db, User.of_staff(lead))
+}
 
 pub fn download(lead: Staff, request: Request) -> http.Response {
   database.read(

@@ -11,6 +11,9 @@ import ./state { State }
 pub data Skill { cover: DutyCover, answer: Answer }
 
 export query mine(user: User, db: State) -> List<Skill> {
+  claim succeeds and duties.are_the_covers(result.map(it => it.cover), db, [])
+  claim succeeds and every it in result { it.answer == db.saved_answer(it.cover.duty.id, user.id) }
+
   duties.covers(db, user)
     .map(cover => Skill { answer: access.answer_of(db, user, cover.duty.id, user.id), cover })
 }

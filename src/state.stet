@@ -62,6 +62,15 @@ pub type State {
 
 pub State is store.Tables
 
+// They're in the team, haven't left it and aren't away.
+pub spec fn State.is_present(self, id: Str, away: [Text]) -> Bool {
+  @names.row(id) is not none and @departures.row(id) is none and not away.has(id)
+}
+
+pub spec fn State.counts_as_cover(self, duty_id: Str, id: Str, away: [Text]) -> Bool {
+  @is_present(id, away) and @saved_answer(duty_id, id).level is some(:alone | :teach)
+}
+
 pub spec fn State.is_current_duty(self, id: Str) -> Bool {
   @duties.row(id) is some(duty) and not duty.is_retired
 }

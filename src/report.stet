@@ -1,9 +1,13 @@
 // The lead's report on the team's weak spots, with any set of people away.
+part report_spec
+part proofs/report
+
 import server/backend { Staff, User }
 import ./access
 import ./access { Teammate }
 import ./cover { Rating }
 import ./duties { DutyCover }
+import ./roles { Role }
 import ./state { State }
 import ./suggest { Suggestion, Workload }
 import ./training { Training }
@@ -28,20 +32,42 @@ data Assessed { cover: DutyCover, ratings: List<Rating> }
 
 // An id in `away` that isn't a teammate's is ignored, as in a bookmark from before someone left.
 export query without(lead: Staff, db: State, away: List<Text>) -> Report {
+  claim succeeds and result.lists_the_team(db, away)
+  claim succeeds and duties.are_the_covers(result.findings.map(it => it.cover), db, away)
+
+  // `Staff` is always a lead, but a proof doesn't know that.
+  claim if succeeds and lead.role >= Role.lead.rank() {
+    every it in result.findings { it.has_right_plan(db, away) }
+  }
+
   (user, team) = (User.of_staff(lead), access.team(db))
   var assessed = access.duties(db).map(duty => {
     ratings = access.ratings(db, user, team, duty.id)
     Assessed { cover: DutyCover(duty, ratings, away), ratings }
   })
 
+  prove every it in assessed { it.is_as_saved(db, away, access.is_lead(user)) }
+  prove duties.are_the_covers(assessed.map(it => it.cover), db, away)
   assessed.sort_by(it => (Int(it.cover.status), Int(it.cover.duty.details.cadence)))
-  Report {
-    findings: findings(assessed, away, training.under_way(db, user)),
-    people: team.map(person => standing(person, assessed, away)),
+  prove every it in assessed { it.is_as_saved(db, away, access.is_lead(user)) }
+  prove duties.are_the_covers(assessed.map(it => it.cover), db, away)
+  found = findings(assessed, away, training.under_way(db, user))
+  prove every i, it in found {
+    if access.is_lead(user) { it.has_right_plan(db, away) }
+  } by {
+    plan_is_right(db, away, assessed[i], it)
   }
+
+  Report { findings: found, people: team.map(person => standing(person, assessed, away)) }
 }
 
 fn findings(assessed: [Assessed], away: [Text], under_way: [Training]) -> List<Finding> {
+  claim identical(result.map(it => it.cover), assessed.map(it => it.cover))
+  claim every i, it in result {
+    identical(it.trainings, under_way.filter(other => other.duty_id == it.cover.duty.id))
+      and is_right_suggestion(it.suggestion, assessed[i], away, it.trainings)
+  }
+
   var found = List<Finding>(), workload = workload_from(under_way)
   for duty in assessed {
     trainings = under_way.filter(it => it.duty_id == duty.cover.duty.id)
@@ -67,6 +93,27 @@ fn workload_from(trainings: [Training]) -> Workload {
   workload
 }
 
+spec fn is_helpful(it: Training, away: [Text]) -> Bool {
+  not away.has(it.learner.id) and not away.has(it.teacher.id)
+}
+
+// A duty gets a suggestion if it would still be weak once its learners could do it. That has a
+// learner and a teacher if there's one who is present, and isn't learning it already.
+spec fn is_right_suggestion(
+  given: Suggestion?,
+  duty: Assessed,
+  away: [Text],
+  trainings: [Training],
+) -> Bool {
+  helpful = trainings.filter(it => is_helpful(it, away))
+  stays_weak = duty.cover.covering.size + helpful.size < max(duty.cover.duty.details.needed, 2)
+  pair = given else return not stays_weak
+  unavailable = away + helpful.map(it => it.learner.id)
+  stays_weak
+    and suggest.is_right_learner(pair.learner, duty.ratings, unavailable)
+    and suggest.is_right_teacher(pair.teacher, duty.ratings, unavailable)
+}
+
 // A suggestion adds to its people's workload, so that the next one goes to someone else if it can.
 fn next_suggestion(
   duty: Assessed,
@@ -88,17 +135,7 @@ fn next_suggestion(
       == cover.status_of(duty.cover.covering.size, duty.cover.duty.details.needed).is_weak
   }
 
-  // Otherwise a duty gets one if it would still be weak once its learners could do it.
-  spec helpful = trainings.filter(it => not away.has(it.learner.id) and not away.has(it.teacher.id))
-  spec able_soon = duty.cover.covering.size + helpful.size
-  claim (result is not none) == (able_soon < duty.cover.duty.details.needed or able_soon < 2)
-
-  // It has a learner and a teacher if there's one who is present, and isn't learning it already.
-  spec unavailable = away + helpful.map(it => it.learner.id)
-  claim if result is some(pair) {
-    suggest.is_right_learner(pair.learner, duty.ratings, unavailable)
-      and suggest.is_right_teacher(pair.teacher, duty.ratings, unavailable)
-  }
+  claim is_right_suggestion(result, duty, away, trainings)
 
   // A pairing is no help while either of its people is away.
   going_on = trainings.filter(it => not away.has(it.learner.id) and not away.has(it.teacher.id))

@@ -5,6 +5,7 @@ import ../share/stage { Stage }
 import ./access
 import ./access { Duty, ShownPairing, Teammate }
 import ./account
+import ./roles { Role }
 import ./state { Pairing, State }
 
 pub data Training {
@@ -14,6 +15,40 @@ pub data Training {
   teacher: Teammate,
   started_at: Moment,
   stage: Stage,
+}
+
+pub spec fn Training.is_as_saved(self, db: State) -> Bool {
+  db.saved_pairing(@duty_id, @learner.id)
+      == some(Pairing { teacher_id: @teacher.id, started_at: @started_at })
+    and (@stage is :under_way) == db.is_under_way(@duty_id, @learner.id)
+}
+
+// Each of the duty's pairings that's under way is there once, and nothing else is.
+pub spec fn are_those_under_way(shown: [Training], db: State, duty_id: Str) -> Bool {
+  shown.all_distinct(it => it.learner.id)
+    and every it in shown {
+      it.duty_id == duty_id and it.stage is :under_way and it.is_as_saved(db)
+    }
+    and every id: Text {
+      if db.is_under_way(duty_id, id) { shown.any(it => it.learner.id == id) }
+    }
+}
+
+// Each pairing of a current duty that `user` may see is there once, and nothing else is.
+spec fn are_those_visible(shown: [Training], db: State, user: User) -> Bool {
+  shown.all_distinct(it => (it.duty_id, it.learner.id))
+    and every it in shown {
+      db.is_current_duty(it.duty_id)
+        and it.is_as_saved(db)
+        and access.may_see_pairing(db, user, it.duty_id, it.learner.id)
+    }
+    and every duty_id: Text {
+      every id: Text {
+        if db.is_current_duty(duty_id) and access.may_see_pairing(db, user, duty_id, id) {
+          shown.any(it => it.duty_id == duty_id and it.learner.id == id)
+        }
+      }
+    }
 }
 
 fn Training.new(db: State, duty: Duty, shown: ShownPairing) -> Training {
@@ -34,14 +69,49 @@ fn find(db: State, user: User, duty: Duty, learner_id: Str) -> Training? {
 }
 
 pub fn for_duty(db: State, user: User, duty: Duty) -> List<Training> {
+  claim result.all_distinct(it => it.learner.id)
+  claim every it in result {
+    it.duty_id == duty.id
+      and it.is_as_saved(db)
+      and access.may_see_pairing(db, user, duty.id, it.learner.id)
+  }
+
+  claim every id: Text {
+    if access.may_see_pairing(db, user, duty.id, id) { result.any(it => it.learner.id == id) }
+  }
+
   access.pairings_of(db, user, duty.id).map(shown => Training(db, duty, shown))
 }
 
 fn visible_to(db: State, user: User) -> List<Training> {
-  access.duties(db).flat_map(duty => for_duty(db, user, duty))
+  claim are_those_visible(result, db, user)
+
+  current = access.duties(db)
+  var found = List<Training>()
+  for done, duty in current {
+    invariant found.all_distinct(it => (it.duty_id, it.learner.id))
+    invariant every it in found { current[..done].any(earlier => earlier.id == it.duty_id) }
+    invariant every earlier in current[..done] {
+      every id: Text {
+        if access.may_see_pairing(db, user, earlier.id, id) {
+          found.any(it => it.duty_id == earlier.id and it.learner.id == id)
+        }
+      }
+    }
+
+    found.append(for_duty(db, user, duty))
+  }
+
+  found
 }
 
 pub fn under_way(db: State, user: User) -> List<Training> {
+  claim every id: Text {
+    if user.role >= Role.lead.rank() and db.is_current_duty(id) {
+      are_those_under_way(result.filter(it => it.duty_id == id), db, id)
+    }
+  }
+
   visible_to(db, user).filter(it => it.stage is :under_way)
 }
 

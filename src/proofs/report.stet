@@ -1,0 +1,29 @@
+// The steps from what `findings` claims about its lists to what `without` claims about saved data.
+part of report
+
+spec fn Assessed.is_as_saved(self, db: State, away: [Text], is_whole: Bool) -> Bool {
+  @cover.is_right(db, away) and access.are_the_ratings(@ratings, db, @cover.duty.id, is_whole)
+}
+
+proof fn plan_is_right(db: State, away: [Text], duty: Assessed, finding: Finding) {
+  require duty.is_as_saved(db, away, true), identical(finding.cover, duty.cover)
+  require training.are_those_under_way(finding.trainings, db, duty.cover.duty.id)
+  require is_right_suggestion(finding.suggestion, duty, away, finding.trainings)
+  claim finding.has_right_plan(db, away)
+
+  duty_id = duty.cover.duty.id
+  prove every it in finding.trainings {
+    is_helpful(it, away) == is_learning(db, duty_id, it.learner.id, away)
+  }
+
+  prove (finding.suggestion is not none) == finding.stays_weak(db, away)
+
+  learners = finding.trainings.filter(it => is_helpful(it, away)).map(it => it.learner.id)
+  prove every id: Text { learners.has(id) == is_learning(db, duty_id, id, away) }
+  prove every id: Text {
+    (away + learners).has(id) == (away.has(id) or is_learning(db, duty_id, id, away))
+  }
+
+  prove finding.has_right_learner(db, away)
+  prove finding.has_right_teacher(db, away)
+}

@@ -183,5 +183,16 @@ pub State is saved_state.Stored {
 
     kept_suited = tx.keeps_rule("a pairing starts with a willing learner and a teacher", are_suited)
     proved require kept_suited
+
+    are_teammates = pairings.all_changes(before.pairings, ((_, learner_id), _, new_pairing) => {
+      pairing = new_pairing else return true
+      names.has(learner_id)
+        and not departures.has(learner_id)
+        and names.has(pairing.teacher_id)
+        and not departures.has(pairing.teacher_id)
+    })
+
+    kept_teammates = tx.keeps_rule("a pairing starts with two current teammates", are_teammates)
+    proved require kept_teammates
   }
 }

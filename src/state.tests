@@ -17,6 +17,10 @@ fn sample_state() -> State {
   ]
 
   for (id, given) in answers { sample.answers.insert(("payroll", id), Private(id, given)) }
+  for id in ["ann", "bo", "cy", "di", "ed", "someone who hasn't answered"] {
+    sample.names.insert(id, "A name")
+  }
+
   force_pairing(edit sample, "bo", "ann")
   sample
 }
@@ -80,4 +84,14 @@ test "a pairing starts with a willing learner and a teacher" {
   other = each("di", "ed", "someone who hasn't answered")
   expect not is_allowed("lee", :lead, db => force_pairing(edit db, other, "ann"))
   expect not is_allowed("lee", :lead, db => force_pairing(edit db, each("bo", "cy"), other))
+}
+
+test "a pairing starts with two current teammates" {
+  (person, has_left) = (each("cy", "ann", "di"), each(true, false))
+  may = is_allowed("lee", :lead, db => {
+    if has_left { db.departures.put(person, Moment.epoch()) } else { db.names.remove(person) }
+    force_pairing(edit db, "cy", "ann")
+  })
+
+  expect may == (person == "di")
 }

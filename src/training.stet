@@ -115,16 +115,41 @@ pub fn under_way(db: State, user: User) -> List<Training> {
   visible_to(db, user).filter(it => it.stage is :under_way)
 }
 
-export query list(lead: Staff, db: State) -> List<Training> { visible_to(db, User.of_staff(lead)) }
+export query list(lead: Staff, db: State) -> List<Training> {
+  claim succeeds and are_those_visible(result, db, User.of_staff(lead))
+
+  visible_to(db, User.of_staff(lead))
+}
 
 pub data OwnTraining { learning: List<Training>, teaching: List<Training> }
 
 export query mine(user: User, db: State) -> OwnTraining {
+  claim succeeds and every it in result.learning {
+    it.learner.id == user.id and it.stage is :under_way and it.is_as_saved(db)
+  }
+
+  claim succeeds and every it in result.teaching {
+    it.teacher.id == user.id and it.stage is :under_way and it.is_as_saved(db)
+  }
+
   current = under_way(db, user)
   OwnTraining {
     learning: current.filter(it => it.learner.id == user.id),
     teaching: current.filter(it => it.teacher.id == user.id),
   }
+}
+
+// They're both in the team and suited, and the learner isn't learning it from someone else.
+spec fn may_start(db: State, duty_id: Str, learner_id: Str, teacher_id: Str) -> Bool {
+  learner = db.saved_answer(duty_id, learner_id)
+  db.is_current_duty(duty_id)
+    and db.is_present(learner_id, [])
+    and db.is_present(teacher_id, [])
+    and learner.wants_to_learn
+    and learner.level is none | some(:unfamiliar | :with_help)
+    and db.saved_answer(duty_id, teacher_id).level is some(:teach)
+    and (not db.is_under_way(duty_id, learner_id)
+      or db.saved_pairing(duty_id, learner_id)?.teacher_id == teacher_id)
 }
 
 // A suggestion may have been on the lead's screen for a while, so this checks both people afresh.
@@ -136,6 +161,15 @@ export mutation start(
   learner_id: Text,
   teacher_id: Text,
 ) {
+  claim if lead.role >= Role.lead.rank() {
+    succeeds == may_start(old db, duty_id, learner_id, teacher_id)
+  }
+
+  claim if succeeds {
+    db.is_under_way(duty_id, learner_id)
+      and db.saved_pairing(duty_id, learner_id)?.teacher_id == teacher_id
+  }
+
   (user, duty) = (User.of_staff(lead), access.duty(db, duty_id))
   (learner, teacher) = (access.teammate(db, learner_id), access.teammate(db, teacher_id))
   if not access.answer_of(db, user, duty_id, learner_id).is_willing_learner() {

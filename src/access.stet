@@ -91,6 +91,15 @@ pub fn duty(db: State, id: Str) -> Duty {
 
 // ## Answers
 
+pub spec fn visible_answer(db: State, user: User, duty_id: Str, person_id: Str) -> Answer {
+  saved = db.saved_answer(duty_id, person_id)
+  if user.role >= Role.lead.rank() or user.id == person_id { return saved }
+  Answer {
+    level: if saved.level is some(:alone | :teach) { saved.level } else { none },
+    wants_to_learn: false,
+  }
+}
+
 // Returns as much of a person's answer as `user` may see. Another member only learns whether they
 // can do the duty alone or teach it, and anything less looks like no answer at all.
 pub fn answer_of(db: State, user: User, duty_id: Str, person_id: Str) -> Answer {
@@ -102,6 +111,8 @@ pub fn answer_of(db: State, user: User, duty_id: Str, person_id: Str) -> Answer 
   spec saved = db.saved_answer(duty_id, person_id)
   claim if user.role >= Role.lead.rank() or user.id == person_id { result == saved }
   claim if saved.level is some(:alone | :teach) { result.level == saved.level }
+
+  claim result == visible_answer(db, user, duty_id, person_id)
 
   // Nobody is shown with a rating that they didn't give.
   claim result.level is none or result.level == saved.level
@@ -136,6 +147,7 @@ pub fn ratings(db: State, user: User, teammates: [Teammate], duty_id: Str) -> Li
   proved require is_the_team(teammates, db)
   claim are_the_ratings(result, db, duty_id, user.role >= Role.lead.rank())
   claim result.map(it => it.person_id) == teammates.map(it => it.id)
+  claim every it in result { it.answer == visible_answer(db, user, duty_id, it.person_id) }
 
   teammates.map(it => Rating {
     person_id: it.id,
@@ -189,7 +201,9 @@ pub fn pairings_of(db: State, user: User, duty_id: Str) -> List<ShownPairing> {
     if may_see_pairing(db, user, duty_id, id) { result.any(it => it.learner_id == id) }
   }
 
-  claim result.all_distinct(it => it.learner_id)
+  claim every i in 0..result.size {
+    every j in 0..i { result[j].learner_id < result[i].learner_id }
+  }
 
   db.paired_learners(duty_id).filter_map(id => pairing_of(db, user, duty_id, id))
 }

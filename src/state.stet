@@ -118,7 +118,9 @@ pub fn State.pairing(self, duty_id: Str, learner_id: Str) -> Pairing? {
 
 pub fn State.paired_learners(self, duty_id: Str) -> List<Text> {
   claim every id: Text { result.has(id) == (@saved_pairing(duty_id, id) is not none) }
-  claim result.all_distinct(id => id)
+  claim every i in 0..result.size {
+    every j in 0..i { result[j] < result[i] }
+  }
 
   @pairings.all().under(duty_id).keys().map(key => key.1)
 }

@@ -87,22 +87,21 @@ fn visible_to(db: State, user: User) -> List<Training> {
   claim are_those_visible(result, db, user)
 
   current = access.duties(db)
-  var found = List<Training>()
-  for done, duty in current {
-    invariant found.all_distinct(it => (it.duty_id, it.learner.id))
-    invariant every it in found { current[..done].any(earlier => earlier.id == it.duty_id) }
-    invariant every earlier in current[..done] {
-      every id: Text {
-        if access.may_see_pairing(db, user, earlier.id, id) {
-          found.any(it => it.duty_id == earlier.id and it.learner.id == id)
-        }
-      }
-    }
+  found = current.flat_map(duty => for_duty(db, user, duty))
+  proof none_is_repeated(current, duty => for_duty(db, user, duty))
+  found
+}
 
-    found.append(for_duty(db, user, duty))
+proof fn none_is_repeated(duties: [Duty], trainings_of: fn(Duty) -> List<Training>) {
+  require duties.all_distinct(it => it.id)
+  require every duty in duties {
+    trainings_of(duty).all_distinct(it => it.learner.id)
+      and trainings_of(duty).all(it => it.duty_id == duty.id)
   }
 
-  found
+  claim duties.flat_map(trainings_of).all_distinct(it => (it.duty_id, it.learner.id))
+
+  if duties.size > 0 { none_is_repeated(duties[..duties.size - 1], trainings_of) }
 }
 
 pub fn under_way(db: State, user: User) -> List<Training> {

@@ -1,0 +1,95 @@
+// Proves that no query that's open to a member depends on an answer or a pairing that they may not
+// see. Nothing calls this code. Each function asks the same of two states that look alike to the
+// member, and compares the replies.
+import server/backend { User }
+import ./access
+import ./duties
+import ./skills
+import ./state { State }
+import ./training
+
+spec fn look_alike(a: State, b: State, user: User) -> Bool {
+  not access.is_lead(user)
+    and identical(a.names, b.names)
+    and identical(a.departures, b.departures)
+    and identical(a.duties, b.duties)
+    and every duty_id: Text {
+      every id: Text {
+        access.visible_answer(a, user, duty_id, id) == access.visible_answer(b, user, duty_id, id)
+          and visible_pairing(a, user, duty_id, id) == visible_pairing(b, user, duty_id, id)
+      }
+    }
+}
+
+spec fn visible_pairing(db: State, user: User, duty_id: Str, id: Str) -> state.Pairing? {
+  if access.may_see_pairing(db, user, duty_id, id) { db.saved_pairing(duty_id, id) } else { none }
+}
+
+type Outcome<T, E> = replied(T) | refused(E)
+
+// A refusal could give a secret away too, so it's compared like a reply.
+fn outcome<T, E>(ask: fn() -> T fails E) -> Outcome<T, E> {
+  :replied(ask() catch refusal { return :refused(refusal) })
+}
+
+pub fn same_duty_list(a: State, b: State, user: User) -> ProofOnly<Bool> fails nothing {
+  proved require look_alike(a, b, user)
+  claim result
+
+  (from_a, from_b) = (outcome(() => duties.list(user, a)), outcome(() => duties.list(user, b)))
+  proof_only(identical(from_a, from_b))
+}
+
+pub fn same_duty_page(a: State, b: State, user: User, id: Text) -> ProofOnly<Bool> fails nothing {
+  proved require look_alike(a, b, user)
+  claim result
+
+  proof same_pairings(a, b, user, id)
+  (from_a, from_b) =
+    (outcome(() => duties.one(user, a, id)), outcome(() => duties.one(user, b, id)))
+  proof_only(identical(from_a, from_b))
+}
+
+pub fn same_own_skills(a: State, b: State, user: User) -> ProofOnly<Bool> fails nothing {
+  proved require look_alike(a, b, user)
+  claim result
+
+  (covers_a, covers_b) = (duties.covers(a, user), duties.covers(b, user))
+  prove identical(access.team(a), access.team(b))
+  prove identical(access.duties(a), access.duties(b))
+  prove covers_a.size == covers_b.size
+  prove every i, it in covers_a { identical(it.duty, covers_b[i].duty) }
+  prove every i, it in covers_a { identical(it, covers_b[i]) }
+  prove identical(covers_a, covers_b)
+  (from_a, from_b) = (outcome(() => skills.mine(user, a)), outcome(() => skills.mine(user, b)))
+  proof_only(identical(from_a, from_b))
+}
+
+pub fn same_own_training(a: State, b: State, user: User) -> ProofOnly<Bool> fails nothing {
+  proved require look_alike(a, b, user)
+  claim result
+
+  (from_a, from_b) = (outcome(() => training.mine(user, a)), outcome(() => training.mine(user, b)))
+  prove identical(access.duties(a), access.duties(b))
+  prove every duty in access.duties(a) {
+    identical(training.for_duty(a, user, duty), training.for_duty(b, user, duty))
+  } by {
+    same_pairings(a, b, user, duty.id)
+  }
+
+  prove identical(training.under_way(a, user), training.under_way(b, user))
+  proof_only(identical(from_a, from_b))
+}
+
+proof fn same_pairings(a: State, b: State, user: User, id: Str) {
+  require look_alike(a, b, user)
+  claim if access.pairings_of(a, user, id) returns x and access.pairings_of(b, user, id) returns y {
+    identical(x, y)
+  }
+
+  if access.pairings_of(a, user, id) returns x and access.pairings_of(b, user, id) returns y {
+    prove every it in x { y.has(it) }
+    prove every it in y { x.has(it) }
+    same_members_sorted(x, y, (p, q) => p.learner_id < q.learner_id)
+  }
+}

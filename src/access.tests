@@ -1,10 +1,13 @@
+import calls { Edit, Seen }
 import server/access_test { Customer }
-import server/scenarios { anonymous }
+import server/scenarios { Reply, TestClient, anonymous }
 import server/two_worlds
+import ../share/answer { Level }
 import ./account { joined, signed_in }
 import ./duties { add_duty }
 import ./main { play }
 import ./people { invited }
+import ./sample_team { Member }
 import ./skills
 import ./state { DutyName }
 import ./training
@@ -50,6 +53,97 @@ test "a member can't tell that another needs help, wants to learn or is being ta
       ann.send(Server.skills.ask_to_learn(payroll, true))
       lead.post_call(Server.training.start(payroll, ann_id, cy_id))
     })
+  })
+}
+
+// Ann has asked to learn the payroll, and Bo can teach it.
+data Classroom { lead: TestClient, ann: Member, bo: Member, payroll: Text }
+
+fn Classroom.new(is_paired: Bool = false) -> Classroom {
+  (lead, ann, bo) = (signed_in("admin"), Member("ann"), Member("bo"))
+  payroll = add_duty(lead, "Payroll", 3)
+  ann.says(payroll, none, wants_to_learn: true)
+  bo.says(payroll, :teach)
+  if is_paired { lead.send(Server.training.start(payroll, ann.id, bo.id)) }
+  Classroom { lead, ann, bo, payroll }
+}
+
+fn Classroom.ann_rates(self, level: Level?) -> Reply {
+  @ann.client.post_call(Server.skills.rate(@payroll, level))
+}
+
+fn Classroom.ann_unticks(self) -> Reply {
+  @ann.client.post_call(Server.skills.ask_to_learn(@payroll, false))
+}
+
+test "a member can't tell someone who is unfamiliar from someone who hasn't answered"
+    with scenarios {
+  set_time_limit(5m)
+  two_worlds.run(play, worlds => {
+    (payroll, ann, bo) = (add_duty(signed_in("admin"), "Payroll", 3), joined("ann"), joined("bo"))
+    _ = worlds.secretly(
+      owner: ann,
+      outsiders: [bo],
+      () => ann.post_call(Server.skills.rate(payroll, :unfamiliar)),
+    )
+  })
+}
+
+test "a tick that's kept under 'able alone' is hidden, even from a former teacher" with scenarios {
+  set_time_limit(5m)
+  is_paired = each(false, true)
+  two_worlds.run(play, worlds => {
+    room = Classroom(is_paired: is_paired)
+    expect room.ann_rates(:alone).status() == 200
+    _ = worlds.secretly(
+      owner: room.ann.client,
+      outsiders: [room.bo.client],
+      () => room.ann_unticks(),
+    )
+  })
+}
+
+test "a teacher can't tell how their learner rates themselves" with scenarios {
+  set_time_limit(5m)
+  level = each(Level.unfamiliar, Level.with_help)
+  two_worlds.run(play, worlds => {
+    room = Classroom(is_paired: true)
+    _ = worlds.secretly(
+      owner: room.ann.client,
+      outsiders: [room.bo.client],
+      () => room.ann_rates(level),
+    )
+  })
+}
+
+test "a teacher can't tell what else their learner is learning" with scenarios {
+  set_time_limit(5m)
+  two_worlds.run(play, worlds => {
+    room = Classroom(is_paired: true)
+    (rota, cy) = (add_duty(room.lead, "Rota", 3), Member("cy"))
+    for teacher in [room.bo, cy] { teacher.says(rota, :teach) }
+    _ = worlds.secretly(owner: room.ann.client, outsiders: [room.bo.client], () => {
+      room.ann.says(rota, :unfamiliar, wants_to_learn: true)
+      room.lead.post_call(Server.training.start(rota, room.ann.id, cy.id))
+    })
+  })
+}
+
+test "a teacher can't tell whether a pairing that has stopped is still in the leads' list"
+    with scenarios {
+  set_time_limit(5m)
+  two_worlds.run(play, worlds => {
+    room = Classroom(is_paired: true)
+    expect room.ann_unticks().status() == 200
+    removal = Server.training.remove(Seen.of(room.lead.send(Server.training.list())[0]))
+    _ = worlds.secretly(
+      owner: room.lead,
+      outsiders: [room.bo.client],
+      () => room.lead.post_call(removal),
+    )
+
+    // two_worlds can't make up this call by itself here.
+    expect room.bo.client.send(Server.account.rename(Edit.of("bo", "Bo K"))) == "Bo K"
   })
 }
 

@@ -28,7 +28,7 @@ pub data SampleTeam {
   tax: Text,
 }
 
-fn Member.new(name: Str) -> Member {
+pub fn Member.new(name: Str) -> Member {
   (client, id) = invited(name)
   Member { client, id }
 }

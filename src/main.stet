@@ -10,6 +10,7 @@ import server/compression
 import server/config
 import server/earlier_pages
 import server/http
+import server/members
 import server/private_rows
 import server/saved_state
 import ./access
@@ -29,6 +30,14 @@ claim never uses private_rows.read_as except [
 // Only these can find a pairing, and each has a claim about who is given it.
 claim never uses state.State.pairing except [access.pairing_of]
 claim never uses state.State.paired_learners except [access.pairings_of]
+
+// Cover goes by `State.departures`, so whatever shuts an account or reopens it has to change that
+// too.
+claim never uses members.disable except [people.set_disabled]
+claim never uses members.enable except [people.set_disabled]
+claim never uses members.withdraw_invitation except [people.withdraw]
+claim never uses members.remove_account except [people.withdraw]
+claim never uses members.delete_account
 
 fn main() {
   system.private_file_modes()  // so that this machine's other users can't read what it saves

@@ -71,6 +71,12 @@ Invitation is backend.Change {
 
 // Removes someone who hasn't accepted, which ends their link and frees their address.
 export mutation withdraw(staff: Staff, edit db: State, edit tx: Tx, id: Text) {
+  claim every other: Text {
+    if succeeds {
+      db.is_present(other, []) == (other != id and (old db).is_present(other, []))
+    }
+  }
+
   members.withdraw_invitation(edit tx, id, members.as_staff(staff), database)
   db.names.remove(id)
   db.departures.remove(id)
@@ -90,6 +96,10 @@ export mutation set_disabled(
   id: Text,
   is_disabled: Bool,
 ) {
+  claim if succeeds {
+    db.departures.has(id) == is_disabled and db.departures.differs_only_at(old db.departures, id)
+  }
+
   if is_disabled {
     members.disable(edit tx, id, members.as_staff(staff), database)
     db.departures.put(id, tx.now)

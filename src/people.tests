@@ -90,3 +90,37 @@ test "inviting someone again doesn't rename a teammate, or bring back one who wa
     expect admin.send(Server.grid.whole()).people.map(it => it.name) == ["Admin", "ann"]
   })
 }
+
+type AccountStep = invite | accept | withdraw | disable | enable | restart
+type AccountSteps = List<AccountStep> where it.size <= 8
+
+// A proof knows the tables that cover goes by, but not the accounts that they have to agree with.
+test "the team is just those whose accounts aren't disabled, whatever is tried" (
+  steps: AccountSteps,
+) with scenarios {
+  set_time_limit(5m)
+  play(() => {
+    (admin, since) = (signed_in("admin"), checkpoint())
+    inviting = Server.people.invite("ann", "ann@example.com", :member)
+    admin.send(inviting)
+    var id = id_of(admin, "ann")
+    for step in steps {
+      match step {
+        :invite => if admin.post_call(inviting).status() == 200 { id = id_of(admin, "ann") }
+        :accept => _ =
+          anonymous().post_call(Server.reset.set_password(mailed_code("ann", since), "a-password"))
+        :withdraw => _ = admin.post_call(Server.people.withdraw(id))
+        :disable => _ = admin.post_call(Server.people.set_disabled(id, true))
+        :enable => _ = admin.post_call(Server.people.set_disabled(id, false))
+        :restart => {
+          scenarios.kill()
+          scenarios.start([])
+        }
+      }
+
+      enabled = admin.send(Server.people.list()).filter(it => not it.is_disabled)
+      team = admin.send(Server.grid.whole()).people
+      expect team.map(it => it.id).sorted() == enabled.map(it => it.id).sorted()
+    }
+  })
+}

@@ -99,6 +99,35 @@ test "a lead who is demoted loses the report that's open on their screen" {
   })
 }
 
+test "someone who has left is off the Cover screen, until they're enabled again" {
+  play(() => {
+    team = SampleTeam()
+    usual = team.lead.send(Server.report.without([]))
+    for leaver in [team.ann, team.bo] {
+      team.lead.send(Server.people.set_disabled(leaver.id, true))
+    }
+
+    tab = team.lead.open_tab("/cover")
+    expect weak_spots(tab) == [
+      "Backups | Uncovered | Has 0, needs 1 | Cy | Nobody can teach it.",
+      "Invoices | Uncovered | Has 0, needs 2 | Nobody has asked to learn it. | Nobody can teach it.",
+      "Payroll | Uncovered | Has 0, needs 2 | Di | Nobody can teach it.",
+      "Tax | Uncovered | Has 0, needs 1 | Nobody has asked to learn it. | Nobody can teach it.",
+      "Rota | Rests on one | Has 1, needs 1 | Di | Cy",
+    ]
+    expect not tab.screen().contains("Ann") and not tab.screen().contains("Bo")
+
+    // A bookmark from before they left may still have them as away.
+    expect team.lead.send(Server.report.without([team.ann.id]))
+      == team.lead.send(Server.report.without([]))
+    for leaver in [team.ann, team.bo] {
+      team.lead.send(Server.people.set_disabled(leaver.id, false))
+    }
+
+    expect team.lead.send(Server.report.without([])) == usual
+  })
+}
+
 // ## Absences
 
 fn effects(tab: BrowserTab) -> List<Text> { tab.texts(css(".effects > *")) }

@@ -11,7 +11,7 @@ import uuid
 from concurrent.futures import ThreadPoolExecutor
 from pathlib import Path
 
-PEOPLE, DUTIES = 30, 100
+PEOPLE, DUTIES = 50, 100
 PASSWORD = "a-password"
 LEVELS = [None] * 8 + ["unfamiliar"] * 12 + ["with_help"] * 4 + ["alone", "teach"]
 LOG = Path("server.log")
@@ -89,6 +89,19 @@ def check_finding(finding, present):
         assert chosen["name"] in candidates if chosen else not candidates, finding
 
 
+def check_reports(lead, ids, team):
+    """`team` has the answers of everyone who hasn't left. Some who have are marked away too."""
+    for absent in (0, 1, 10, 35, PEOPLE):
+        away = {str(n) for n in range(absent)}
+        began = time.monotonic()
+        report = lead.call("report/without", away=[ids[name] for name in away])
+        print(f"With {absent} away, the report took {time.monotonic() - began:.3f} s.")
+        assert {person["name"] for person in report["people"]} == team.keys() | {"Admin"}
+        assert len(report["findings"]) == DUTIES
+        for finding in report["findings"]:
+            check_finding(finding, {name: team[name] for name in team.keys() - away})
+
+
 def check_large_team():
     lead = signed_in("lead@example.com")
     duty_ids = [
@@ -100,13 +113,13 @@ def check_large_team():
         answers = list(pool.map(answer_everything, range(PEOPLE), clients, [duty_ids] * PEOPLE))
 
     ids = {it["name"]: it["id"] for it in lead.call("people/list")}
-    for absent in (0, 1, 10, PEOPLE):
-        began = time.monotonic()
-        report = lead.call("report/without", away=[ids[str(n)] for n in range(absent)])
-        print(f"With {absent} away, the report took {time.monotonic() - began:.3f} s.")
-        assert len(report["findings"]) == DUTIES
-        for finding in report["findings"]:
-            check_finding(finding, {str(n): answers[n] for n in range(absent, PEOPLE)})
+    everyone = {str(n): answers[n] for n in range(PEOPLE)}
+    check_reports(lead, ids, everyone)
+
+    leavers = {str(n) for n in range(0, PEOPLE, 7)}
+    for name in leavers:
+        lead.call("people/set_disabled", id=ids[name], is_disabled=True)
+    check_reports(lead, ids, {name: everyone[name] for name in everyone.keys() - leavers})
 
 
 settings = {"ADMIN_EMAIL": "lead@example.com", "ADMIN_PASSWORD": PASSWORD, "SMTP": "log"}

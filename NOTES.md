@@ -9,6 +9,7 @@ The brief is silent on these, and each has the answer that the app gives today.
 - **Who sees a rating?** The whole team sees who can do a duty alone or teach it. Lower ratings, and what someone would like to learn, are between that person and the leads, so that it's easy to be honest.
 - **Can someone who is away be the suggested learner?** No. Both people in a suggestion are present.
 - **Does a tick count if there's no rating beside it?** Yes. They've asked to learn, and are ranked like someone who is unfamiliar.
+- **What if someone's name is taken while they're disabled?** They can't be enabled until the other person changes it, since the screens show people only by name.
 
 ## Rules that always hold
 
@@ -47,5 +48,5 @@ The brief is silent on these, and each has the answer that the app gives today.
 - A pairing's stage follows from its people's current answers, so one that has stopped goes on again if they change them back. It stays in the leads' list until one of them removes it. Nobody is mailed about a pairing.
 - A duty is retired and never deleted, and comes back with its ratings and pairings. Editing a duty keeps its ratings.
 - No two duties share a name, whatever its case, even if one is retired. A name has up to 80 characters and a description up to 600, and a duty needs up to 99 people.
-- Nobody can take, or be invited under, the name of a current teammate.
+- Nobody can take the name of a current teammate, or be invited or enabled again under it. The one exception is an admin who is added by ADMIN_EMAIL, who always starts as "Admin".
 - Someone who has been invited is listed in the team at once, with nothing rated. Someone who is enabled again gets their ratings back.

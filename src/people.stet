@@ -4,6 +4,7 @@
 //
 // Nothing here sets a password or an address, since whoever can do that can sign in as anyone, and
 // read what's private to them. People choose their own passwords, by a link that's mailed to them.
+import calls
 import server/backend { After, Staff, Tx }
 import server/members
 import server/password_reset
@@ -105,6 +106,13 @@ export mutation set_disabled(
     db.departures.put(id, tx.now)
   } else {
     members.enable(edit tx, id, members.as_staff(staff), database)
+    name = account.name_of(db, id)
+    if account.is_name_taken(db, name, id) {
+      fail calls.invalid(
+        "Someone else in the team is now called {name}. Ask them to add a surname or an initial first."
+      )
+    }
+
     db.departures.remove(id)
   }
 }

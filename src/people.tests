@@ -1,3 +1,4 @@
+import calls { Edit }
 import test_tabs { open_tab }
 import server/scenarios { TestClient, anonymous, checkpoint }
 import ./account { mailed_code, signed_in }
@@ -122,5 +123,21 @@ test "the team is just those whose accounts aren't disabled, whatever is tried" 
       team = admin.send(Server.grid.whole()).people
       expect team.map(it => it.id).sorted() == enabled.map(it => it.id).sorted()
     }
+  })
+}
+
+test "someone isn't enabled again while a teammate has their name" with scenarios {
+  play(() => {
+    (admin, (_, sam_id), (kim, _)) = (signed_in("admin"), invited("sam"), invited("kim"))
+    admin.send(Server.people.set_disabled(sam_id, true))
+    _ = kim.send(Server.account.rename(Edit.of("kim", "Sam")))
+    enabling = Server.people.set_disabled(sam_id, false)
+    expect admin.send(enabling) fails e
+      and e.message
+        == "Someone else in the team is now called sam. Ask them to add a surname or an initial first."
+    expect admin.send(Server.people.list()).any(it => it.id == sam_id and it.is_disabled)
+    _ = kim.send(Server.account.rename(Edit.of("Sam", "Sam K")))
+    admin.send(enabling)
+    expect admin.send(Server.grid.whole()).people.map(it => it.name) == ["Admin", "sam", "Sam K"]
   })
 }

@@ -29,6 +29,7 @@ pub fn closest(ratings: [Rating], away: [Text]) -> List<Rating> {
 pub fn status_of(count: Size, needed: Int) -> Status {
   claim (result is :uncovered) == (count == 0)
   claim (result is :short) == (0 < count < needed)
+  claim (result is :one_person) == (count == 1 and needed <= 1)
   claim result.is_weak == (count < needed or count <= 1)
 
   // A duty that's called well covered still has enough people after any one absence.

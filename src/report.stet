@@ -34,6 +34,9 @@ data Assessed { cover: DutyCover, ratings: List<Rating> }
 export query without(lead: Staff, db: State, away: List<Text>) -> Report {
   claim succeeds and result.lists_the_team(db, away)
   claim succeeds and duties.are_the_covers(result.findings.map(it => it.cover), db, away)
+  claim succeeds and every it in result.people {
+    it.has_right_sole_duties(result.findings.map(finding => finding.cover))
+  }
 
   // `Staff` is always a lead, but a proof doesn't know that.
   claim if succeeds and lead.role >= Role.lead.rank() {
@@ -149,6 +152,8 @@ fn next_suggestion(
 }
 
 fn standing(person: Teammate, assessed: [Assessed], away: [Text]) -> Standing {
+  claim result.has_right_sole_duties(assessed.map(it => it.cover))
+
   sole = assessed.filter(it => it.cover.covering is [only] and only.person_id == person.id)
   unrated = assessed.count(
     duty => duty.ratings.any(it => it.person_id == person.id and it.answer.level is none)

@@ -8,6 +8,15 @@ spec fn Report.lists_the_team(self, db: State, away: [Text]) -> Bool {
     and every it in @people { it.is_away == away.has(it.id) }
 }
 
+// The duties that rest on someone are those that they cover, and nobody else does.
+spec fn Standing.has_right_sole_duties(self, covers: [DutyCover]) -> Bool {
+  every name: Text {
+    @sole_duties.has(name) == any it in covers {
+      it.duty.details.name == name and it.covering.size == 1 and it.covering[0].person_id == @id
+    }
+  }
+}
+
 // Their pairing is under way, and neither of its people is away.
 spec fn is_learning(db: State, duty_id: Str, id: Str, away: [Text]) -> Bool {
   pairing = db.saved_pairing(duty_id, id) else return false

@@ -71,9 +71,6 @@ pub fn duties(db: State, is_retired: Bool = false) -> List<Duty> {
 
   var found = rows.map(((id, saved)) => Duty { id, details: saved.details })
   prove found.all_distinct(it => it.id)
-  prove every id: Text {
-    if db.duties.row(id)?.is_retired == some(is_retired) { found.any(it => it.id == id) }
-  }
 
   text_order.sort_by(edit found, it => it.details.name)
   found

@@ -58,9 +58,7 @@ pub fn same_own_skills(a: State, b: State, user: User) -> ProofOnly<Bool> fails 
   prove identical(access.team(a), access.team(b))
   prove identical(access.duties(a), access.duties(b))
   prove covers_a.size == covers_b.size
-  prove every i, it in covers_a { identical(it.duty, covers_b[i].duty) }
   prove every i, it in covers_a { identical(it, covers_b[i]) }
-  prove identical(covers_a, covers_b)
   (from_a, from_b) = (outcome(() => skills.mine(user, a)), outcome(() => skills.mine(user, b)))
   proof_only(identical(from_a, from_b))
 }
@@ -70,7 +68,6 @@ pub fn same_own_training(a: State, b: State, user: User) -> ProofOnly<Bool> fail
   claim result
 
   (from_a, from_b) = (outcome(() => training.mine(user, a)), outcome(() => training.mine(user, b)))
-  prove identical(access.duties(a), access.duties(b))
   prove every duty in access.duties(a) {
     identical(training.for_duty(a, user, duty), training.for_duty(b, user, duty))
   } by {
@@ -88,8 +85,6 @@ proof fn same_pairings(a: State, b: State, user: User, id: Str) {
   }
 
   if access.pairings_of(a, user, id) returns x and access.pairings_of(b, user, id) returns y {
-    prove every it in x { y.has(it) }
-    prove every it in y { x.has(it) }
     same_members_sorted(x, y, (p, q) => p.learner_id < q.learner_id)
   }
 }

@@ -206,6 +206,11 @@ pub fn pairings_of(db: State, user: User, duty_id: Str) -> List<ShownPairing> {
 }
 
 fn stage_of(db: State, duty_id: Str, learner_id: Str, teacher_id: Str) -> Stage {
+  // A lead is told that someone has learned a duty only on that person's word.
+  claim (result is :learned)
+    == (db.departures.row(learner_id) is none
+      and db.saved_answer(duty_id, learner_id).level is some(:alone | :teach))
+
   (learner, teacher) = (db.whole_answer(duty_id, learner_id), db.whole_answer(duty_id, teacher_id))
   if db.departures.has(learner_id) { return :learner_stopped }
   if learner.can_cover() { return :learned }

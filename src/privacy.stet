@@ -1,15 +1,16 @@
-// Proves that no query that's open to a member depends on an answer or a pairing that they may not
-// see. Nothing calls this code. Each function asks the same of two states that look alike to the
-// member, and compares the replies.
+// Proves that a member's queries don't depend on any answer or pairing that they may not see.
+// Nothing calls this code. Each function asks the same of two states that look alike to the member,
+// and compares the replies. Add one for each new query of theirs that reads answers or pairings.
 import server/backend { User }
 import ./access
 import ./duties
+import ./roles { Role }
 import ./skills
 import ./state { State }
 import ./training
 
 spec fn look_alike(a: State, b: State, user: User) -> Bool {
-  not access.is_lead(user)
+  user.role < Role.lead.rank()
     and identical(a.names, b.names)
     and identical(a.departures, b.departures)
     and identical(a.duties, b.duties)

@@ -34,6 +34,10 @@ pub spec fn are_those_under_way(shown: [Training], db: State, duty_id: Str) -> B
     }
 }
 
+spec fn has_pairing(shown: [Training], duty_id: Str, learner_id: Str) -> Bool {
+  shown.any(it => it.duty_id == duty_id and it.learner.id == learner_id)
+}
+
 // Each pairing of a current duty that `user` may see is there once, and nothing else is.
 spec fn are_those_visible(shown: [Training], db: State, user: User) -> Bool {
   shown.all_distinct(it => (it.duty_id, it.learner.id))
@@ -45,7 +49,7 @@ spec fn are_those_visible(shown: [Training], db: State, user: User) -> Bool {
     and every duty_id: Text {
       every id: Text {
         if db.is_current_duty(duty_id) and access.may_see_pairing(db, user, duty_id, id) {
-          shown.any(it => it.duty_id == duty_id and it.learner.id == id)
+          has_pairing(shown, duty_id, id)
         }
       }
     }
@@ -129,6 +133,17 @@ export query mine(user: User, db: State) -> OwnTraining {
 
   claim succeeds and every it in result.teaching {
     it.teacher.id == user.id and it.stage is :under_way and it.is_as_saved(db)
+  }
+
+  // None of their own is left out.
+  claim succeeds and every duty_id: Text {
+    every id: Text {
+      if db.is_current_duty(duty_id) and db.is_under_way(duty_id, id) {
+        (id != user.id or has_pairing(result.learning, duty_id, id))
+          and (db.saved_pairing(duty_id, id)?.teacher_id != user.id
+            or has_pairing(result.teaching, duty_id, id))
+      }
+    }
   }
 
   current = under_way(db, user)

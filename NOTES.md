@@ -34,7 +34,7 @@ The brief is silent on these, and each has the answer that the app gives today.
 ### Suggestions and training
 - Nobody is suggested as a learner, or paired as one, unless they've asked to learn that duty and can't yet do it alone.
 - Nobody is suggested as a teacher, or paired as one, unless they say that they can teach that duty.
-- Nobody who is away is suggested.
+- Nobody who is away is suggested, and nobody who has left is suggested or paired.
 - A weak spot gets a learner whenever a willing one is present, and a teacher whenever one is present, until enough people are learning it for it to stop being weak.
 - Only a lead pairs people, or removes a pairing.
 

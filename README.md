@@ -13,20 +13,41 @@ Open http://127.0.0.1:8081 and sign in as that admin, who is the first lead. Pre
 For every change that the server can make (src/state.stet):
 - Nobody changes someone else's ratings or ticks, whatever their role.
 - Only a lead or an admin changes the duties or the pairings, or says who has left.
-- A pairing starts only if the learner has asked to learn and can't yet do it alone, and the teacher says that they can teach it.
+- A pairing starts only between two current teammates, if the learner has asked to learn and can't yet do it alone, and the teacher says that they can teach it.
 
-For any list of ratings and any absences (src/cover.stet, src/suggest.stet and src/report.stet):
-- Cover is exactly those who are present and can do the duty alone or teach it, so an unanswered rating adds nothing.
-- A duty is a weak spot exactly when it has fewer people than it needs, or fewer than two.
-- A suggested learner is present and has asked to learn. A suggested teacher is present and can teach.
-- Among the people that it's told are available, the chooser finds a learner and a teacher whenever there is one, and prefers a learner who can already do it with help.
+For the lead's report, whatever is saved and whoever is marked as away (src/report_spec.stet and src/cover.stet):
+- It has each current duty and each current teammate once.
+- A duty's cover is exactly the teammates who aren't away, and whose saved rating is "able alone" or "able to teach". So someone who has left or hasn't answered adds nothing, and nobody counts twice.
+- A duty is a weak spot exactly when it has fewer people than it needs, or fewer than two. Each person is listed with just the duties that they alone cover.
+- A duty gets a suggestion exactly when it would still be weak once its learners could do it. A learner counts if their pairing is under way, and neither of its people is away.
+- A suggested learner is present, has asked to learn, can't yet do it alone and isn't counted as a learner already. There's one whenever anyone fits, and it's someone who can do it with help if any of them can.
+- A suggested teacher is present and can teach, and there's one whenever anyone fits.
 
-For the only two functions through which a query can reach saved answers (src/access.stet):
-- Someone else's answer reaches a member without its tick, and without its rating if that's below "able alone".
-- A member is only given a pairing that's their own and under way.
+For the other calls:
+- The list of duties, a duty's screen, My skills and the grid are sent that same cover, with nobody away.
+- A rating or a tick for a current duty is accepted and saved as it was given, except that a tick is refused from someone who can already do it alone. Their other answers stay as they were.
+- In My skills, the grid and a duty's ratings, an answer reaches its owner and the leads just as it was saved. It reaches another member without its tick, and without its rating if that's below "able alone".
+- A lead's pairing is accepted exactly when it meets the rule above, the duty is current, and the learner isn't learning it from someone else.
+- A lead's list has every pairing of a current duty. A member's has exactly those that are their own and under way.
+- A member's four queries that read answers or pairings give the same reply, or the same refusal, whatever the hidden ones are (src/privacy.stet). So no count or order gives one away.
+
+### Where the proofs stop
+- They cover a call from its arguments to its result, if it doesn't panic. They don't cover the network, the page or the CSV file, and they take the word of Stet's libraries, such as the store.
+- They trust the server to say who is calling, and to let only leads into the leads' calls.
+- To a proof, the team is those who are in the table of names and not in that of departures. That those tables agree with the accounts is only tested.
+- A new query isn't covered until it has claims of its own.
+
+## What's checked in other ways
+**By the compiler** (src/main.stet): a query can only reach saved answers and pairings through three functions in src/access.stet, each of which is proved to hide what its user may not see. Only one mutation can disable or enable an account, and it's proved to record that in the departures. The report is a query, so trying out absences can't change the tables.
+
+**At run time:** that only a lead sets someone else's name, that no two duties share a name, and the limits on a duty's fields, such as that it needs at least one person.
 
 ## What's only tested
-Looking up the right answers for those rules and functions, and leaving out people who have left. Working out how a pairing is going, allowing for it in suggestions, and sharing suggestions among equals. That no reply gives a private answer away by some other route, and that the leads' queries refuse members. That valid changes are accepted, and kept through races, lost replies and restarts. Accounts, and everything that the page shows. test/large_team.py checks the built server with 30 people and 100 duties.
+- Accounts and roles, that the leads' calls refuse members, and that teammates' names differ.
+- That no other call gives away a private answer or an email address. src/access.tests plays scenes with and without a secret, as a bystander and as the learner's teacher.
+- The order of lists, and sharing suggestions among equals. Who is called close, whom an absence takes away, and how many duties each person has still to rate. The names on a pairing, and why one has stopped.
+- That valid changes to duties and people, and removing a pairing, are accepted. That changes are kept through races, lost replies and restarts.
+- Everything that the page shows, and the CSV file. test/large_team.py checks the built server with 50 people and 100 duties, before and after some of them leave.
 
 ## Reading the code
 NOTES.md has the rules in a user's words. src/ is the server: start at state.stet and access.stet. site/src/ is the page, and share/ has the definitions that both use. The screens are read back against the team in src/sample_team.tests.

@@ -141,3 +141,13 @@ test "someone isn't enabled again while a teammate has their name" with scenario
     expect admin.send(Server.grid.whole()).people.map(it => it.name) == ["Admin", "sam", "Sam K"]
   })
 }
+
+test "each admin who is added by ADMIN_EMAIL gets in, under a name of their own" with scenarios {
+  play(() => {
+    _ = invited("ann").0.send(Server.account.rename(Edit.of("ann", "admin 3")))
+    for name in ["second", "third"] { scenarios.start(["ADMIN_EMAIL={name}@example.com"]) }
+    expect signed_in("admin").send(Server.account.my_name()) == "Admin"
+    expect signed_in("second").send(Server.account.my_name()) == "Admin 2"
+    expect signed_in("third").send(Server.account.my_name()) == "Admin 4"
+  })
+}

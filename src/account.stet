@@ -1,6 +1,5 @@
 // Joining, signing in, and a user's own account.
 import calls { Edit }
-import unicode
 import server/backend { Password, Session, User }
 import ../share/joining { anyone_may_join }
 import ./access
@@ -25,14 +24,8 @@ export mutation rename(user: User, edit db: State, change: Edit<UserName>) -> Us
   name
 }
 
-// The screens show people only by name, so a lead couldn't tell two Sams apart.
-pub fn is_name_taken(db: State, name: Str, own_id: Str) -> Bool {
-  wanted = unicode.name_key(name)
-  access.team(db).any(it => it.id != own_id and unicode.name_key(it.name) == wanted)
-}
-
 pub fn check_name_is_free(db: State, name: Str, own_id: Str) {
-  if is_name_taken(db, name, own_id) {
+  if db.is_name_taken(name, own_id) {
     fail calls.invalid("Someone in the team already has that name. Add a surname or an initial.")
   }
 }

@@ -107,7 +107,7 @@ export mutation set_disabled(
   } else {
     members.enable(edit tx, id, members.as_staff(staff), database)
     name = account.name_of(db, id)
-    if account.is_name_taken(db, name, id) {
+    if db.is_name_taken(name, id) {
       fail calls.invalid(
         "Someone else in the team is now called {name}. Ask them to add a surname or an initial first."
       )

@@ -75,6 +75,18 @@ pub spec fn State.is_current_duty(self, id: Str) -> Bool {
   @duties.row(id) is some(duty) and not duty.is_retired
 }
 
+// Whether anyone in the team has this name, apart from `own_id`.
+pub fn State.is_name_taken(self, name: Str, own_id: Str) -> Bool {
+  wanted = unicode.name_key(name)
+  @names.all().to_list().any(((id, other)) => {
+    id != own_id and not @departures.has(id) and unicode.name_key(other) == wanted
+  })
+}
+
+fn State.has_namesake(self, id: Str) -> Bool {
+  not @departures.has(id) and @names.get(id) is some(name) and @is_name_taken(name, id)
+}
+
 // What a person last saved for a duty. The claims about what's shown are all in terms of this.
 pub spec fn State.saved_answer(self, duty_id: Str, person_id: Str) -> Answer {
   stored = @answers.row((duty_id, person_id))
@@ -158,6 +170,11 @@ pub State is saved_state.Stored {
 
     only_own_name = names.all_changes(before.names, (member_id, _, _) => member_id == tx.user_id)
     tx.guard_rule("only a lead can set someone else's name", only_own_name or is_lead)
+
+    // The screens show people only by name, so a lead couldn't tell two Sams apart.
+    names_differ = names.all_changes(before.names, (id, _, _) => not after.has_namesake(id))
+      and departures.all_changes(before.departures, (id, _, _) => not after.has_namesake(id))
+    tx.guard_rule("nobody takes a teammate's name, or comes back under it", names_differ)
 
     same_team = departures.all_changes(before.departures, (_, _, _) => false)
     kept_team = tx.keeps_rule("only a lead says who has left the team", is_lead or same_team)

@@ -4,7 +4,7 @@
 fn duty_called(name: DutyName) -> SavedDuty { SavedDuty { details: DutyDetails { name } } }
 
 // Ann can teach the payroll, and Bo is learning it from her. Cy would like to as well. Di hasn't
-// asked to, and Ed has learned it since he asked.
+// asked to, and Ed has learned it since he asked. Another Ann has left.
 fn sample_state() -> State {
   var sample = State {}
   sample.duties.insert("payroll", duty_called("Payroll"))
@@ -18,9 +18,11 @@ fn sample_state() -> State {
 
   for (id, given) in answers { sample.answers.insert(("payroll", id), Private(id, given)) }
   for id in ["ann", "bo", "cy", "di", "ed", "someone who hasn't answered"] {
-    sample.names.insert(id, "A name")
+    sample.names.insert(id, id)
   }
 
+  sample.names.insert("a leaver", "ann")
+  sample.departures.insert("a leaver", Moment.epoch())
   force_pairing(edit sample, "bo", "ann")
   sample
 }
@@ -42,6 +44,16 @@ test "only a lead can set someone else's name" {
   expect is_allowed("ann", :member, db => db.names.put("ann", "Ann"))
   expect not is_allowed("bo", :member, db => db.names.put("ann", "Ann"))
   expect is_allowed("bo", :lead, db => db.names.put("ann", "Ann"))
+}
+
+test "nobody takes a teammate's name, or comes back under it" {
+  id = each("ann", "bo", "a newcomer")
+  expect is_allowed(id, :admin, db => db.names.put(id, "ANN")) == (id == "ann")
+  expect not is_allowed("bo", :admin, db => db.departures.remove("a leaver"))
+  expect is_allowed("bo", :admin, db => {
+    db.names.put("ann", "Ann K")
+    db.departures.remove("a leaver")
+  })
 }
 
 test "only a lead says who has left the team" {

@@ -17,17 +17,11 @@ fn own_name(db: State, user: User) -> UserName {
 
 export query my_name(user: User, db: State) -> UserName { own_name(db, user) }
 
+// `State.rules` refuses a name that can't be used, here and wherever else one is given.
 export mutation rename(user: User, edit db: State, change: Edit<UserName>) -> UserName {
   name = change.over(own_name(db, user))
-  check_name_is_free(db, name, user.id)
   db.names.put(user.id, name)
   name
-}
-
-pub fn check_name_is_free(db: State, name: Str, own_id: Str) {
-  if db.is_name_taken(name, own_id) {
-    fail calls.invalid("Someone in the team already has that name. Add a surname or an initial.")
-  }
 }
 
 export query is_lead(user: User) -> Bool { access.is_lead(user) }

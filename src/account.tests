@@ -94,5 +94,6 @@ test "people choose their own name, but no two teammates share one" with scenari
     expect admin.send(Server.account.my_name()) == "Sam K"
     expect admin.send(Server.people.invite("sam k", "k@example.com", :member)) fails e
       and e.message == taken
+    expect admin.send(Server.people.list()).map(it => it.name) == ["Sam K", "sam"]
   })
 }

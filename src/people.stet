@@ -23,8 +23,21 @@ pub fn add_first_admin() {
     "ADMIN_PASSWORD",
     database,
     Role.admin.rank(),
-    (draft, admin) => { draft.state.names.insert(admin.id, "Admin") },
+    (draft, admin) => {
+      draft.state.names.insert(admin.id, free_admin_name(draft.state, admin.id))
+    },
   )
+}
+
+// Gives "Admin", or if that's taken, "Admin 2" and so on.
+fn free_admin_name(db: State, id: Str) -> UserName {
+  var name: Text = "Admin", number = 1
+  while db.is_name_taken(name, id) {
+    number += 1
+    name = "Admin {number}"
+  }
+
+  UserName.of(name) else panic("a word and a number are a short name")
 }
 
 pub data Person {
@@ -65,7 +78,6 @@ Invitation is backend.Change {
     if @role is not :member { roles.check_at_least(staff.role, :admin) }
     member = password_reset.invite(edit tx, @email, members.as_staff(staff), database)
     members.set_role(edit tx, member.id, @role.rank(), members.as_staff(staff), database)
-    account.check_name_is_free(db, @name, member.id)
     db.names.put(member.id, @name)
   }
 }

@@ -174,7 +174,11 @@ pub State is saved_state.Stored {
     // The screens show people only by name, so a lead couldn't tell two Sams apart.
     names_differ = names.all_changes(before.names, (id, _, _) => not after.has_namesake(id))
       and departures.all_changes(before.departures, (id, _, _) => not after.has_namesake(id))
-    tx.guard_rule("nobody takes a teammate's name, or comes back under it", names_differ)
+    tx.guard_rule(
+      "nobody takes a teammate's name, or comes back under it",
+      names_differ,
+      message: "Someone in the team already has that name. Add a surname or an initial.",
+    )
 
     same_team = departures.all_changes(before.departures, (_, _, _) => false)
     kept_team = tx.keeps_rule("only a lead says who has left the team", is_lead or same_team)

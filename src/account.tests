@@ -97,3 +97,17 @@ test "people choose their own name, but no two teammates share one" with scenari
     expect admin.send(Server.people.list()).map(it => it.name) == ["Sam K", "sam"]
   })
 }
+
+test "a name has to show, and to look different from each teammate's" with scenarios {
+  play(() => {
+    (admin, bo) = (signed_in("admin"), joined("bo"))
+    admin.send(Server.people.invite("Sam K", "sam@example.com", :member))
+    (name, refusal) = each(
+      ("Sam  K", "Someone in the team already has that name. Add a surname or an initial."),
+      ("\u{3164}", "That name wouldn't show properly. Type it again."),
+    )
+    expect bo.send(Server.account.rename(Edit.of("bo", name))) fails e and e.message == refusal
+    expect admin.send(Server.people.invite(name, "k@example.com", :member)) fails e
+      and e.message == refusal
+  })
+}

@@ -57,6 +57,20 @@ test "a duty needs somebody, and a name of its own" with test_tabs {
   })
 }
 
+test "a duty's name has to show, and to look different from the others" {
+  play(() => {
+    lead = signed_in("admin")
+    (_, rota) = (add_duty(lead, "Run payroll", 2), add_duty(lead, "Rota", 2))
+    (name, refusal) = each(
+      ("Run\u{a0}payroll", "There's already a duty called “Run payroll”."),
+      ("\u{200e}", "That name wouldn't show properly. Type it again."),
+    )
+    expect add_duty(lead, name, 2) fails e and e.message == refusal
+    renaming = Edit.of(DutyDetails { name: "Rota" }, DutyDetails { name })
+    expect lead.send(Server.duties.update(rota, renaming)) fails e and e.message == refusal
+  })
+}
+
 test "a duty is added once whatever the network does, and outlasts a restart" with test_tabs {
   play(() => {
     lead = signed_in("admin")

@@ -56,6 +56,55 @@ test "nobody takes a teammate's name, or comes back under it" {
   })
 }
 
+// What can come along with a name that's pasted or mistyped. A browser draws a run of these as one
+// space if any of them is a gap, and otherwise as nothing.
+table Stray          | typed: Str | is_gap: Bool {
+  space              | " "        | true
+  tab                | "\t"       | true
+  new_line           | "\n"       | true
+  no_break_space     | "\u{a0}"   | true
+  thin_space         | "\u{2009}" | true
+  null               | "\u{0}"    | false
+  soft_hyphen        | "\u{ad}"   | false
+  zero_width_space   | "\u{200b}" | false
+  direction_mark     | "\u{200e}" | false
+  variation_selector | "\u{fe0f}" | false
+  byte_order_mark    | "\u{feff}" | false
+}
+
+// Returns whether a person, and then a duty, may be given `name` while another is called `taken`.
+fn may_be_called(name: Str, taken: DutyName) -> (Bool, Bool) {
+  short = DutyName.of(name) else return (false, false)
+  (
+    is_allowed("lee", :lead, db => {
+      db.names.put("ann", taken)
+      db.names.put("bo", short)
+    }),
+    is_allowed("lee", :lead, db => {
+      db.duties.put("retired", SavedDuty { ..duty_called(taken), is_retired: true })
+      db.duties.put("new", duty_called(short))
+    }),
+  )
+}
+
+type Strays = List<Stray> where it.size <= 10
+
+test "a name is judged by how it looks" (ends: Strays, in_word: Strays, between: Strays) {
+  (padding, gap) = (ends.map(it => it.typed).join(""), between.map(it => it.typed).join(""))
+  unseen = in_word.filter(it => not it.is_gap).map(it => it.typed).join("")
+  name: Text = "{padding}ZOE{unseen}\u{308}{gap}k{padding}"
+  has_gap = between.any(it => it.is_gap)
+  expect may_be_called(name, "Zoë K") == (not has_gap, not has_gap)
+  expect may_be_called(name, "Zoëk") == (has_gap, has_gap)
+  expect may_be_called(name, "Zoe K") == (true, true)
+  expect may_be_called(padding, "Zoë K") == (false, false)
+}
+
+test "a name can be in any script, but can't turn the text after it backwards" {
+  expect may_be_called(each("李娜", "שרה", "علی\u{200c}رضا", "🦊"), "Sam") == (true, true)
+  expect may_be_called("\u{202e}maS", "Sam") == (false, false)
+}
+
 test "only a lead says who has left the team" {
   expect is_allowed("bo", :lead, db => db.departures.put("ann", Moment.epoch()))
   expect not is_allowed("bo", :member, db => db.departures.put("ann", Moment.epoch()))

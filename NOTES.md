@@ -47,6 +47,7 @@ The brief is silent on these, and each has the answer that the app gives today.
 - A learner has one teacher for a duty at a time. To change the teacher of a pairing that's under way, remove it first.
 - A pairing's stage follows from its people's current answers, so one that has stopped goes on again if they change them back. It stays in the leads' list until one of them removes it. Nobody is mailed about a pairing.
 - A duty is retired and never deleted, and comes back with its ratings and pairings. Editing a duty keeps its ratings.
-- No two duties share a name, whatever its case, even if one is retired. A name has up to 80 characters and a description up to 600, and a duty needs up to 99 people.
+- Names that differ only in case, in spacing or in invisible characters are the same name. One that shows nothing, or that would turn the text after it backwards, is refused.
+- No two duties share a name, even if one is retired. A name has up to 80 characters and a description up to 600, and a duty needs up to 99 people.
 - Nobody can take the name of a current teammate, or be invited or enabled again under it. An admin who is added by ADMIN_EMAIL starts as "Admin", or if that's taken, as "Admin 2" and so on.
 - Someone who has been invited is listed in the team at once, with nothing rated. Someone who is enabled again gets their ratings back.

@@ -1,11 +1,11 @@
 // The team's recurring duties, which a lead keeps.
 import calls { Edit, Seen }
-import unicode
 import server/backend { Staff, Tx, User }
 import ../share/status { Status }
 import ./access
 import ./access { Duty }
 import ./cover { Rating }
+import ./naming
 import ./state { DutyDetails, SavedDuty, State }
 import ./training { Training }
 
@@ -100,8 +100,8 @@ export mutation bring_back(_lead: Staff, edit db: State, id: Text) {
 }
 
 fn check_name_is_free(db: State, name: Str, own_id: Str) {
-  (id, other) = db.duties.find(it => it.name, unicode.name_key(name)) else return
-  if id == own_id { return }
+  namesakes = db.duties.all_with_key(it => it.name, naming.key_of(name)).to_list()
+  (_, other) = namesakes.first_where(((id, _)) => id != own_id) else return
   kind = if other.is_retired { "retired duty" } else { "duty" }
   fail calls.invalid("There's already a {kind} called “{other.details.name}”.", field: "name")
 }

@@ -1,12 +1,12 @@
 // What the server saves, and the rules that it follows. Rows are held in memory, and each change is
 // synced to a log on disk before the reply is sent.
-import unicode
 import server/members
 import server/private_rows { Private }
 import server/saved_state
 import server/store
 import ../share/answer { Answer }
 import ../share/cadence { Cadence }
+import ./naming
 import ./roles { Role }
 
 // A form shows the message that follows each `where`.
@@ -34,7 +34,8 @@ pub data DutyIndexes { name: store.Index<Text> }
 
 pub DutyIndexes is store.Indexes<Text, SavedDuty> {
   fn add_keys(edit self, _id: Text, duty: SavedDuty) {
-    @name.add_unique(unicode.name_key(duty.details.name))
+    // A rule keeps these apart. `add_unique` would stop the server from starting on older data.
+    @name.add(naming.key_of(duty.details.name))
   }
 }
 
@@ -77,9 +78,9 @@ pub spec fn State.is_current_duty(self, id: Str) -> Bool {
 
 // Whether anyone in the team has this name, apart from `own_id`.
 pub fn State.is_name_taken(self, name: Str, own_id: Str) -> Bool {
-  wanted = unicode.name_key(name)
+  wanted = naming.key_of(name)
   @names.all().to_list().any(((id, other)) => {
-    id != own_id and not @departures.has(id) and unicode.name_key(other) == wanted
+    id != own_id and not @departures.has(id) and naming.key_of(other) == wanted
   })
 }
 
@@ -170,6 +171,29 @@ pub State is saved_state.Stored {
 
     only_own_name = names.all_changes(before.names, (member_id, _, _) => member_id == tx.user_id)
     tx.guard_rule("only a lead can set someone else's name", only_own_name or is_lead)
+
+    are_readable = names.all_new_values(
+      before.names,
+      name => name,
+      name => naming.is_readable(name),
+    )
+      and duties.all_new_values(
+        before.duties,
+        duty => duty.details.name,
+        name => naming.is_readable(name),
+      )
+    tx.guard_rule(
+      "a name can be read",
+      are_readable,
+      message: "That name wouldn't show properly. Type it again.",
+    )
+
+    duty_names_differ = duties.all_new_values(
+      before.duties,
+      duty => duty.details.name,
+      name => duties.count_by(it => it.name, naming.key_of(name)) == 1,
+    )
+    tx.guard_rule("no duty takes another's name", duty_names_differ)
 
     // The screens show people only by name, so a lead couldn't tell two Sams apart.
     names_differ = names.all_changes(before.names, (id, _, _) => not after.has_namesake(id))

@@ -259,6 +259,17 @@ test "a teacher who already has a learner is passed over for one who hasn't" {
   })
 }
 
+test "a teacher isn't passed over for a learner who is away" {
+  play(() => {
+    team = SampleTeam()
+    audit = add_duty(team.lead, "Audit", 3)
+    for teacher in [team.bo, team.cy] { teacher.says(audit, :teach) }
+    pair_up(team, team.rota, team.di, team.bo)
+    expect weak_spots(team.lead.open_tab("/cover?away={team.di.id}"))[1]
+      == "Audit | Short-handed | Has 2, needs 3 | Nobody has asked to learn it. | Bo"
+  })
+}
+
 test "if a learner is away, another is suggested" {
   play(() => {
     team = SampleTeam()

@@ -270,6 +270,37 @@ test "a teacher isn't passed over for a learner who is away" {
   })
 }
 
+test "a pairing changes no suggestion while either of its people is away" {
+  set_time_limit(2m)
+  play(() => {
+    team = SampleTeam()
+    audit = add_duty(team.lead, "Audit", 3)
+    for it in [team.ann, team.bo, team.cy] { it.says(audit, :teach) }
+    (duty_id, learner, teacher) = each(
+      (team.backups, team.bo, team.ann),
+      (team.payroll, team.di, team.ann),
+      (team.rota, team.di, team.bo),
+      (audit, team.di, team.cy),
+    )
+
+    var trials: List<List<Text>> = [[]]
+    for person in [team.ann, team.bo, team.cy, team.di] {
+      trials = trials + trials.map(away => away + [person.id])
+    }
+
+    trials.retain(away => away.has(learner.id) or away.has(teacher.id))
+    unpaired = trials.map(away => suggested_names(team, away))
+    pair_up(team, duty_id, learner, teacher)
+    for i, away in trials { expect suggested_names(team, away) == unpaired[i] }
+  })
+}
+
+fn suggested_names(team: SampleTeam, away: [Text]) -> List<Text> {
+  team.lead.send(Server.report.without(away)).findings
+    .filter_map(it => it.suggestion)
+    .map(it => "{it.learner?.name else "nobody"} from {it.teacher?.name else "nobody"}")
+}
+
 test "if a learner is away, another is suggested" {
   play(() => {
     team = SampleTeam()

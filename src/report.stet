@@ -71,7 +71,7 @@ fn findings(assessed: [Assessed], away: [Text], under_way: [Training]) -> List<F
       and is_right_suggestion(it.suggestion, assessed[i], away, it.trainings)
   }
 
-  var found = List<Finding>(), workload = workload_from(under_way)
+  var found = List<Finding>(), workload = workload_from(unaffected(under_way, away))
   for duty in assessed {
     trainings = under_way.filter(it => it.duty_id == duty.cover.duty.id)
     found.push(Finding {
@@ -84,6 +84,11 @@ fn findings(assessed: [Assessed], away: [Text], under_way: [Training]) -> List<F
   }
 
   found
+}
+
+// A pairing is no help while either of its people is away, and keeps neither of them busy.
+fn unaffected(trainings: [Training], away: [Text]) -> List<Training> {
+  trainings.filter(it => not away.has(it.learner.id) and not away.has(it.teacher.id))
 }
 
 fn workload_from(trainings: [Training]) -> Workload {
@@ -140,8 +145,7 @@ fn next_suggestion(
 
   claim is_right_suggestion(result, duty, away, trainings)
 
-  // A pairing is no help while either of its people is away.
-  going_on = trainings.filter(it => not away.has(it.learner.id) and not away.has(it.teacher.id))
+  going_on = unaffected(trainings, away)
   wanted = cover.people_wanted(duty.cover.covering.size, duty.cover.duty.details.needed)
   if going_on.size >= wanted { return none }
 

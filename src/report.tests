@@ -276,6 +276,7 @@ test "a pairing changes no suggestion while either of its people is away" {
     team = SampleTeam()
     audit = add_duty(team.lead, "Audit", 3)
     for it in [team.ann, team.bo, team.cy] { it.says(audit, :teach) }
+    team.di.says(audit, none, wants_to_learn: true)
     (duty_id, learner, teacher) = each(
       (team.backups, team.bo, team.ann),
       (team.payroll, team.di, team.ann),

@@ -1,6 +1,6 @@
 import test_tabs { BrowserTab, css }
 import server/scenarios { anonymous }
-import ./account { joined }
+import ./account { joined, signed_in }
 import ./duties { add_duty }
 import ./main { play }
 import ./sample_team { SampleTeam }
@@ -40,6 +40,21 @@ test "the download has every answer, and nothing that a spreadsheet would run" {
       "Payroll,Weekly,2,1,Short-handed,Not rated,Able to teach,Unfamiliar (wants to learn),Able with help,Not rated (wants to learn)"
     )
     expect sheet.contains("'=1+1")
+  })
+}
+
+test "the download keeps a spreadsheet from reading a name as a date or a number" {
+  play(() => {
+    lead = signed_in("admin")
+    _ = (
+      add_duty(lead, "1-1", 2),
+      add_duty(lead, "1:1", 2),
+      add_duty(lead, "24/7", 2),
+      joined("007"),
+    )
+    sheet = lead.get("/skills.csv").body.replace("\"", "")
+    expect sheet.contains("Status,'007,Admin")
+    for name in ["1-1", "1:1", "24/7"] { expect sheet.contains("\n'{name},Weekly,2,0,Uncovered,") }
   })
 }
 

@@ -51,8 +51,11 @@ pub fn download(lead: Staff, request: Request) -> http.Response {
 }
 
 fn as_sheet(grid: Grid) -> csv.Writer {
-  var sheet = csv.Writer.for_people(',')
   headings: List<Text> = ["Duty", "How often", "Needs", "Has", "Status"]
+
+  // Without this, a spreadsheet would read a name such as 1-1 as a date. Counts stay numbers.
+  formats = List.filled(headings.size + grid.people.size, csv.ColumnFormat.words)
+  var sheet = csv.Writer.for_people(',', formats)
   sheet.write_row(headings + grid.people.map(it => it.name))
   for row in grid.rows {
     details = row.cover.duty.details

@@ -12,7 +12,8 @@ pub fn key_of(name: Str) -> Text {
 }
 
 fn is_invisible(character: Char) -> Bool {
-  unicode.is_default_ignorable(character) or (unicode.category(character) is :control and not character.is_space())
+  unicode.is_default_ignorable(character)
+    or (unicode.category(character) is :control and not character.is_space())
 }
 
 // A browser draws everything after this backwards, to the end of the line.

@@ -43,6 +43,12 @@ export query without(lead: Staff, db: State, away: List<Text>) -> Report {
     every it in result.findings { it.has_right_plan(db, away) }
   }
 
+  claim if succeeds and lead.role >= Role.lead.rank() {
+    every it in result.findings {
+      it.has_right_absent(db, away) and it.has_right_closest(db, away)
+    }
+  }
+
   (user, team) = (User.of_staff(lead), access.team(db))
   var assessed = access.duties(db).map(duty => {
     ratings = access.ratings(db, user, team, duty.id)
@@ -61,6 +67,14 @@ export query without(lead: Staff, db: State, away: List<Text>) -> Report {
     plan_is_right(db, away, assessed[i], it)
   }
 
+  prove every i, it in found {
+    if access.is_lead(user) {
+      it.has_right_absent(db, away) and it.has_right_closest(db, away)
+    }
+  } by {
+    people_are_right(db, away, assessed[i], it)
+  }
+
   Report { findings: found, people: team.map(person => standing(person, assessed, away)) }
 }
 
@@ -70,6 +84,8 @@ fn findings(assessed: [Assessed], away: [Text], under_way: [Training]) -> List<F
     identical(it.trainings, under_way.filter(other => other.duty_id == it.cover.duty.id))
       and is_right_suggestion(it.suggestion, assessed[i], away, it.trainings)
   }
+
+  claim every i, it in result { it.picks_people_from(assessed[i].ratings, away) }
 
   var found = List<Finding>(), workload = workload_from(unaffected(under_way, away))
   for duty in assessed {

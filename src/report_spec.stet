@@ -17,6 +17,30 @@ spec fn Standing.has_right_sole_duties(self, covers: [DutyCover]) -> Bool {
   }
 }
 
+// The page tells what a trial takes away from these, so one that's missing would hide a loss.
+spec fn Finding.has_right_absent(self, db: State, away: [Text]) -> Bool {
+  every it in @absent {
+    away.has(it.person_id) and access.is_as_saved(it, db, @cover.duty.id, true)
+  }
+    and every id: Text {
+      if db.is_present(id, []) and away.has(id) { @absent.any(it => it.person_id == id) }
+    }
+}
+
+spec fn is_close(db: State, duty_id: Str, id: Str, away: [Text]) -> Bool {
+  db.is_present(id, away) and db.saved_answer(duty_id, id).level is some(:with_help)
+}
+
+spec fn Finding.has_right_closest(self, db: State, away: [Text]) -> Bool {
+  duty_id = @cover.duty.id
+  every it in @closest {
+    is_close(db, duty_id, it.person_id, away) and access.is_as_saved(it, db, duty_id, true)
+  }
+    and every id: Text {
+      if is_close(db, duty_id, id, away) { @closest.any(it => it.person_id == id) }
+    }
+}
+
 // Their pairing is under way, and neither of its people is away.
 spec fn is_learning(db: State, duty_id: Str, id: Str, away: [Text]) -> Bool {
   pairing = db.saved_pairing(duty_id, id) else return false

@@ -27,3 +27,17 @@ proof fn plan_is_right(db: State, away: [Text], duty: Assessed, finding: Finding
   prove finding.has_right_learner(db, away)
   prove finding.has_right_teacher(db, away)
 }
+
+spec fn Finding.picks_people_from(self, ratings: [Rating], away: [Text]) -> Bool {
+  identical(@absent, ratings.filter(it => away.has(it.person_id)))
+    and identical(
+      @closest,
+      ratings.filter(it => not away.has(it.person_id) and it.answer.level is some(:with_help)),
+    )
+}
+
+proof fn people_are_right(db: State, away: [Text], duty: Assessed, finding: Finding) {
+  require duty.is_as_saved(db, away, true), identical(finding.cover, duty.cover)
+  require finding.picks_people_from(duty.ratings, away)
+  claim finding.has_right_absent(db, away) and finding.has_right_closest(db, away)
+}

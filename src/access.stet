@@ -168,7 +168,7 @@ pub spec fn may_see_pairing(db: State, user: User, duty_id: Str, learner_id: Str
 
 pub spec fn ShownPairing.is_as_saved(self, db: State, duty_id: Str) -> Bool {
   db.saved_pairing(duty_id, @learner_id) == some(@pairing)
-    and (@stage is :under_way) == db.is_under_way(duty_id, @learner_id)
+    and db.is_at_stage(duty_id, @learner_id, @stage)
 }
 
 pub fn pairing_of(db: State, user: User, duty_id: Str, learner_id: Str) -> ShownPairing? {

@@ -6,6 +6,7 @@ import server/saved_state
 import server/store
 import ../share/answer { Answer }
 import ../share/cadence { Cadence }
+import ../share/stage { Stage }
 import ./naming
 import ./roles { Role }
 
@@ -123,6 +124,20 @@ pub spec fn State.is_under_way(self, duty_id: Str, learner_id: Str) -> Bool {
     and @saved_answer(duty_id, learner_id)
       is Answer { level: none | some(:unfamiliar | :with_help), wants_to_learn: true }
     and @saved_answer(duty_id, pairing.teacher_id).level is some(:teach)
+}
+
+// What a lead takes each stage of a pairing to mean.
+pub spec fn State.is_at_stage(self, duty_id: Str, learner_id: Str, stage: Stage) -> Bool {
+  (learner, has_left) =
+    (@saved_answer(duty_id, learner_id), @departures.row(learner_id) is not none)
+  is_able = learner.level is some(:alone | :teach)
+  match stage {
+    :under_way => @is_under_way(duty_id, learner_id)
+    :learned => is_able and not has_left
+    :learner_stopped => has_left or not (is_able or learner.wants_to_learn)
+    :needs_teacher =>
+      learner.wants_to_learn and not (is_able or has_left or @is_under_way(duty_id, learner_id))
+  }
 }
 
 pub fn State.pairing(self, duty_id: Str, learner_id: Str) -> Pairing? {

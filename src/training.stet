@@ -20,7 +20,14 @@ pub data Training {
 pub spec fn Training.is_as_saved(self, db: State) -> Bool {
   db.saved_pairing(@duty_id, @learner.id)
       == some(Pairing { teacher_id: @teacher.id, started_at: @started_at })
-    and (@stage is :under_way) == db.is_under_way(@duty_id, @learner.id)
+    and db.is_at_stage(@duty_id, @learner.id, @stage)
+    and has_own_name(@learner, db)
+    and has_own_name(@teacher, db)
+}
+
+spec fn has_own_name(person: Teammate, db: State) -> Bool {
+  name = db.names.row(person.id) else return person.name.is_empty()
+  name == person.name
 }
 
 // Each of the duty's pairings that's under way is there once, and nothing else is.
@@ -166,6 +173,16 @@ spec fn may_start(db: State, duty_id: Str, learner_id: Str, teacher_id: Str) -> 
       or db.saved_pairing(duty_id, learner_id)?.teacher_id == teacher_id)
 }
 
+spec fn keeps_other_pairings(before: State, after: State, duty_id: Str, learner_id: Str) -> Bool {
+  every duty: Text {
+    every learner: Text {
+      if duty != duty_id or learner != learner_id {
+        after.saved_pairing(duty, learner) == before.saved_pairing(duty, learner)
+      }
+    }
+  }
+}
+
 // A suggestion may have been on the lead's screen for a while, so this checks both people afresh.
 export mutation start(
   lead: Staff,
@@ -183,6 +200,8 @@ export mutation start(
     db.is_under_way(duty_id, learner_id)
       and db.saved_pairing(duty_id, learner_id)?.teacher_id == teacher_id
   }
+
+  claim keeps_other_pairings(old db, db, duty_id, learner_id)
 
   (user, duty) = (User.of_staff(lead), access.duty(db, duty_id))
   (learner, teacher) = (access.teammate(db, learner_id), access.teammate(db, teacher_id))
@@ -203,6 +222,12 @@ export mutation start(
 }
 
 export mutation remove(lead: Staff, edit db: State, seen: Seen<Training>) {
+  claim if succeeds and lead.role >= Role.lead.rank() {
+    db.saved_pairing(seen.value.duty_id, seen.value.learner.id) is none
+  }
+
+  claim keeps_other_pairings(old db, db, seen.value.duty_id, seen.value.learner.id)
+
   (duty, learner_id) = (access.duty(db, seen.value.duty_id), seen.value.learner.id)
   current = find(db, User.of_staff(lead), duty, learner_id) else return
   seen.check_unchanged(current)

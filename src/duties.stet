@@ -69,7 +69,20 @@ export query one(user: User, db: State, id: Text) -> DutyPage {
 
 export query retired(_lead: Staff, db: State) -> List<Duty> { access.duties(db, is_retired: true) }
 
+spec fn saves_only(
+  before: State,
+  after: State,
+  id: Str,
+  details: DutyDetails,
+  is_retired: Bool,
+) -> Bool {
+  after.duties.row(id) == some(SavedDuty { details, is_retired })
+    and after.duties.differs_only_at(before.duties, id)
+}
+
 export mutation add(_lead: Staff, edit db: State, edit tx: Tx, details: DutyDetails) -> Text {
+  claim if succeeds { saves_only(old db, db, result, details, false) }
+
   id = tx.new_id()
   check_name_is_free(db, details.name, id)
   db.duties.insert(id, SavedDuty { details })
@@ -82,6 +95,13 @@ export mutation update(
   id: Text,
   change: Edit<DutyDetails>,
 ) -> DutyDetails {
+  claim if succeeds { saves_only(old db, db, id, result, false) }
+  claim if succeeds {
+    (old db).duties.row(id) is some(saved)
+      and change.over(saved.details) returns typed
+      and typed == result
+  }
+
   details = change.over(access.duty(db, id).details)
   check_name_is_free(db, details.name, id)
   db.duties.put(id, SavedDuty { details })
@@ -89,12 +109,21 @@ export mutation update(
 }
 
 export mutation retire(_lead: Staff, edit db: State, seen: Seen<Duty>) {
+  claim if succeeds {
+    (old db).duties.row(seen.value.id) is some(saved)
+      and saves_only(old db, db, seen.value.id, saved.details, true)
+  }
+
   duty = access.duty(db, seen.value.id)
   seen.check_unchanged(duty)
   db.duties.put(duty.id, SavedDuty { details: duty.details, is_retired: true })
 }
 
 export mutation bring_back(_lead: Staff, edit db: State, id: Text) {
+  claim if succeeds {
+    (old db).duties.row(id) is some(saved) and saves_only(old db, db, id, saved.details, false)
+  }
+
   is_found = db.duties.update(id, duty => { duty.is_retired = false })
   if not is_found { fail calls.not_found("There's no such duty.") }
 }

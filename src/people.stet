@@ -113,6 +113,11 @@ export mutation set_disabled(
     db.departures.has(id) == is_disabled and db.departures.differs_only_at(old db.departures, id)
   }
 
+  claim if succeeds and is_disabled { members.disable(id: id) returned _ }
+  claim if succeeds and not is_disabled { members.enable(id: id) returned _ }
+  claim before members.disable(id: shut) { shut == id and is_disabled }
+  claim before members.enable(id: opened) { opened == id and not is_disabled }
+
   if is_disabled {
     members.disable(edit tx, id, members.as_staff(staff), database)
     db.departures.put(id, tx.now)

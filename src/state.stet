@@ -89,6 +89,11 @@ fn State.has_namesake(self, id: Str) -> Bool {
   not @departures.has(id) and @names.get(id) is some(name) and @is_name_taken(name, id)
 }
 
+fn State.agrees_with_account(self, accounts: members.Members, id: Str) -> Bool {
+  account = accounts.get(id) else return true
+  @names.has(id) and @departures.has(id) == account.disabled
+}
+
 // What a person last saved for a duty. The claims about what's shown are all in terms of this.
 pub spec fn State.saved_answer(self, duty_id: Str, person_id: Str) -> Answer {
   stored = @answers.row((duty_id, person_id))
@@ -222,6 +227,16 @@ pub State is saved_state.Stored {
     same_team = departures.all_changes(before.departures, (_, _, _) => false)
     kept_team = tx.keeps_rule("only a lead says who has left the team", is_lead or same_team)
     proved require kept_team
+
+    agrees = names.all_changes(
+      before.names,
+      (id, _, _) => after.agrees_with_account(tx.members, id),
+    )
+      and departures.all_changes(
+        before.departures,
+        (id, _, _) => after.agrees_with_account(tx.members, id),
+      )
+    tx.guard_rule("someone with an account is in the team unless it's disabled", agrees)
 
     same_duties = duties.all_changes(before.duties, (_, _, _) => false)
     kept_duties = tx.keeps_rule("only a lead changes the duties", is_lead or same_duties)

@@ -110,6 +110,24 @@ test "only a lead says who has left the team" {
   expect not is_allowed("bo", :member, db => db.departures.put("ann", Moment.epoch()))
 }
 
+test "someone with an account is in the team unless it's disabled" {
+  (is_disabled, had_left, keeps_name) = (each(false, true), each(false, true), each(true, false))
+  var before = State {}, tx = saved_state.fake_tx("lee", Moment.epoch(), Role.lead.rank())
+  id = members.add_account(edit tx, "ann@example.com", members.no_password(), database).id
+  if is_disabled {
+    members.disable(edit tx, id, members.allowed_by_app(), database)
+  }
+
+  before.names.insert(id, "Ann")
+  if had_left { before.departures.insert(id, Moment.epoch()) }
+
+  var after = copy before
+  if had_left { after.departures.remove(id) } else { after.departures.put(id, Moment.epoch()) }
+  if not keeps_name { after.names.remove(id) }
+  saved_state.run_rules(before, after, edit tx)
+  expect (tx.broken_rule is none) == (keeps_name and is_disabled != had_left)
+}
+
 test "only a lead changes the duties" {
   role = each(Role.member, Role.lead, Role.admin)
   may = role != :member

@@ -10,6 +10,12 @@ The brief is silent on these, and each has the answer that the app gives today.
 - **Can someone who is away be the suggested learner?** No. Both people in a suggestion are present.
 - **Does a tick count if there's no rating beside it?** Yes. They've asked to learn, and are ranked like someone who is unfamiliar.
 - **What if someone's name is taken while they're disabled?** They can't be enabled until the other person changes it, since the screens show people only by name.
+- **Does a weak spot get a suggestion while enough people are learning it?** No, its card shows their pairings instead, however old they are. The brief says "for each weak spot", so it could always suggest a pair, or do so once a pairing is old.
+- **Is a pairing over for good once it's learned?** No. If the learner later lowers their rating, it's under way again without anyone being asked, the teacher sees that, and it takes the place of a suggestion. It could instead need a lead to pair them again.
+- **Does disabling someone cancel the invitations that they sent?** No. So an admin who has invited another address of their own can come back through it, unless someone withdraws it in People. To cancel them, the app would have to record who sent each.
+- **What if an address is invited again before it's accepted?** The new name and role replace the old, with no warning. It could ask first.
+- **Are names with look-alike letters the same, such as a Latin and a Cyrillic a?** No, so a teammate who sets out to can still pass for another. People shows the leads each one's address.
+- **Is there a limit on one person's calls?** No, since everyone is an invited colleague. One with a script could keep the server busy or make its data grow.
 
 ## Rules that always hold
 
@@ -42,7 +48,7 @@ The brief is silent on these, and each has the answer that the app gives today.
 - Weak spots are listed as uncovered, then short-handed, then resting on one. Within each, the more frequent duty comes first, and then they go by name.
 - The suggested learner is one who can do it with help, if there is one. Among equal learners or teachers, it's whoever is in the fewest pairings and earlier suggestions, and then the first by name.
 - Someone who can do a weak duty with help, but hasn't asked to learn it, is mentioned to the lead and never suggested.
-- A trial of absences is kept only in the page's address. During one, a pairing doesn't count if either of its people is away.
+- A trial of absences is kept only in the page's address. During one, a pairing doesn't count if either of its people is away, neither as help for its duty nor as work for the other person. Its card still lists it.
 - A rating can be taken back. A tick is ignored while its owner can do the duty alone, and comes back if they lower their rating.
 - A learner has one teacher for a duty at a time. To change the teacher of a pairing that's under way, remove it first.
 - A pairing's stage follows from its people's current answers, so one that has stopped goes on again if they change them back. It stays in the leads' list until one of them removes it. Nobody is mailed about a pairing.

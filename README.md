@@ -22,30 +22,33 @@ For the lead's report, whatever is saved and whoever is marked as away (src/repo
 - A duty gets a suggestion exactly when it would still be weak once its learners could do it. A learner counts if their pairing is under way, and neither of its people is away.
 - A suggested learner is present, has asked to learn, can't yet do it alone and isn't counted as a learner already. There's one whenever anyone fits, and it's someone who can do it with help if any of them can.
 - A suggested teacher is present and can teach, and there's one whenever anyone fits.
+- Each duty comes with the saved answers of exactly the teammates who are away, and of exactly those who are present and can do it with help.
 
 For the other calls:
+- If adding or editing a duty is accepted, it's saved as it was given. Retiring one or bringing it back keeps its details. None of those changes another duty.
 - The list of duties, a duty's screen, My skills and the grid are sent that same cover, with nobody away.
 - A rating or a tick for a current duty is accepted and saved as it was given, except that a tick is refused from someone who can already do it alone. Their other answers stay as they were.
 - In My skills, the grid and a duty's ratings, an answer reaches its owner and the leads just as it was saved. It reaches another member without its tick, and without its rating if that's below "able alone".
 - A lead's pairing is accepted exactly when it meets the rule above, the duty is current, and the learner isn't learning it from someone else.
-- A lead's list has every pairing of a current duty. A member's has exactly those that are their own and under way.
+- A lead's list has every pairing of a current duty. A member's has exactly those that are their own and under way. Each has its people's saved names, and the stage that follows from their answers and from who has left.
+- If a removal is accepted, that pairing is gone. Starting or removing one changes no other.
 - A member's four queries that read answers or pairings give the same reply, or the same refusal, whatever the hidden ones are (src/privacy.stet). So no count or order gives one away.
 
 ### Where the proofs stop
 - They cover a call from its arguments to its result, if it doesn't panic. They don't cover the network, the page or the CSV file, and they take the word of Stet's libraries, such as the store.
 - They trust the server to say who is calling, and to let only leads into the leads' calls.
-- To a proof, the team is those who are in the table of names and not in that of departures. That those tables agree with the accounts is only tested.
+- To a proof, the team is those who are in the table of names and not in that of departures. That those tables agree with the accounts is checked whenever they change. That each new account gets a name, and that no name is left without an account, is only tested.
 - A new query isn't covered until it has claims of its own.
 
 ## What's checked in other ways
-**By the compiler** (src/main.stet): a query can only reach saved answers and pairings through three functions in src/access.stet, each of which is proved to hide what its user may not see. Only one mutation can disable or enable an account, and it's proved to record that in the departures. The report is a query, so trying out absences can't change the tables.
+**By the compiler** (src/main.stet): a query can only reach saved answers and pairings through three functions in src/access.stet, each of which is proved to hide what its user may not see. Only one mutation can disable or enable an account, and it's proved to do just that to the account that's named, and to record it in the departures. The report is a query, so trying out absences can't change the tables.
 
-**At run time:** that only a lead sets someone else's name, that no two duties share a name, and the limits on a duty's fields, such as that it needs at least one person.
+**At run time:** that only a lead sets someone else's name, that a new name can be read and isn't another duty's or teammate's, and the limits on a duty's fields, such as that it needs at least one person.
 
 ## What's only tested
-- Accounts and roles, that the leads' calls refuse members, and that teammates' names differ.
+- Accounts and roles, and that the leads' calls refuse members. Which names count as the same or as unreadable (src/naming.stet).
 - That no other call gives away a private answer or an email address. src/access.tests plays scenes with and without a secret, as a bystander and as the learner's teacher.
-- The order of lists, and sharing suggestions among equals. Who is called close, whom an absence takes away, and how many duties each person has still to rate. The names on a pairing, and why one has stopped.
+- The order of lists, and sharing suggestions among equals. How many duties each person has still to rate, the duty's name on a pairing, and the list of retired duties.
 - That valid changes to duties and people, and removing a pairing, are accepted. That changes are kept through races, lost replies and restarts.
 - Everything that the page shows, and the CSV file. test/large_team.py checks the built server with 50 people and 100 duties, before and after some of them leave.
 

@@ -1,25 +1,13 @@
 # Notes
 
 ## Open questions
-The brief is silent on these, and each has the answer that the app gives today.
-
-- **Is one server for one team?** Yes. People get in by a lead's invitation.
-- **Is a lead also a member?** Yes. Leads rate themselves, and count as cover like anyone else.
-- **Is a duty weak if it needs one person and has exactly one?** Yes, since it rests on that person. One that needs two and has two is "just enough", and isn't a weak spot.
-- **Who sees a rating?** The whole team sees who can do a duty alone or teach it. Lower ratings, and what someone would like to learn, are between that person and the leads, so that it's easy to be honest.
-- **Can someone who is away be the suggested learner?** No. Both people in a suggestion are present.
-- **Does a tick count if there's no rating beside it?** Yes. They've asked to learn, and are ranked like someone who is unfamiliar.
-- **What if someone's name is taken while they're disabled?** They can't be enabled until the other person changes it, since the screens show people only by name.
-- **Does a weak spot get a suggestion while enough people are learning it?** No, its card shows their pairings instead, however old they are. The brief says "for each weak spot", so it could always suggest a pair, or do so once a pairing is old.
-- **Is a pairing over for good once it's learned?** No. If the learner later lowers their rating, it's under way again without anyone being asked, the teacher sees that, and it takes the place of a suggestion. It could instead need a lead to pair them again.
-- **Does disabling someone cancel the invitations that they sent?** No. So an admin who has invited another address of their own can come back through it, unless someone withdraws it in People. To cancel them, the app would have to record who sent each.
-- **What if an address is invited again before it's accepted?** The new name and role replace the old, with no warning. It could ask first.
-- **Are names with look-alike letters the same, such as a Latin and a Cyrillic a?** No, so a teammate who sets out to can still pass for another. People shows the leads each one's address.
-- **Is there a limit on one person's calls?** No, since everyone is an invited colleague. One with a script could keep the server busy or make its data grow.
+None.
 
 ## Rules that always hold
 
 ### Who may see and do what
+One server is for one team, and people get in by a lead's invitation. A lead is also a member, who rates themselves and counts as cover like anyone else.
+
 | Who | May |
 |-|-|
 | A visitor | Sign in, accept an invitation or reset a password, and see nothing of the team |
@@ -29,7 +17,7 @@ The brief is silent on these, and each has the answer that the app gives today.
 
 ### Ratings
 - Nobody but me can change my ratings or my ticks, not even a lead or an admin.
-- Other members can't tell whether I'm unfamiliar with a duty, need help with it or haven't answered. Nor can they tell that I'd like to learn it, unless a lead makes one of them my teacher.
+- The whole team sees what I can do alone or teach. Other members can't tell whether I'm unfamiliar with a duty, need help with it or haven't answered. Nor can they tell that I'd like to learn it, unless a lead makes one of them my teacher.
 
 ### Cover
 - Only a lead changes the duties, and each duty needs at least one person.
@@ -45,8 +33,11 @@ The brief is silent on these, and each has the answer that the app gives today.
 - Only a lead pairs people, or removes a pairing.
 
 ## Other rules that a user would notice
+- A duty that needs one person and has exactly one is a weak spot, since it rests on them. One that needs two and has two is "just enough", and isn't.
 - Weak spots are listed as uncovered, then short-handed, then resting on one. Within each, the more frequent duty comes first, and then they go by name.
 - The suggested learner is one who can do it with help, if there is one. Among equal learners or teachers, it's whoever is in the fewest pairings and earlier suggestions, and then the first by name.
+- A tick counts even if there's no rating beside it, and its owner is ranked like someone who is unfamiliar.
+- While enough people are learning a weak spot, its card shows their pairings in place of a suggestion, however old they are. A card says how long ago each of its pairings was made.
 - Someone who can do a weak duty with help, but hasn't asked to learn it, is mentioned to the lead and never suggested.
 - A trial of absences is kept only in the page's address. During one, a pairing doesn't count if either of its people is away, neither as help for its duty nor as work for the other person. Its card still lists it.
 - A rating can be taken back. A tick is ignored while its owner can do the duty alone, and comes back if they lower their rating.
@@ -56,4 +47,7 @@ The brief is silent on these, and each has the answer that the app gives today.
 - Names that differ only in case, in spacing or in invisible characters are the same name. One that shows nothing, or that would turn the text after it backwards, is refused.
 - No two duties share a name, even if one is retired. A name has up to 80 characters and a description up to 600, and a duty needs up to 99 people.
 - Nobody can take the name of a current teammate, or be invited or enabled again under it. An admin who is added by ADMIN_EMAIL starts as "Admin", or if that's taken, as "Admin 2" and so on.
+- If someone's name is taken while they're disabled, they can't be enabled until the other person changes it.
+- Inviting an address again before it's accepted replaces its name and role, with no warning.
 - Someone who has been invited is listed in the team at once, with nothing rated. Someone who is enabled again gets their ratings back.
+- In the grid, the people's columns are equally wide. A phone that's 390 pixels wide shows each duty, its status and at least three people. If there are more to the side, the page says so, and the duty stays in view as they scroll.

@@ -2,9 +2,10 @@
 import server/scenarios { TestClient, anonymous, checkpoint }
 import ./account { mailed_code, signed_in }
 import ./main { play }
-import ./people { invited }
+import ./people { id_of, invited }
 import ./reset
 import ./roles { Role }
+import ./grid
 
 with scenarios
 
@@ -27,5 +28,104 @@ test "an admin who is disabled or demoted can't come back through a second addre
       each(Server.people.set_disabled(di_id, true), Server.people.set_role(di_id, :member))
     )
     expect accept(code) fails e and e.code == "bad-link"
+  })
+}
+
+// ## Against a plain model
+
+type Sender = di | lea
+type Invitee = gus | hal | ivy
+
+type Step =
+  | invite(Sender, Invitee, Role)
+  | change_role(Sender, Invitee, Role)
+  | disable_invitee(Invitee)
+  | open_link(Invitee)
+  | give_role(Sender, Role)
+  | set_disabled(Sender, Bool)
+
+type Steps = List<Step> where it.size <= 8
+
+data Pending { sender: Sender, role: Role, code: Text, is_disabled: Bool = false }
+data Model { pending: Map<Invitee, Pending> = Map(), joined: List<Invitee> = [] }
+
+table could_send(sender: Role, invited_as: Role) -> Bool {
+  :admin | _       => true
+  :lead  | :member => true
+  _      | _       => false
+}
+
+// Takes a step on the server, and works out what that should do to the invitations.
+fn Model.follow(edit self, admin: TestClient, step: Step) {
+  match step {
+    :invite(sender, invitee, role) => {
+      client = signed_in_unless_disabled(admin, sender) else return
+      code = send_invitation(client, invitee.name, role) catch _ { return }
+      @pending[invitee] = Pending { sender, role, code }
+    }
+    :change_role(sender, invitee, role) => {
+      client = signed_in_unless_disabled(admin, sender) else return
+      earlier = copy @pending.get(invitee) else return
+      reply = client.post_call(Server.people.set_role(id_of(admin, invitee.name), role))
+      if reply.status() == 200 and role != earlier.role {
+        @pending[invitee] = Pending { ..earlier, sender, role }
+      }
+    }
+    :disable_invitee(invitee) => if edit @pending.get(invitee) is some(it) {
+      admin.send(Server.people.set_disabled(id_of(admin, invitee.name), true))
+      it.is_disabled = true
+    }
+    :open_link(invitee) => if @pending.get(invitee) is some(it) and not it.is_disabled {
+      accept(it.code)
+      _ = @pending.swap_remove(invitee)
+      @joined.push(invitee)
+    }
+    :give_role(sender, role) => {
+      admin.send(Server.people.set_role(id_of(admin, sender.name), role))
+      @expect_withdrawn(it => it.sender == sender and not could_send(role, it.role))
+    }
+    :set_disabled(sender, is_disabled) => {
+      admin.send(Server.people.set_disabled(id_of(admin, sender.name), is_disabled))
+      @expect_withdrawn(it => it.sender == sender and is_disabled)
+    }
+  }
+}
+
+fn signed_in_unless_disabled(admin: TestClient, sender: Sender) -> TestClient? {
+  everyone = admin.send(Server.people.list())
+  if everyone.any(it => it.name == sender.name and it.is_disabled) { return none }
+  signed_in(sender.name)
+}
+
+fn Model.expect_withdrawn(edit self, is_withdrawn: fn(Pending) -> Bool) {
+  for it in @pending.values().filter(is_withdrawn) {
+    expect accept(it.code) fails e and e.code == "bad-link"
+  }
+
+  @pending.retain((_, it) => not is_withdrawn(it))
+}
+
+test "an invitation lasts just as long as its sender could send it, whatever is tried" (
+  steps: Steps,
+) {
+  set_time_limit(5m)
+  play(() => {
+    (admin, _, _) = (signed_in("admin"), invited("di", :admin), invited("lea", :admin))
+    opening: List<Step> = [
+      :invite(:di, :gus, :admin), :invite(:di, :hal, :member), :invite(:lea, :ivy, :lead),
+    ]
+    var model = Model {}
+    for step in opening + steps + Invitee.all.map(it => Step.open_link(it)) {
+      model.follow(admin, step)
+      everyone = admin.send(Server.people.list())
+      for invitee in Invitee.all {
+        listed = everyone.first_where(it => it.name == invitee.name)
+        expect (listed?.is_invited == true) == model.pending.has(invitee)
+        expect (listed?.is_invited == false) == model.joined.has(invitee)
+      }
+
+      team = admin.send(Server.grid.whole()).people.map(it => it.id)
+      expect team.sorted() == everyone.filter(it => not it.is_disabled).map(it => it.id).sorted()
+    }
   })
 }

@@ -15,6 +15,10 @@ One server is for one team, and people get in by a lead's invitation. A lead is 
 | A lead | Also add, edit and retire duties, see everyone's answers, try out absences, pair a learner with a teacher, and invite and disable members |
 | An admin | Also give roles, and demote or disable any other lead or admin |
 
+### Invitations
+- An invitation with a known sender can be accepted only while that sender could still send it. Its sender is whoever last sent it, or last changed its role before it was accepted.
+- Disabling someone withdraws all of their pending invitations in the same step, and lowering their role withdraws those that the new role couldn't send. Enabling or promoting them brings none back. Accepted accounts, and other senders' invitations, stay.
+
 ### Ratings
 - Nobody but me can change my ratings or my ticks, not even a lead or an admin.
 - The whole team sees what I can do alone or teach. Other members can't tell whether I'm unfamiliar with a duty, need help with it or haven't answered. Nor can they tell that I'd like to learn it, unless a lead makes one of them my teacher.
@@ -49,5 +53,6 @@ One server is for one team, and people get in by a lead's invitation. A lead is 
 - Nobody can take the name of a current teammate, or be invited or enabled again under it. An admin who is added by ADMIN_EMAIL starts as "Admin", or if that's taken, as "Admin 2" and so on.
 - If someone's name is taken while they're disabled, they can't be enabled until the other person changes it.
 - Inviting an address again before it's accepted replaces its name and role, with no warning.
+- An invitation is pending until it's accepted or withdrawn, even if its link has expired or the invited person is disabled.
 - Someone who has been invited is listed in the team at once, with nothing rated. Someone who is enabled again gets their ratings back.
 - In the grid, the people's columns are equally wide. A phone that's 390 pixels wide shows each duty, its status and at least three people. If there are more to the side, the page says so, and the duty stays in view as they scroll.

@@ -10,6 +10,7 @@ Open http://127.0.0.1:8081 and sign in as that admin, who is the first lead. Pre
 `stet prove --thorough` and `stet test --thorough --scripts` check it. The tests need Node 22.15 or later, Chromium and Python 3.9 or later.
 
 ## Limits
+- An invitation from before the app recorded senders has no known sender, so it stays when whoever sent it is disabled or demoted. Withdraw it in People, or send it again to become its sender.
 - Names with look-alike letters, such as a Latin and a Cyrillic a, count as different. So a teammate who sets out to can pass for another. People shows the leads each one's address.
 - One person's calls aren't limited, since everyone is an invited colleague. One with a script could keep the server busy or make its data grow.
 

@@ -1,4 +1,5 @@
 // What becomes of an invitation when its sender is disabled, or given a lower role.
+import tasks
 import server/scenarios { TestClient, anonymous, checkpoint }
 import ./account { mailed_code, signed_in }
 import ./main { play }
@@ -28,6 +29,24 @@ test "an admin who is disabled or demoted can't come back through a second addre
       each(Server.people.set_disabled(di_id, true), Server.people.set_role(di_id, :member))
     )
     expect accept(code) fails e and e.code == "bad-link"
+  })
+}
+
+test "an invitation that's sent or opened as its sender is removed isn't left pending" {
+  set_time_limit(2m)
+  play(() => {
+    (admin, (di, di_id)) = (signed_in("admin"), invited("Di", :admin))
+    code = send_invitation(di, "Dee", :admin)
+    removal = each(Server.people.set_disabled(di_id, true), Server.people.set_role(di_id, :lead))
+    together = [
+      admin.new_call(removal),
+      anonymous().new_call(Server.reset.set_password(code, "a-password")),
+      di.new_call(Server.people.invite("Ed", "ed@example.com", :admin)),
+    ]
+    replies = simulate(only: [], () => tasks.map_index(3, i => together[i].send()))
+    everyone = admin.send(Server.people.list())
+    expect replies[0].status() == 200 and not everyone.any(it => it.is_invited)
+    expect everyone.any(it => it.name == "Dee") == (replies[1].status() == 200)
   })
 }
 

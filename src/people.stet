@@ -75,10 +75,14 @@ data Invitation { name: UserName, email: Text, role: Role }
 
 Invitation is backend.Change {
   fn save(self, staff: Staff, edit db: State, edit tx: Tx) {
-    if @role is not :member { roles.check_at_least(staff.role, :admin) }
+    if not roles.with_rank(staff.role).may_invite(@role) {
+      fail calls.forbidden("You aren't allowed to do that.")
+    }
+
     member = password_reset.invite(edit tx, @email, members.as_staff(staff), database)
     members.set_role(edit tx, member.id, @role.rank(), members.as_staff(staff), database)
     db.names.put(member.id, @name)
+    db.senders.put(member.id, staff.id)
   }
 }
 
@@ -90,18 +94,54 @@ export mutation withdraw(staff: Staff, edit db: State, edit tx: Tx, id: Text) {
     }
   }
 
+  remove_invitee(staff, edit db, edit tx, id)
+}
+
+pub fn remove_invitee(staff: Staff, edit db: State, edit tx: Tx, id: Str) {
   members.withdraw_invitation(edit tx, id, members.as_staff(staff), database)
   db.names.remove(id)
   db.departures.remove(id)
+  db.senders.remove(id)
 }
 
-export mutation set_role(staff: Staff, edit _db: State, edit tx: Tx, id: Text, role: Role) {
+// The ids of those who have a pending invitation from this sender.
+fn invitees_of(db: State, sender_id: Str) -> List<Text> {
+  db.senders.all().keys().filter(id => db.senders.get(id) == sender_id)
+}
+
+// Those of them whom the sender couldn't invite with this role.
+fn invitees_beyond(db: State, accounts: members.Members, sender_id: Str, role: Role) -> List<Text> {
+  invitees_of(db, sender_id).filter(id => {
+    invitee = accounts.get(id) else panic("a pending invitation has an account")
+    not role.may_invite(roles.with_rank(invitee.role))
+  })
+}
+
+spec fn is_withdrawn(db: State, id: Str) -> Bool {
+  db.names.row(id) is none and db.departures.row(id) is none and db.senders.row(id) is none
+}
+
+spec fn is_untouched(before: State, after: State, id: Str) -> Bool {
+  after.names.row(id) == before.names.row(id)
+    and after.departures.row(id) == before.departures.row(id)
+    and after.senders.row(id) == before.senders.row(id)
+}
+
+export mutation set_role(staff: Staff, edit db: State, edit tx: Tx, id: Text, role: Role) {
   roles.check_at_least(staff.role, :admin)
+  if tx.members.get(id) is some(member) and member.invited {
+    if member.role == role.rank() { return }  // Only a change of role makes a new sender.
+    db.senders.put(id, staff.id)
+  }
+
   members.set_role(edit tx, id, role.rank(), members.as_staff(staff), database)
+  for invitee_id in invitees_beyond(db, tx.members, id, role) {
+    remove_invitee(staff, edit db, edit tx, invitee_id)
+  }
 }
 
 // For someone who has left. They're signed out and can't sign in. Their ratings stay, but count for
-// nothing.
+// nothing. Their pending invitations are withdrawn.
 export mutation set_disabled(
   staff: Staff,
   edit db: State,
@@ -109,8 +149,15 @@ export mutation set_disabled(
   id: Text,
   is_disabled: Bool,
 ) {
-  claim if succeeds {
-    db.departures.has(id) == is_disabled and db.departures.differs_only_at(old db.departures, id)
+  claim if succeeds { db.departures.has(id) == is_disabled }
+  claim every other: Text {
+    if succeeds and other != id {
+      if is_disabled and (old db).senders.row(other) == id {
+        is_withdrawn(db, other)
+      } else {
+        is_untouched(old db, db, other)
+      }
+    }
   }
 
   claim if succeeds and is_disabled { members.disable(id: id) returned _ }
@@ -120,6 +167,7 @@ export mutation set_disabled(
 
   if is_disabled {
     members.disable(edit tx, id, members.as_staff(staff), database)
+    for invitee_id in invitees_of(db, id) { remove_invitee(staff, edit db, edit tx, invitee_id) }
     db.departures.put(id, tx.now)
   } else {
     members.enable(edit tx, id, members.as_staff(staff), database)

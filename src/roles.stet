@@ -19,3 +19,15 @@ pub fn with_rank(rank: Int) -> Role {
 pub fn check_at_least(rank: Int, least: Role) {
   if rank < least.rank() { fail calls.forbidden("You aren't allowed to do that.") }
 }
+
+// This has to be true of an invitation's sender from when it's sent until it's accepted.
+pub table Role.may_invite(self, invited_as: Role) -> Bool {
+  :admin | _       => true
+  :lead  | :member => true
+  _      | _       => false
+}
+
+// Nobody gains a role by inviting another address of their own.
+claim every sender: Role {
+  every invited_as: Role { if sender.may_invite(invited_as) { invited_as.rank() <= sender.rank() } }
+}

@@ -8,6 +8,7 @@ import ../share/answer { Answer }
 import ../share/cadence { Cadence }
 import ../share/stage { Stage }
 import ./naming
+import ./roles
 import ./roles { Role }
 
 // A form shows the message that follows each `where`.
@@ -49,6 +50,10 @@ pub type State {
   // When each disabled account was disabled, by user id. A query that reads the State can't see the
   // accounts themselves, so people.set_disabled changes both at once.
   pub departures: store.Table<Text, Moment> = store.Table(),
+
+  // The id of each pending invitation's sender, by the id of the person who is invited. One that's
+  // older than this table has no row.
+  pub senders: store.Table<Text, Text> = store.Table(),
 
   pub duties: store.Table<Text, SavedDuty, store.InMemory, DutyIndexes> = store.Table(),  // by id
 
@@ -92,6 +97,14 @@ fn State.has_namesake(self, id: Str) -> Bool {
 fn State.agrees_with_account(self, accounts: members.Members, id: Str) -> Bool {
   account = accounts.get(id) else return true
   @names.has(id) and @departures.has(id) == account.disabled
+}
+
+fn could_still_send(accounts: members.Members, sender_id: Str, invitee_id: Str) -> Bool {
+  sender = accounts.get(sender_id) else return false
+  invitee = accounts.get(invitee_id) else return false
+  invitee.invited
+    and not sender.disabled
+    and roles.with_rank(sender.role).may_invite(roles.with_rank(invitee.role))
 }
 
 // What a person last saved for a duty. The claims about what's shown are all in terms of this.
@@ -186,7 +199,7 @@ pub State is saved_state.Stored {
   // This runs after every change, whichever mutation, job or sign-up made it. If a rule is broken,
   // nothing is saved. Each `proved require` has the prover show that no mutation breaks its rule.
   fn rules(before: State, after: State, edit tx: saved_state.Tx) {
-    State { names, departures, duties, answers, pairings } = after
+    State { names, departures, senders, duties, answers, pairings } = after
     is_lead = tx.role >= Role.lead.rank()
 
     only_own_name = names.all_changes(before.names, (member_id, _, _) => member_id == tx.user_id)
@@ -237,6 +250,20 @@ pub State is saved_state.Stored {
         (id, _, _) => after.agrees_with_account(tx.members, id),
       )
     tx.guard_rule("someone with an account is in the team unless it's disabled", agrees)
+
+    // Sending an invitation sets its role too.
+    new_roles = tx.members.new_roles()
+    are_recorded = new_roles.all(it => {
+      tx.members.get(it.id)?.invited != true or senders.get(it.id) == tx.user_id
+    })
+
+    same_senders = senders.all_changes(before.senders, (_, _, _) => false)
+    are_backed = (same_senders and same_team and new_roles.is_empty())
+      or senders.all()
+        .to_list()
+        .all(((id, sender_id)) => could_still_send(tx.members, sender_id, id))
+    tx.guard_rule("whoever gives an invitation its role is its sender", are_recorded)
+    tx.guard_rule("an invitation lasts only while its sender could still send it", are_backed)
 
     same_duties = duties.all_changes(before.duties, (_, _, _) => false)
     kept_duties = tx.keeps_rule("only a lead changes the duties", is_lead or same_duties)

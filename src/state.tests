@@ -128,6 +128,56 @@ test "someone with an account is in the team unless it's disabled" {
   expect (tx.broken_rule is none) == (keeps_name and is_disabled != had_left)
 }
 
+fn add_invitee(edit tx: saved_state.Tx, email: Str) -> Text {
+  members.add_account(edit tx, email, members.no_password(), database).id
+}
+
+test "whoever gives an invitation its role is its sender" {
+  var after = State {}, tx = saved_state.fake_tx("lee", Moment.epoch(), Role.admin.rank())
+  dee = add_invitee(edit tx, "dee@example.com")
+  members.set_role(edit tx, dee, Role.admin.rank(), members.allowed_by_app(), database)
+  if each(false, true) { after.senders.put(dee, "someone else") }
+  saved_state.run_rules(State {}, after, edit tx)
+  expect tx.broken_rule?.text() == "whoever gives an invitation its role is its sender"
+}
+
+test "an invitation lasts only while its sender could still send it" {
+  var before = State {}, tx = saved_state.fake_tx("lee", Moment.epoch(), Role.admin.rank())
+  (member, dee) = (add_invitee(edit tx, "di@example.com"), add_invitee(edit tx, "dee@example.com"))
+  is_new = each(true, false)
+  before.names.put(member, "Di")
+  if not is_new { before.senders.put(dee, member) }
+
+  var after = copy before
+  if is_new {
+    after.senders.put(dee, member)
+  } else {
+    members.disable(edit tx, member, members.allowed_by_app(), database)
+    after.departures.put(member, Moment.epoch())
+  }
+
+  saved_state.run_rules(before, after, edit tx)
+  expect tx.broken_rule?.text() == "an invitation lasts only while its sender could still send it"
+}
+
+test "a sender has to be enabled, and to have a role that could send the invitation" {
+  (role, invited_as, is_disabled) = (
+    each(Role.member, Role.lead, Role.admin),
+    each(Role.member, Role.lead, Role.admin),
+    each(false, true),
+  )
+  var tx = saved_state.fake_tx("lee", Moment.epoch(), Role.admin.rank())
+  (di, dee) = (add_invitee(edit tx, "di@example.com"), add_invitee(edit tx, "dee@example.com"))
+  members.set_role(edit tx, di, role.rank(), members.allowed_by_app(), database)
+  members.set_role(edit tx, dee, invited_as.rank(), members.allowed_by_app(), database)
+  if is_disabled {
+    members.disable(edit tx, di, members.allowed_by_app(), database)
+  }
+
+  expect could_still_send(tx.members, di, dee)
+    == (not is_disabled and (role, invited_as) is (:admin, _) | (:lead, :member))
+}
+
 test "only a lead changes the duties" {
   role = each(Role.member, Role.lead, Role.admin)
   may = role != :member

@@ -54,5 +54,6 @@ One server is for one team, and people get in by a lead's invitation. A lead is 
 - If someone's name is taken while they're disabled, they can't be enabled until the other person changes it.
 - Inviting an address again before it's accepted replaces its name and role, with no warning.
 - An invitation is pending until it's accepted or withdrawn, even if its link has expired or the invited person is disabled.
+- People names the sender beside each pending invitation. If a disabling or a lower role would withdraw any, the page first names those invited people and asks. If more are invited while it's asking, it asks once more and no further, so that nobody can put off their own removal.
 - Someone who has been invited is listed in the team at once, with nothing rated. Someone who is enabled again gets their ratings back.
 - In the grid, the people's columns are equally wide. A phone that's 390 pixels wide shows each duty, its status and at least three people. If there are more to the side, the page says so, and the duty stays in view as they scroll.

@@ -13,6 +13,7 @@ a.title:hover { text-decoration: underline }
 .field-pair { display: grid; grid-template-columns: 1fr 1fr; gap: 1rem; align-items: start }
 .signed-in, .signed-in a { flex-wrap: nowrap }
 .account { align-items: center }
+.account .sender { margin-inline-start: 2.5rem }
 .account-forms { max-width: 28rem }
 .with-aside {
   display: grid;

@@ -6,7 +6,7 @@ import ../share/answer { Level }
 import ./account { joined, signed_in }
 import ./duties { add_duty }
 import ./main { play }
-import ./people { invited }
+import ./people { id_of, invited }
 import ./sample_team { Member }
 import ./skills
 import ./state { DutyName }
@@ -150,7 +150,7 @@ test "a teacher can't tell whether a pairing that has stopped is still in the le
 // List what a lower role may use after `except`, so that a route that's added later is refused too.
 const only_for_admins = """
   /_calls/people/* except /_calls/people/list /_calls/people/invite /_calls/people/withdraw
-  /_calls/people/set_disabled
+  /_calls/people/set_disabled /_calls/people/would_withdraw
   """
 
 // This is called for each of two users, on one server. If the test can't make an export work, it
@@ -165,6 +165,8 @@ fn set_up_users(name: Str) -> Customer {
   user.send(Server.skills.ask_to_learn(duty_id, true))
   leaver.send(Server.skills.rate(duty_id, :teach))
   admin.send(Server.training.start(duty_id, user_id, leaver_id))
+  clerk.send(Server.people.invite("new-{name}", "new-{name}@example.com", :member))
+  admin.send(Server.people.withdraw(id_of(admin, "new-{name}")))
   Customer {
     people: [user],
     staff: [copy admin, copy clerk],  // They may see every user's data.

@@ -1,5 +1,6 @@
 // What becomes of an invitation when its sender is disabled, or given a lower role.
 import tasks
+import test_tabs { BrowserTab, css }
 import server/scenarios { TestClient, anonymous, checkpoint }
 import ./account { mailed_code, signed_in }
 import ./main { play }
@@ -47,6 +48,99 @@ test "an invitation that's sent or opened as its sender is removed isn't left pe
     everyone = admin.send(Server.people.list())
     expect replies[0].status() == 200 and not everyone.any(it => it.is_invited)
     expect everyone.any(it => it.name == "Dee") == (replies[1].status() == 200)
+  })
+}
+
+// ## Through the page
+
+fn senders(tab: BrowserTab) -> List<Text> {
+  tab.texts(css(".account:has(.sender) :is(.name, .sender)")).chunks(2).map(it => it.join(": "))
+}
+
+fn choose_for_di(tab: BrowserTab, item: Str) {
+  tab.click("Change di@example.com")
+  tab.click(item)
+}
+
+fn is_asked(tab: BrowserTab, about: Str) -> Bool {
+  tab.texts(css("dialog")).any(it => it.contains("Their {about} will be withdrawn for good."))
+}
+
+test "disabling someone withdraws just their pending invitations, for good" with test_tabs {
+  play(() => {
+    (admin, (di, _)) = (signed_in("admin"), invited("Di", :admin))
+    (dee_code, _) = (send_invitation(di, "Dee", :admin), send_invitation(di, "Ed", :member))
+    accept(send_invitation(di, "Flo", :member))
+    ed_code = send_invitation(admin, "Ed", :member)
+    tab = admin.open_tab("/people")
+    expect senders(tab) == ["Dee: Invited by Di", "Ed: Invited by Admin"]
+    choose_for_di(tab, "Disable…")
+    expect is_asked(tab, "invitation to Dee")
+    tab.click("Disable")
+    expect tab.texts(css(".account .name")) == ["Admin", "Di", "Ed", "Flo"]
+    expect admin.send(Server.grid.whole()).people.map(it => it.name) == ["Admin", "Ed", "Flo"]
+    expect accept(dee_code) fails e and e.code == "bad-link"
+
+    scenarios.move_clock(1h)  // Nobody is mailed again soon after their last link.
+    since = checkpoint()
+    anonymous().send(Server.reset.send_link("dee@example.com"))
+    scenarios.wait(20s)
+    expect since.outgoing_calls("MAIL dee@example.com").is_empty()
+
+    accept(ed_code)
+    for name in ["Ed", "Flo"] {
+      expect signed_in(name).send(Server.account.my_name()) == name
+    }
+
+    choose_for_di(tab, "Enable")
+    expect tab.texts(css(".account .name")) == ["Admin", "Di", "Ed", "Flo"]
+    expect accept(dee_code) fails e and e.code == "bad-link"
+    accept(send_invitation(admin, "Dee", :member))
+  })
+}
+
+test "lowering a role asks first, and withdraws what the new role couldn't send" with test_tabs {
+  play(() => {
+    (admin, (di, _), (lea, _)) = (signed_in("admin"), invited("Di", :admin), invited("Lea", :lead))
+    _ = (send_invitation(di, "Gus", :lead), send_invitation(di, "Hal", :member))
+    _ = send_invitation(lea, "Ivy", :member)
+    di.send(Server.people.set_role(id_of(di, "Ivy"), :admin))
+    scenarios.kill()
+    scenarios.start([])
+    (tab, everyone) = (admin.open_tab("/people"), admin.send(Server.people.list()))
+    expect senders(tab) == ["Gus: Invited by Di", "Hal: Invited by Di", "Ivy: Invited by Di"]
+
+    choose_for_di(tab, "Make lead")
+    tab.click("Cancel")
+    expect admin.send(Server.people.list()) == everyone
+
+    choose_for_di(tab, "Make lead")
+    expect is_asked(tab, "invitations to Gus and Ivy")
+    tab.click("Make lead")
+    expect senders(tab) == ["Hal: Invited by Di"]
+
+    choose_for_di(tab, "Make member")
+    expect is_asked(tab, "invitation to Hal")
+    tab.click("Make member")
+    choose_for_di(tab, "Make admin")
+    expect di.send(Server.account.is_admin())
+    expect tab.texts(css(".account .name")) == ["Admin", "Di", "Lea"]
+  })
+}
+
+test "an invitation that's sent during the question is named too, but can't put off a disabling"
+    with test_tabs {
+  play(() => {
+    (admin, (di, _)) = (signed_in("admin"), invited("Di", :lead))
+    tab = admin.open_tab("/people")
+    choose_for_di(tab, "Disable…")
+    expect not tab.screen().contains("withdrawn")
+    _ = send_invitation(di, "Ed", :member)
+    tab.click("Disable")
+    expect is_asked(tab, "invitation to Ed")
+    _ = send_invitation(di, "Flo", :member)
+    tab.click("Disable")
+    expect tab.is_visible("disabled") and tab.texts(css(".account .name")) == ["Admin", "Di"]
   })
 }
 
@@ -140,6 +234,7 @@ test "an invitation lasts just as long as its sender could send it, whatever is 
       for invitee in Invitee.all {
         listed = everyone.first_where(it => it.name == invitee.name)
         expect (listed?.is_invited == true) == model.pending.has(invitee)
+        expect listed?.sender_name == model.pending.get(invitee).map(it => Text(it.sender.name))
         expect (listed?.is_invited == false) == model.joined.has(invitee)
       }
 

@@ -46,17 +46,20 @@ pub data Person {
   email: Text,
   role: Role,
   is_invited: Bool,
+  sender_name: Text?,  // of their pending invitation, if that's known
   is_disabled: Bool,
   may_change: Bool,
 }
 
 export query list(staff: Staff) -> List<Person> {
+  db = database.state()
   database.members().list().items.map(member => Person {
     id: member.id,
-    name: account.name_of(database.state(), member.id),
+    name: account.name_of(db, member.id),
     email: member.name,
     role: roles.with_rank(member.role),
     is_invited: member.invited,
+    sender_name: db.senders.get(member.id).map(id => account.name_of(db, id)),
     is_disabled: member.disabled,
     may_change: member.role < staff.role
       or (member.role == staff.role and staff.role >= Role.admin.rank() and member.id != staff.id),
@@ -112,9 +115,21 @@ fn invitees_of(db: State, sender_id: Str) -> List<Text> {
 // Those of them whom the sender couldn't invite with this role.
 fn invitees_beyond(db: State, accounts: members.Members, sender_id: Str, role: Role) -> List<Text> {
   invitees_of(db, sender_id).filter(id => {
-    invitee = accounts.get(id) else panic("a pending invitation has an account")
-    not role.may_invite(roles.with_rank(invitee.role))
+    // A query reads the accounts after the tables, so one may have just been withdrawn.
+    accounts.get(id) is some(invitee) and not role.may_invite(roles.with_rank(invitee.role))
   })
+}
+
+// Names those whose invitations would be withdrawn if someone were given this role. A `role` of
+// none asks the same about disabling them.
+export query would_withdraw(_: Staff, id: Text, role: Role?) -> List<Text> {
+  db = database.state()
+  invitees = match role {
+    some(given) => invitees_beyond(db, database.members(), id, given)
+    none => invitees_of(db, id)
+  }
+
+  invitees.map(invitee_id => account.name_of(db, invitee_id))
 }
 
 spec fn is_withdrawn(db: State, id: Str) -> Bool {

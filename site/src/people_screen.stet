@@ -8,6 +8,7 @@ import ../../src/people { Person }
 import ../../src/roles { Role }
 import ./layout { Field, Shell }
 import ./marks { PersonTag }
+import ./wording
 
 view PeopleScreen() at "/people" in Shell {
   live everyone = await Server.people.list()
@@ -58,7 +59,10 @@ view InviteForm(is_admin: Bool) {
 
 view PersonRow(person: Person, is_admin: Bool) {
   <li tabindex="-1" class="account">
-    <div><PersonTag name={person.name} note={person.email}/></div>
+    <div>
+      <PersonTag name={person.name} note={person.email}/>
+      if person.sender_name is some(sender) { <small class="sender">"Invited by {sender}"</small> }
+    </div>
     if person.is_disabled { <span class="badge danger">"disabled"</span> }
     if person.is_invited { <span class="badge warning">"invited"</span> }
     <span class="badge" class.primary={person.role != :member}>{person.role.name}</span>
@@ -67,19 +71,17 @@ view PersonRow(person: Person, is_admin: Bool) {
 }
 
 view PersonMenu(person: Person, is_admin: Bool) {
-  // This is an action of the row's, since a menu's item has gone by the time that it's answered.
+  // These are actions of the row's, since a menu's item has gone by the time that it's answered.
   action disable() {
     skip if running
 
-    detail = "They'll be signed out, and will stop counting as cover. You can enable them again."
-    if await dialog.confirm(
-      "Disable {person.name}?",
-      detail: detail,
-      accept: "Disable",
-      is_destructive: true,
-    ) {
-      await Server.people.set_disabled(person.id, true)
-    }
+    if await is_agreed(person, none) { await Server.people.set_disabled(person.id, true) }
+  }
+
+  action give_role(role: Role) {
+    queue if running
+
+    if await is_agreed(person, role) { await Server.people.set_role(person.id, role) }
   }
 
   <menus.Menu
@@ -89,7 +91,7 @@ view PersonMenu(person: Person, is_admin: Bool) {
   >
     view label() { <Icon name={icons.ellipsis}/> }
     for role in Role.all.filter(it => is_admin and it != person.role) key role {
-      <menus.MenuItem on.click={Server.people.set_role(person.id, role)}>
+      <menus.MenuItem on.click={give_role(role)}>
         "Make {role.name}"
       </menus.MenuItem>
     }
@@ -106,4 +108,33 @@ view PersonMenu(person: Person, is_admin: Bool) {
       </menus.MenuItem>
     }
   </menus.Menu>
+}
+
+// Asks before giving someone a role, or with none, before disabling them. If they invite more people
+// meanwhile it asks again, but only once, so that they can't put off their own removal.
+fn is_agreed(person: Person, role: Role?) -> Bool {
+  named = await Server.people.would_withdraw(person.id, role)
+  if role is not none and named.is_empty() { return true }
+  if not await ask(person, role, named) { return false }
+  latest = await Server.people.would_withdraw(person.id, role)
+  latest.all(name => named.has(name)) or await ask(person, role, latest)
+}
+
+fn ask(person: Person, role: Role?, invitees: [Text]) -> Bool {
+  var details = List<Text>()
+  if role is none {
+    details.push("They'll be signed out, and will stop counting as cover. You can enable them again.")
+  }
+
+  if not invitees.is_empty() {
+    invitations = if invitees.size == 1 { "invitation" } else { "invitations" }
+    details.push("Their {invitations} to {wording.listed(invitees)} will be withdrawn for good.")
+  }
+
+  (question, accept): (Text, Text) = match role {
+    some(given) => ("Make {person.name} a {given.name}?", "Make {given.name}")
+    none => ("Disable {person.name}?", "Disable")
+  }
+
+  await dialog.confirm(question, detail: details.join(" "), accept: accept, is_destructive: true)
 }

@@ -4,6 +4,7 @@ import server/scenarios { TestClient, kill, wait }
 import ./duties { retire_duty }
 import ./main { play }
 import ./people
+import ./report
 import ./sample_team { Member, SampleTeam }
 import ./skills
 
@@ -73,6 +74,20 @@ test "a pairing follows its people's answers, and only the lead sees one that ha
 
     pair_up(team, team.rota, team.di, team.bo)
     expect own(team.di) == ["Rota: Di from Bo, under_way"]
+  })
+}
+
+test "a learned pairing doesn't start again when its learner lowers their rating" {
+  play(() => {
+    team = SampleTeam()
+    team.cy.says(team.payroll, :with_help, wants_to_learn: true)
+    pair_up(team, team.payroll, team.bo, team.ann)
+    team.bo.says(team.payroll, :alone)
+    team.bo.says(team.payroll, :unfamiliar)
+    expect own(team.ann).is_empty() and own(team.bo).is_empty()
+    findings = team.lead.send(Server.report.without([])).findings
+    payroll = findings.first_where(it => it.cover.duty.id == team.payroll)
+    expect payroll?.suggestion?.learner?.name == "Cy"
   })
 }
 

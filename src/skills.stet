@@ -32,6 +32,11 @@ export mutation rate(user: User, edit db: State, edit tx: Tx, duty_id: Text, lev
     }
   }
 
+  // Someone who has learned a duty can't put themselves back in training for it.
+  claim if (old db).saved_answer(duty_id, user.id).level is some(:alone | :teach) {
+    not db.is_under_way(duty_id, user.id)
+  }
+
   saved = own_answer(db, user, duty_id)
   db.save_answer(duty_id, tx.user_id, Answer { ..saved, level })
 }

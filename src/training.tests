@@ -1,7 +1,9 @@
 import tasks
 import test_tabs { css }
 import server/scenarios { TestClient, kill, wait }
-import ./duties { retire_duty }
+import ../share/answer { Level }
+import ./account { signed_in }
+import ./duties { add_duty, retire_duty }
 import ./main { play }
 import ./people
 import ./report
@@ -129,6 +131,59 @@ test "a member can't start or remove a pairing, and nor can a lead remove one th
     team.lead.send(removal)
     pair_up(team, team.rota, team.di, team.cy)
     expect team.lead.send(removal) fails e and e.code == "changed_elsewhere"
+  })
+}
+
+type Step = rate(Level?) | tick(Bool) | teach(Bool) | pair | remove
+type Steps = List<Step> where it.size <= 6
+
+test "a learner is in training only if they haven't been able since a lead paired them" (
+  earlier: Steps,
+  later: Steps,
+) {
+  set_time_limit(5m)
+  play(() => {
+    (lead, ann, bo) = (signed_in("admin"), Member("Ann"), Member("Bo"))
+    payroll = add_duty(lead, "Payroll", 2)
+    opening: List<Step> = [:teach(true), :tick(true), :pair]
+    middle: List<Step> = [:rate(each(Level.alone, Level.teach, Level.with_help))]
+    closing: List<Step> = [:rate(none), :tick(true), :teach(true)]
+    var is_paired = false
+    var has_learned = false
+    var is_able = false
+    var is_ticked = false
+    var can_teach = false
+    for step in opening + earlier + middle + later + closing {
+      match step {
+        :rate(level) => {
+          bo.says(payroll, level)
+          is_able = level is some(:alone | :teach)
+          has_learned = has_learned or is_able
+        }
+        :tick(is_on) => if not (is_on and is_able) {
+          bo.client.send(Server.skills.ask_to_learn(payroll, is_on))
+          is_ticked = is_on
+        }
+        :teach(can) => {
+          ann.says(payroll, if can { Level.teach } else { Level.alone })
+          can_teach = can
+        }
+        :pair => if is_ticked and can_teach and not is_able {
+          lead.send(Server.training.start(payroll, bo.id, ann.id))
+          (is_paired, has_learned) = (true, false)
+        }
+        :remove => if is_paired {
+          lead.send(Server.training.remove(Seen.of(lead.send(Server.training.list())[0])))
+          is_paired = false
+        }
+      }
+
+      is_training = is_paired and is_ticked and can_teach and not has_learned
+      for person in [ann, bo] { expect own(person).is_empty() == not is_training }
+      if not is_able {
+        expect (lead.send(Server.report.without([])).findings[0].suggestion is none) == is_training
+      }
+    }
   })
 }
 

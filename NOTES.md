@@ -34,7 +34,9 @@ One server is for one team, and people get in by a lead's invitation. A lead is 
 - Nobody is suggested as a teacher, or paired as one, unless they say that they can teach that duty.
 - Nobody who is away is suggested, and nobody who has left is suggested or paired.
 - A weak spot gets a learner whenever a willing one is present, and a teacher whenever one is present, until enough people are learning it for it to stop being weak.
-- Only a lead pairs people, or removes a pairing.
+- Apart from its learner finishing it, only a lead starts, changes or removes a pairing.
+- Once I've learned a duty, I'm not in training for it again unless a lead pairs me again. A pairing is finished for good once its learner rates themselves able alone or able to teach, however briefly, even in data that was saved before this rule.
+- A finished pairing is never under way. Neither of its people is told that they're learning or teaching, it takes the place of no suggestion, and it adds to nobody's workload.
 
 ## Other rules that a user would notice
 - A duty that needs one person and has exactly one is a weak spot, since it rests on them. One that needs two and has two is "just enough", and isn't.
@@ -46,7 +48,10 @@ One server is for one team, and people get in by a lead's invitation. A lead is 
 - A trial of absences is kept only in the page's address. During one, a pairing doesn't count if either of its people is away, neither as help for its duty nor as work for the other person. Its card still lists it.
 - A rating can be taken back. A tick is ignored while its owner can do the duty alone, and comes back if they lower their rating.
 - A learner has one teacher for a duty at a time. To change the teacher of a pairing that's under way, remove it first.
-- A pairing's stage follows from its people's current answers, so one that has stopped goes on again if they change them back. It stays in the leads' list until one of them removes it. Nobody is mailed about a pairing.
+- A pairing that stopped without ever finishing goes on again if its people change their answers back.
+- A finished pairing shows "Learner has stopped" if the learner has left, otherwise "Learned" while they can do the duty alone or teach it, and otherwise "Needs a refresher", which is listed just before "Under way".
+- A lead may pair someone who has finished afresh, by the usual rules, with the same teacher or another. That replaces the finished pairing, and has the new date.
+- Until it's replaced, a pairing stays in the leads' list unless one of them removes it. Nobody is mailed about a pairing.
 - A duty is retired and never deleted, and comes back with its ratings and pairings. Editing a duty keeps its ratings.
 - Names that differ only in case, in spacing or in invisible characters are the same name. One that shows nothing, or that would turn the text after it backwards, is refused.
 - No two duties share a name, even if one is retired. A name has up to 80 characters and a description up to 600, and a duty needs up to 99 people.

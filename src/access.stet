@@ -182,7 +182,7 @@ pub fn pairing_of(db: State, user: User, duty_id: Str, learner_id: Str) -> Shown
   }
 
   pairing = try db.pairing(duty_id, learner_id)
-  current = stage_of(db, duty_id, learner_id, pairing.teacher_id)
+  current = stage_of(db, duty_id, learner_id, pairing)
   is_own = user.id == learner_id or user.id == pairing.teacher_id
   if not is_lead(user) and not (is_own and current is :under_way) { return none }
   ShownPairing { learner_id, pairing, stage: current }
@@ -205,15 +205,17 @@ pub fn pairings_of(db: State, user: User, duty_id: Str) -> List<ShownPairing> {
   db.paired_learners(duty_id).filter_map(id => pairing_of(db, user, duty_id, id))
 }
 
-fn stage_of(db: State, duty_id: Str, learner_id: Str, teacher_id: Str) -> Stage {
+fn stage_of(db: State, duty_id: Str, learner_id: Str, pairing: Pairing) -> Stage {
   // A lead is told that someone has learned a duty only on that person's word.
   claim (result is :learned)
     == (db.departures.row(learner_id) is none
       and db.saved_answer(duty_id, learner_id).level is some(:alone | :teach))
 
+  teacher_id = pairing.teacher_id
   (learner, teacher) = (db.whole_answer(duty_id, learner_id), db.whole_answer(duty_id, teacher_id))
   if db.departures.has(learner_id) { return :learner_stopped }
   if learner.can_cover() { return :learned }
+  if pairing.is_finished { return :needs_refresher }
   if not learner.wants_to_learn { return :learner_stopped }
   if teacher.can_teach() and not db.departures.has(teacher_id) {
     :under_way

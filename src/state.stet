@@ -41,7 +41,14 @@ pub DutyIndexes is store.Indexes<Text, SavedDuty> {
   }
 }
 
-pub data Pairing { teacher_id: Text, started_at: Moment }
+// A pairing is finished if `is_finished` is set, or if its learner can do the duty alone now. Older
+// data has only the rating to show it, so the field is also set when such a rating is replaced.
+pub data Pairing { teacher_id: Text, started_at: Moment, is_finished: Bool = false }
+
+// Whether a change marks a pairing as finished, and does nothing else to it.
+fn only_finishes(earlier: Pairing?, later: Pairing?) -> Bool {
+  earlier is some(pairing) and later == Pairing { ..pairing, is_finished: true }
+}
 
 pub type State {
   // By user id. Show these to others, and not email addresses.
@@ -134,10 +141,17 @@ pub spec fn State.saved_pairing(self, duty_id: Str, learner_id: Str) -> Pairing?
   @pairings.row((duty_id, learner_id))
 }
 
-// Neither person has left, the learner still wants to learn it, and the teacher can still teach it.
+pub spec fn State.has_finished(self, duty_id: Str, learner_id: Str) -> Bool {
+  pairing = @saved_pairing(duty_id, learner_id) else return false
+  pairing.is_finished or @saved_answer(duty_id, learner_id).level is some(:alone | :teach)
+}
+
+// It has never been finished, neither person has left, the learner still wants to learn it, and the
+// teacher can still teach it.
 pub spec fn State.is_under_way(self, duty_id: Str, learner_id: Str) -> Bool {
   pairing = @saved_pairing(duty_id, learner_id) else return false
-  @departures.row(learner_id) is none
+  not pairing.is_finished
+    and @departures.row(learner_id) is none
     and @departures.row(pairing.teacher_id) is none
     and @saved_answer(duty_id, learner_id)
       is Answer { level: none | some(:unfamiliar | :with_help), wants_to_learn: true }
@@ -149,12 +163,13 @@ pub spec fn State.is_at_stage(self, duty_id: Str, learner_id: Str, stage: Stage)
   (learner, has_left) =
     (@saved_answer(duty_id, learner_id), @departures.row(learner_id) is not none)
   is_able = learner.level is some(:alone | :teach)
+  is_over = has_left or is_able or @has_finished(duty_id, learner_id)
   match stage {
     :under_way => @is_under_way(duty_id, learner_id)
     :learned => is_able and not has_left
-    :learner_stopped => has_left or not (is_able or learner.wants_to_learn)
-    :needs_teacher =>
-      learner.wants_to_learn and not (is_able or has_left or @is_under_way(duty_id, learner_id))
+    :needs_refresher => @has_finished(duty_id, learner_id) and not (is_able or has_left)
+    :learner_stopped => has_left or not (is_over or learner.wants_to_learn)
+    :needs_teacher => learner.wants_to_learn and not (is_over or @is_under_way(duty_id, learner_id))
   }
 }
 
@@ -175,8 +190,17 @@ pub fn State.save_pairing(edit self, duty_id: Str, learner_id: Str, pairing: Pai
   @pairings.put((duty_id, learner_id), pairing)
 }
 
+pub fn State.finish_any_pairing(edit self, duty_id: Str, learner_id: Str) {
+  _ = @pairings.update((duty_id, learner_id), pairing => { pairing.is_finished = true })
+}
+
 pub fn State.remove_pairing(edit self, duty_id: Str, learner_id: Str) {
   @pairings.remove((duty_id, learner_id))
+}
+
+fn is_or_was_able(before: State, after: State, duty_id: Str, person_id: Str) -> Bool {
+  before.whole_answer(duty_id, person_id).level is some(:alone | :teach)
+    or after.whole_answer(duty_id, person_id).level is some(:alone | :teach)
 }
 
 pub const database = saved_state.Database<State>.new()
@@ -274,12 +298,39 @@ pub State is saved_state.Stored {
     kept_answers = tx.keeps_rule("nobody changes someone else's ratings or ticks", only_own_answers)
     proved require kept_answers
 
-    same_pairings = pairings.all_changes(before.pairings, (_, _, _) => false)
-    kept_pairings = tx.keeps_rule("only a lead pairs people", is_lead or same_pairings)
+    only_own_finished = pairings.all_changes(before.pairings, (key, earlier, later) => {
+      key.1 == tx.user_id and only_finishes(earlier, later)
+    })
+
+    kept_pairings = tx.keeps_rule(
+      "apart from its learner finishing it, only a lead changes a pairing",
+      is_lead or only_own_finished,
+    )
     proved require kept_pairings
 
-    are_suited = pairings.all_changes(before.pairings, ((duty_id, learner_id), _, new_pairing) => {
-      pairing = new_pairing else return true
+    are_earned = pairings.all_changes(before.pairings, ((duty_id, id), earlier, later) => {
+      later?.is_finished != true
+        or (id == tx.user_id
+          and only_finishes(earlier, later)
+          and is_or_was_able(before, after, duty_id, id))
+    })
+
+    kept_earned = tx.keeps_rule("a pairing is finished only by its learner's rating", are_earned)
+    proved require kept_earned
+
+    // An answer can only be read if it's under its owner's id.
+    are_marked = only_own_answers and answers.all_changes(before.answers, ((duty_id, id), _, _) => {
+      pairing = pairings.get((duty_id, id)) else return true
+      pairing.is_finished or not is_or_was_able(before, after, duty_id, id)
+    })
+
+    kept_marked =
+      tx.keeps_rule("a learner who has been able has finished their pairing", are_marked)
+    proved require kept_marked
+
+    are_suited = pairings.all_changes(before.pairings, ((duty_id, learner_id), earlier, later) => {
+      pairing = later else return true
+      if only_finishes(earlier, later) { return true }
       after.whole_answer(duty_id, learner_id)
           is Answer { level: none | some(:unfamiliar | :with_help), wants_to_learn: true }
         and after.whole_answer(duty_id, pairing.teacher_id).level is some(:teach)
@@ -288,8 +339,9 @@ pub State is saved_state.Stored {
     kept_suited = tx.keeps_rule("a pairing starts with a willing learner and a teacher", are_suited)
     proved require kept_suited
 
-    are_teammates = pairings.all_changes(before.pairings, ((_, learner_id), _, new_pairing) => {
-      pairing = new_pairing else return true
+    are_teammates = pairings.all_changes(before.pairings, ((_, learner_id), earlier, later) => {
+      pairing = later else return true
+      if only_finishes(earlier, later) { return true }
       names.has(learner_id)
         and not departures.has(learner_id)
         and names.has(pairing.teacher_id)

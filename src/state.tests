@@ -1,6 +1,8 @@
 // These tests break each rule in `State.rules` on purpose. The mutations never do, so nothing else
 // would notice if a rule were weakened or removed.
 
+import ../share/answer { Level }
+
 fn duty_called(name: DutyName) -> SavedDuty { SavedDuty { details: DutyDetails { name } } }
 
 // Ann can teach the payroll, and Bo is learning it from her. Cy would like to as well. Di hasn't
@@ -207,6 +209,44 @@ test "only a lead pairs people" {
   role = each(Role.member, Role.lead)
   expect is_allowed("cy", role, db => force_pairing(edit db, "cy", "ann")) == (role is :lead)
   expect is_allowed("bo", role, db => db.pairings.remove(("payroll", "bo"))) == (role is :lead)
+}
+
+fn finish(edit db: State, level: Level?) {
+  db.save_answer("payroll", "bo", Answer { level, wants_to_learn: true })
+  db.finish_any_pairing("payroll", "bo")
+}
+
+test "a learner may finish their pairing, and change nothing else about it" {
+  expect is_allowed("bo", :member, db => finish(edit db, :alone))
+  changed = each(
+    Pairing { teacher_id: "ed", started_at: Moment.epoch(), is_finished: true },
+    Pairing { teacher_id: "ann", started_at: Moment.epoch() + 1h, is_finished: true },
+  )
+
+  expect not is_allowed("bo", :member, db => {
+    finish(edit db, :alone)
+    db.save_pairing("payroll", "bo", changed)
+  })
+
+  expect not is_allowed("ed", :member, db => db.save_pairing("payroll", "ed", changed))
+}
+
+test "a pairing is finished only by its learner's rating" {
+  expect not is_allowed("bo", :member, db => finish(edit db, :unfamiliar))
+  expect not is_allowed(each("ann", "bo"), :admin, db => db.finish_any_pairing("payroll", "bo"))
+}
+
+test "a learner who has been able has finished their pairing" {
+  able = Answer { level: each(Level.alone, Level.teach) }
+  expect not is_allowed("bo", :member, db => db.save_answer("payroll", "bo", able))
+
+  // Older data has such a rating beside a pairing that isn't marked.
+  var before = sample_state(), tx = saved_state.fake_tx("bo", Moment.epoch())
+  before.save_answer("payroll", "bo", able)
+  var after = copy before
+  after.save_answer("payroll", "bo", Answer {})
+  saved_state.run_rules(before, after, edit tx)
+  expect tx.broken_rule is not none
 }
 
 test "a pairing starts with a willing learner and a teacher" {

@@ -18,8 +18,9 @@ pub data Training {
 }
 
 pub spec fn Training.is_as_saved(self, db: State) -> Bool {
-  db.saved_pairing(@duty_id, @learner.id)
-      == some(Pairing { teacher_id: @teacher.id, started_at: @started_at })
+  pairing = db.saved_pairing(@duty_id, @learner.id) else return false
+  pairing.teacher_id == @teacher.id
+    and pairing.started_at == @started_at
     and db.is_at_stage(@duty_id, @learner.id, @stage)
     and has_own_name(@learner, db)
     and has_own_name(@teacher, db)
@@ -199,6 +200,11 @@ export mutation start(
   claim if succeeds {
     db.is_under_way(duty_id, learner_id)
       and db.saved_pairing(duty_id, learner_id)?.teacher_id == teacher_id
+  }
+
+  // One that has finished or stopped is replaced, date and all.
+  claim if succeeds and not (old db).is_under_way(duty_id, learner_id) {
+    db.saved_pairing(duty_id, learner_id) == some(Pairing { teacher_id, started_at: tx.now })
   }
 
   claim keeps_other_pairings(old db, db, duty_id, learner_id)

@@ -6,7 +6,7 @@ import ./account { signed_in }
 import ./duties { add_duty, retire_duty }
 import ./main { play }
 import ./people
-import ./report
+import ./report { weak_spots }
 import ./sample_team { Member, SampleTeam }
 import ./skills
 
@@ -90,6 +90,30 @@ test "a learned pairing doesn't start again when its learner lowers their rating
     findings = team.lead.send(Server.report.without([])).findings
     payroll = findings.first_where(it => it.cover.duty.id == team.payroll)
     expect payroll?.suggestion?.learner?.name == "Cy"
+  })
+}
+
+test "a finished pairing changes no suggestion, and can be replaced with another teacher" {
+  play(() => {
+    team = SampleTeam()
+    unpaired = team.lead.send(Server.report.without([]))
+    for (duty_id, learner, teacher) in [
+      (team.backups, team.bo, team.ann),
+      (team.rota, team.di, team.bo),
+    ] {
+      pair_up(team, duty_id, learner, teacher)
+      learner.says(duty_id, :teach)
+      learner.says(duty_id, :with_help)
+      expect team.lead.send(Server.report.without([])) == unpaired
+    }
+
+    pair_up(team, team.rota, team.di, team.cy)
+    team.lead.send(Server.people.set_disabled(team.bo.id, true))
+    expect seen_by(team.lead)
+      == ["Backups: Bo from Ann, learner_stopped", "Rota: Di from Cy, under_way"]
+    team.lead.send(Server.people.set_disabled(team.bo.id, false))
+    team.lead.send(Server.people.set_disabled(team.ann.id, true))
+    expect seen_by(team.lead)[0] == "Backups: Bo from Ann, needs_refresher"
   })
 }
 
@@ -180,6 +204,11 @@ test "a learner is in training only if they haven't been able since a lead paire
 
       is_training = is_paired and is_ticked and can_teach and not has_learned
       for person in [ann, bo] { expect own(person).is_empty() == not is_training }
+      if is_paired and has_learned {
+        stage = if is_able { "learned" } else { "needs_refresher" }
+        expect seen_by(lead) == ["Payroll: Bo from Ann, {stage}"]
+      }
+
       if not is_able {
         expect (lead.send(Server.report.without([])).findings[0].suggestion is none) == is_training
       }
@@ -209,6 +238,67 @@ test "a lead pairs two people, who both see it, until the learner can do it alon
     wait(3s)
     expect ann.count(css(".own-training")) == 0
     expect lead.texts(row) == ["Di", "with Ann", "Payroll", "Learned"]
+  })
+}
+
+test "finished training needs a refresher, until a lead pairs them afresh" with test_tabs {
+  play(() => {
+    (lead, ann, bo, cy) = (signed_in("admin"), Member("Ann"), Member("Bo"), Member("Cy"))
+    payroll = add_duty(lead, "Payroll", 2)
+    ann.says(payroll, :teach)
+    bo.says(payroll, :unfamiliar, wants_to_learn: true)
+    cy.says(payroll, :with_help, wants_to_learn: true)
+    lead.send(Server.training.start(payroll, bo.id, ann.id))
+    scenarios.move_clock(72h)
+    tab = lead.open_tab("/cover")
+    expect weak_spots(tab) == ["Payroll | Short-handed | Has 1, needs 2"]
+
+    bo.says(payroll, :alone)
+    tab.visit("/training")
+    row = css(".training :is(time, .badge)")
+    expect tab.texts(row) == ["3 days ago", "Learned"]
+    kill()
+    scenarios.start([])
+    bo.says(payroll, :unfamiliar)
+    tab.reload()
+    expect tab.texts(row) == ["3 days ago", "Needs a refresher"]
+    expect notices(ann).is_empty() and notices(bo).is_empty()
+    tab.visit("/cover")
+    expect weak_spots(tab) == ["Payroll | Short-handed | Has 1, needs 2 | Cy | Ann"]
+
+    tab.visit("/duties/{payroll}")
+    tab.type("Learner", "Bo")
+    tab.type("Teacher", "Ann")
+    tab.click("Pair them")
+    tab.visit("/training")
+    expect tab.texts(row) == ["now", "Under way"]
+    expect notices(ann) == ["You're teaching Payroll to Bo."]
+    expect notices(bo) == ["You're learning Payroll from Ann."]
+    for (is_ticked, stage) in [(false, "Learner has stopped"), (true, "Under way")] {
+      bo.client.send(Server.skills.ask_to_learn(payroll, is_ticked))
+      tab.reload()
+      expect tab.texts(css(".training .badge")) == [stage]
+    }
+  })
+}
+
+fn notices(member: Member) -> List<Text> {
+  member.client.open_tab("/my-skills").texts(css(".own-training p"))
+}
+
+test "a rating that's replaced at once still finishes a pairing, which is listed before those under way"
+    with test_tabs {
+  play(() => {
+    team = SampleTeam()
+    for learner in [team.bo, team.cy] { pair_up(team, team.backups, learner, team.ann) }
+    pair_up(team, team.payroll, team.bo, team.ann)
+    team.cy.client.send(Server.skills.ask_to_learn(team.backups, false))
+    tab = team.bo.client.open_tab("/my-skills")
+    tab.set_network(:late_request(5s))
+    for label in ["With help", "Alone", "Unfamiliar"] { tab.click("Payroll: {label}") }
+    wait(45s)
+    expect team.lead.open_tab("/training").texts(css(".training .badge"))
+      == ["Learner has stopped", "Needs a refresher", "Under way"]
   })
 }
 

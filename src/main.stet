@@ -35,8 +35,8 @@ claim never uses state.State.paired_learners except [access.pairings_of]
 // too.
 claim never uses members.disable except [people.set_disabled]
 claim never uses members.enable except [people.set_disabled]
-claim never uses members.withdraw_invitation except [people.remove_invitee]
-claim never uses members.remove_account except [people.remove_invitee]
+claim never uses members.withdraw_invitation except [people.remove_invitees]
+claim never uses members.remove_account except [people.remove_invitees]
 claim never uses members.delete_account
 
 fn main() {

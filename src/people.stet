@@ -97,14 +97,21 @@ export mutation withdraw(staff: Staff, edit db: State, edit tx: Tx, id: Text) {
     }
   }
 
-  remove_invitee(staff, edit db, edit tx, id)
+  remove_invitees(staff, edit db, edit tx, [id])
 }
 
-pub fn remove_invitee(staff: Staff, edit db: State, edit tx: Tx, id: Str) {
-  members.withdraw_invitation(edit tx, id, members.as_staff(staff), database)
-  db.names.remove(id)
-  db.departures.remove(id)
-  db.senders.remove(id)
+pub fn remove_invitees(staff: Staff, edit db: State, edit tx: Tx, ids: [Text]) {
+  claim before members.withdraw_invitation(id: removed) { ids.has(removed) }
+  claim if succeeds { withdraws_only(old db, db, ids) }
+
+  for done, id in ids {
+    invariant withdraws_only(old db, db, ids[..done])
+
+    members.withdraw_invitation(edit tx, id, members.as_staff(staff), database)
+    db.names.remove(id)
+    db.departures.remove(id)
+    db.senders.remove(id)
+  }
 }
 
 // The ids of those who have a pending invitation from this sender.
@@ -114,6 +121,10 @@ fn invitees_of(db: State, sender_id: Str) -> List<Text> {
 
 // Those of them whom the sender couldn't invite with this role.
 fn invitees_beyond(db: State, accounts: members.Members, sender_id: Str, role: Role) -> List<Text> {
+  claim every id: Text {
+    result.has(id) == (db.senders.row(id) == sender_id and is_beyond(accounts, id, role))
+  }
+
   invitees_of(db, sender_id).filter(id => {
     // A query reads the accounts after the tables, so one may have just been withdrawn.
     accounts.get(id) is some(invitee) and not role.may_invite(roles.with_rank(invitee.role))
@@ -142,17 +153,38 @@ spec fn is_untouched(before: State, after: State, id: Str) -> Bool {
     and after.senders.row(id) == before.senders.row(id)
 }
 
+spec fn withdraws_only(before: State, after: State, ids: [Text]) -> Bool {
+  every id: Text {
+    if ids.has(id) { is_withdrawn(after, id) } else { is_untouched(before, after, id) }
+  }
+}
+
+// A member can invite nobody, and a lead only members.
+spec fn is_beyond(accounts: members.Members, invitee_id: Str, role: Role) -> Bool {
+  invitee = accounts.get(invitee_id) else return false
+  role is :member or (role is :lead and invitee.role >= Role.lead.rank())
+}
+
 export mutation set_role(staff: Staff, edit db: State, edit tx: Tx, id: Text, role: Role) {
+  claim every other: Text {
+    if succeeds and other != id {
+      if (old db).senders.row(other) == id and is_beyond((old tx).members, other, role) {
+        is_withdrawn(db, other)
+      } else {
+        is_untouched(old db, db, other)
+      }
+    }
+  }
+
   roles.check_at_least(staff.role, :admin)
+  invitees = invitees_beyond(db, tx.members, id, role)
+  remove_invitees(staff, edit db, edit tx, invitees)
   if tx.members.get(id) is some(member) and member.invited {
     if member.role == role.rank() { return }  // Only a change of role makes a new sender.
     db.senders.put(id, staff.id)
   }
 
   members.set_role(edit tx, id, role.rank(), members.as_staff(staff), database)
-  for invitee_id in invitees_beyond(db, tx.members, id, role) {
-    remove_invitee(staff, edit db, edit tx, invitee_id)
-  }
 }
 
 // For someone who has left. They're signed out and can't sign in. Their ratings stay, but count for
@@ -182,7 +214,8 @@ export mutation set_disabled(
 
   if is_disabled {
     members.disable(edit tx, id, members.as_staff(staff), database)
-    for invitee_id in invitees_of(db, id) { remove_invitee(staff, edit db, edit tx, invitee_id) }
+    invitees = invitees_of(db, id)
+    remove_invitees(staff, edit db, edit tx, invitees)
     db.departures.put(id, tx.now)
   } else {
     members.enable(edit tx, id, members.as_staff(staff), database)

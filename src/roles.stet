@@ -13,6 +13,8 @@ pub table Role.rank(self) -> Int {
 }
 
 pub fn with_rank(rank: Int) -> Role {
+  claim (result is :member) == (rank < Role.lead.rank())
+
   Role.all.filter(role => role.rank() <= rank).max_by(role => role.rank()) else :member
 }
 
@@ -29,5 +31,7 @@ pub table Role.may_invite(self, invited_as: Role) -> Bool {
 
 // Nobody gains a role by inviting another address of their own.
 claim every sender: Role {
-  every invited_as: Role { if sender.may_invite(invited_as) { invited_as.rank() <= sender.rank() } }
+  every invited_as: Role {
+    if sender.may_invite(invited_as) { invited_as.rank() <= sender.rank() }
+  }
 }

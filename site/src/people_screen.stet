@@ -91,9 +91,7 @@ view PersonMenu(person: Person, is_admin: Bool) {
   >
     view label() { <Icon name={icons.ellipsis}/> }
     for role in Role.all.filter(it => is_admin and it != person.role) key role {
-      <menus.MenuItem on.click={give_role(role)}>
-        "Make {role.name}"
-      </menus.MenuItem>
+      <menus.MenuItem on.click={give_role(role)}>"Make {role.name}"</menus.MenuItem>
     }
     if person.is_disabled {
       <menus.MenuItem on.click={Server.people.set_disabled(person.id, false)}>
@@ -110,8 +108,8 @@ view PersonMenu(person: Person, is_admin: Bool) {
   </menus.Menu>
 }
 
-// Asks before giving someone a role, or with none, before disabling them. If they invite more people
-// meanwhile it asks again, but only once, so that they can't put off their own removal.
+// Asks before giving someone a role, or with none, before disabling them. If they invite more
+// people meanwhile it asks again, but only once, so that they can't put off their own removal.
 fn is_agreed(person: Person, role: Role?) -> Bool {
   named = await Server.people.would_withdraw(person.id, role)
   if role is not none and named.is_empty() { return true }
@@ -123,7 +121,9 @@ fn is_agreed(person: Person, role: Role?) -> Bool {
 fn ask(person: Person, role: Role?, invitees: [Text]) -> Bool {
   var details = List<Text>()
   if role is none {
-    details.push("They'll be signed out, and will stop counting as cover. You can enable them again.")
+    details.push(
+      "They'll be signed out, and will stop counting as cover. You can enable them again."
+    )
   }
 
   if not invitees.is_empty() {

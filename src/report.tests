@@ -226,7 +226,7 @@ test "a suggestion that's accepted becomes training, and frees the next for some
   play(() => {
     tab = SampleTeam().lead.open_tab("/cover")
     tab.click("Pair them for Backups")
-    expect tab.texts(css(".under-way")) == ["Bo is learning it from Ann."]
+    expect tab.texts(css(".under-way")) == ["Bo is learning it from Ann. Paired now."]
     expect weak_spots(tab)[1..] == [
       "Payroll | Short-handed | Has 1, needs 2 | Di | Ann",
       "Backups | Rests on one | Has 1, needs 1",

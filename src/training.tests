@@ -252,6 +252,7 @@ test "finished training needs a refresher, until a lead pairs them afresh" with 
     scenarios.move_clock(72h)
     tab = lead.open_tab("/cover")
     expect weak_spots(tab) == ["Payroll | Short-handed | Has 1, needs 2"]
+    expect tab.texts(css(".under-way")) == ["Bo is learning it from Ann. Paired 3 days ago."]
 
     bo.says(payroll, :alone)
     tab.visit("/training")

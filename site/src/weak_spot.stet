@@ -1,5 +1,6 @@
 // The card for one weak spot: who covers it now, and who could be trained.
 import icons { Icon }
+import widgets/relative_time { RelativeTime }
 import ../../src/cover { Rating }
 import ../../src/report { Finding }
 import ../../src/suggest { Suggestion }
@@ -25,7 +26,10 @@ pub view WeakSpot(finding: Finding) {
     for it in finding.trainings key it.learner.id {
       <p class="under-way">
         <Icon name={icons.graduation_cap}/>
-        "{it.learner.name} is learning it from {it.teacher.name}."
+        <span>
+          "{it.learner.name} is learning it from {it.teacher.name}. "
+          <span class="muted">"Paired " <RelativeTime at={it.started_at} is_past={true}/> "."</span>
+        </span>
       </p>
     }
     if finding.suggestion is some(suggestion) {

@@ -4,6 +4,7 @@ import ./account { joined, signed_in }
 import ./duties { add_duty }
 import ./main { play }
 import ./sample_team { SampleTeam }
+import ./people
 
 with scenarios
 
@@ -27,6 +28,50 @@ test "the grid draws each answer under the right person" with test_tabs {
     )
     expect rows
       == [",teach+,help*,unfamiliar*,", ",alone+,alone+,help,", ",teach+,unfamiliar*,help,*"]
+  })
+}
+
+// Counts those that are wholly within the grid's width.
+fn count_in_view(tab: BrowserTab, selector: Str) -> Int {
+  frame = tab.bounding_box(css(".skills-grid"))
+  tab.bounding_boxes(css(selector))
+    .count(it => it.x >= frame.x and it.x + it.width <= frame.x + frame.width)
+}
+
+test "the people's columns are equally wide, and at least three show beside a duty and its status"
+    with test_tabs {
+  set_time_limit(2m)
+  play(() => {
+    tab = SampleTeam().lead.open_tab("/grid")
+    for (width, shown) in [(1280, 5), (600, 3), (390, 3)] {
+      tab.resize(width, 800)
+      widths = tab.bounding_boxes(css("thead th")).reversed()[..5].map(it => it.width)
+      expect widths.all(it => (it - widths[0]).abs() < 0.1)
+      expect count_in_view(tab, "tbody a") == 5 and count_in_view(tab, "tbody .badge") == 5
+      expect count_in_view(tab, ".answer") == 5 * shown
+      expect tab.is_visible("Scroll sideways to see all 5 people") == (shown < 5)
+      expect not tab.overflows_horizontally(css("html"))
+    }
+  })
+}
+
+test "on a phone, a duty stays in view while twelve people scroll past it" with test_tabs {
+  set_time_limit(2m)
+  play(() => {
+    lead = SampleTeam().lead
+    for name in ["Ed", "Flo", "Gus", "Hal", "Ivy", "Jo", "Kim"] {
+      lead.send(Server.people.invite(name, "{name}@example.com", :member))
+    }
+
+    tab = lead.open_tab("/training")
+    tab.resize(390, 800)
+    tab.click("Grid")
+    expect tab.is_visible("Scroll sideways to see all 12 people")
+    expect count_in_view(tab, ".answer") == 15 and count_in_view(tab, "td:last-child .answer") == 0
+    duties_at = tab.bounding_boxes(css("tbody a"))
+    tab.scroll_by(css(".skills-grid"), 1000.0, 0.0)
+    expect count_in_view(tab, "td:last-child .answer") == 5
+    expect tab.bounding_boxes(css("tbody a")) == duties_at
   })
 }
 

@@ -1,12 +1,29 @@
 .legend { gap: 0.5rem 1.5rem }
 .legend > span { display: inline-flex; align-items: center; gap: 0.5rem }
 
-.skills-grid :global(:is(th, td):nth-child(n + 3)) {
+.skills-grid :global(:is(th, td):nth-child(n + 3)),
+.narrow-grid :global(:is(th, td):nth-child(2)) {
   padding-inline: 0.125rem;
   text-align: center;
   white-space: normal;
 }
-.skills-grid :global(th *) { white-space: normal }
+.skills-grid :global(th *) { white-space: normal; overflow-wrap: anywhere }
+
+/* The people share any spare room, all of which the table would give to its last column. */
+.skills-grid :global(th:nth-child(n + 3)), .narrow-grid :global(th:nth-child(2)) { width: auto }
+
+.duty { display: grid; justify-items: start; gap: 0.25rem; overflow-wrap: anywhere }
+.narrow-grid :global(th) { font-size: 0.75rem }
+.narrow-grid .duty { padding-block: 0.5rem }
+.scroll-hint {
+  display: flex;
+  align-items: center;
+  justify-content: end;
+  gap: 0.375rem;
+  margin-block: 0 0.5rem;
+  color: var(--primary-text);
+  font-weight: 500;
+}
 
 .answer {
   display: flex;
@@ -24,4 +41,8 @@
 
 @media screen {
   .skills-grid { max-height: max(20rem, calc(100dvh - 12rem)) }
+}
+
+@media print {
+  .scroll-hint { display: none }
 }

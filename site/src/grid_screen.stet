@@ -1,5 +1,7 @@
 // The whole team at a glance, with a row for each duty and a column for each person.
+import browser
 import fields
+import icons { Icon }
 import extra/data_table
 import widgets/tooltips
 import ../../share/answer { Answer, Level }
@@ -36,16 +38,27 @@ data TableRow { id: Text, name: Text, status: Status }
 
 TableRow is fields.Fields
 
+// With fewer pixels than this, a status goes under its duty's name, to leave room for three people.
+const full_layout_width = 560
+
 // A person's column has their id as its field.
-fn columns(people: [Teammate]) -> List<data_table.Column> {
+fn columns(people: [Teammate], is_narrow: Bool) -> List<data_table.Column> {
+  (duty_width, person_width): (data_table.Width, data_table.Width) = if is_narrow {
+    (120, 72)
+  } else {
+    (170, 80)
+  }
+
   about: List<data_table.Column> = [
-    data_table.column("name", "Duty", width: 170, cell_class: "wrap"),
-    data_table.column("status", "Status", width: 124),
+    data_table.column("name", "Duty", width: duty_width, cell_class: "wrap"),
+    data_table.column("status", "Status", hidden: is_narrow, width: 124),
   ]
-  about + people.map(it => data_table.column(it.id, it.name, width: 80, has_data: false))
+  about + people.map(it => data_table.column(it.id, it.name, width: person_width, has_data: false))
 }
 
 view GridTable(whole: Grid) {
+  var width = full_layout_width
+  live is_narrow = @width < full_layout_width
   live rows = whole.rows.map(row => TableRow {
     id: row.cover.duty.id,
     name: row.cover.duty.details.name,
@@ -53,27 +66,43 @@ view GridTable(whole: Grid) {
   })
 
   live ratings = Map.of(whole.rows, row => (row.cover.duty.id, row.ratings))
-  live table = data_table.table(@rows, row => row.id, columns(whole.people), is_paged: false)
+  live table =
+    data_table.table(@rows, row => row.id, columns(whole.people, @is_narrow), is_paged: false)
 
-  <data_table.Table
-    table={@table}
-    label="Skills grid"
-    empty="No duties are listed yet."
-    cards={false}
-    class="pin-first skills-grid"
-  >
-    view cell(row, field) {
-      match field {
-        "name" => <a class="title" href="/duties/{row.id}">{row.name}</a>
-        "status" => <StatusBadge status={row.status}/>
-        else => <AnswerCell
-          given={
-            @ratings.get(row.id)?.first_where(it => it.person_id == field)?.answer else Answer {}
-          }
-        />
-      }
+  fn follow_width(element: HTMLElement) {
+    @width = element.client_width
+    ResizeObserver(_ => @width = element.client_width).observe(element)
+  }
+
+  <div class.narrow-grid={@is_narrow} on.mount={follow_width(element)}>
+    if data_table.total_width(@table.visible_columns) > @width {
+      <p class="scroll-hint">
+        "Scroll sideways to see all {whole.people.size} people" <Icon name={icons.arrow_right}/>
+      </p>
     }
-  </data_table.Table>
+    <data_table.Table
+      table={@table}
+      label="Skills grid"
+      empty="No duties are listed yet."
+      cards={false}
+      class="pin-first skills-grid"
+    >
+      view cell(row, field) {
+        match field {
+          "name" => <div class="duty">
+            <a class="title" href="/duties/{row.id}">{row.name}</a>
+            if @is_narrow { <StatusBadge status={row.status}/> }
+          </div>
+          "status" => <StatusBadge status={row.status}/>
+          else => <AnswerCell
+            given={
+              @ratings.get(row.id)?.first_where(it => it.person_id == field)?.answer else Answer {}
+            }
+          />
+        }
+      }
+    </data_table.Table>
+  </div>
 }
 
 view AnswerCell(given: Answer) {

@@ -11,7 +11,7 @@ import uuid
 from concurrent.futures import ThreadPoolExecutor
 from pathlib import Path
 
-PEOPLE, DUTIES = 50, 100
+PEOPLE, DUTIES, INVITATIONS = 50, 100, 500
 PASSWORD = "a-password"
 LEVELS = [None] * 8 + ["unfamiliar"] * 12 + ["with_help"] * 4 + ["alone", "teach"]
 LOG = Path("server.log")
@@ -102,6 +102,23 @@ def check_reports(lead, ids, team):
             check_finding(finding, {name: team[name] for name in team.keys() - away})
 
 
+def check_withdrawals(lead, sender, sender_id):
+    """Has someone send many invitations, half of them as leads, and removes them in two steps."""
+    lead.call("people/set_role", id=sender_id, role="admin")
+    for n in range(INVITATIONS):
+        role = ("member", "lead")[n % 2]
+        sender.call("people/invite", name=f"New {n}", email=f"new{n}@example.com", role=role)
+    for export, change, left in (
+        ("set_role", {"role": "lead"}, INVITATIONS // 2),
+        ("set_disabled", {"is_disabled": True}, 0),
+    ):
+        began = time.monotonic()
+        lead.call(f"people/{export}", id=sender_id, **change)
+        print(f"{export} withdrew {INVITATIONS // 2} in {time.monotonic() - began:.3f} s.")
+        pending = [it["role"] for it in lead.call("people/list") if it["is_invited"]]
+        assert pending == ["member"] * left
+
+
 def check_large_team():
     lead = signed_in("lead@example.com")
     duty_ids = [
@@ -116,6 +133,7 @@ def check_large_team():
     everyone = {str(n): answers[n] for n in range(PEOPLE)}
     check_reports(lead, ids, everyone)
 
+    check_withdrawals(lead, clients[0], ids["0"])
     leavers = {str(n) for n in range(0, PEOPLE, 7)}
     for name in leavers:
         lead.call("people/set_disabled", id=ids[name], is_disabled=True)

@@ -1,6 +1,6 @@
 # Who Could Cover It
 
-A skills self-assessment for one team. A lead lists the recurring duties and how many capable people each needs. Everyone rates themselves, and ticks what they'd like to learn. The lead then sees which duties rest on one person, tries out any set of absences, and pairs a willing learner with a teacher. A pairing is done when the learner says that they can do the duty alone. There's also a grid of everyone's answers, which downloads as CSV.
+A skills self-assessment for one team. A lead lists the recurring duties and how many capable people each needs. Everyone rates themselves, and ticks what they'd like to learn. The lead then sees which duties rest on one person, tries out any set of absences, and pairs a willing learner with a teacher. A pairing is finished for good when the learner says that they can do the duty alone. There's also a grid of everyone's answers, which downloads as CSV.
 
 ## Starting it
     ADMIN_EMAIL=you@example.com ADMIN_PASSWORD=choose-a-long-one stet run --watch
@@ -17,7 +17,8 @@ Open http://127.0.0.1:8081 and sign in as that admin, who is the first lead. Pre
 ## What's proved
 For every change that the server can make (src/state.stet):
 - Nobody changes someone else's ratings or ticks, whatever their role.
-- Only a lead or an admin changes the duties or the pairings, or says who has left.
+- Only a lead or an admin changes the duties, or says who has left. Nobody else starts, changes or removes a pairing, apart from its learner finishing it.
+- A pairing is marked as finished whenever its learner's rating changes to or from "able alone" or "able to teach". Only a learner who has or just had such a rating can mark it.
 - A pairing starts only between two current teammates, if the learner has asked to learn and can't yet do it alone, and the teacher says that they can teach it.
 
 For the lead's report, whatever is saved and whoever is marked as away (src/report_spec.stet and src/cover.stet):
@@ -32,11 +33,12 @@ For the lead's report, whatever is saved and whoever is marked as away (src/repo
 For the other calls:
 - If adding or editing a duty is accepted, it's saved as it was given. Retiring one or bringing it back keeps its details. None of those changes another duty.
 - The list of duties, a duty's screen, My skills and the grid are sent that same cover, with nobody away.
-- A rating or a tick for a current duty is accepted and saved as it was given, except that a tick is refused from someone who can already do it alone. Their other answers stay as they were.
+- A rating or a tick for a current duty is accepted and saved as it was given, except that a tick is refused from someone who can already do it alone. Their other answers stay as they were. A rating of "able alone" or "able to teach" finishes their pairing for that duty, no other answer does, and no answer undoes that.
 - In My skills, the grid and a duty's ratings, an answer reaches its owner and the leads just as it was saved. It reaches another member without its tick, and without its rating if that's below "able alone".
-- A lead's pairing is accepted exactly when it meets the rule above, the duty is current, and the learner isn't learning it from someone else.
-- A lead's list has every pairing of a current duty. A member's has exactly those that are their own and under way. Each has its people's saved names, and the stage that follows from their answers and from who has left.
+- A lead's pairing is accepted exactly when it meets the rule above, the duty is current, and the learner isn't learning it from someone else. It replaces one that has finished or stopped, and has the new date.
+- A lead's list has every pairing of a current duty. A member's has exactly those that are their own and under way. Each has its people's saved names, and the stage that follows from their answers, from who has left and from whether it's finished. A finished one is never under way, here or in the report.
 - If a removal is accepted, that pairing is gone. Starting or removing one changes no other.
+- Disabling someone takes everyone who has a pending invitation from them out of the team. Giving them a role takes out just those whom that role couldn't invite. Neither of those, nor enabling them, changes anyone else's name, departure or sender. That the withdrawn links stop working is only tested.
 - A member's four queries that read answers or pairings give the same reply, or the same refusal, whatever the hidden ones are (src/privacy.stet). So no count or order gives one away.
 
 ### Where the proofs stop
@@ -46,16 +48,16 @@ For the other calls:
 - A new query isn't covered until it has claims of its own.
 
 ## What's checked in other ways
-**By the compiler** (src/main.stet): a query can only reach saved answers and pairings through three functions in src/access.stet, each of which is proved to hide what its user may not see. Only one mutation can disable or enable an account, and it's proved to do just that to the account that's named, and to record it in the departures. The report is a query, so trying out absences can't change the tables.
+**By the compiler** (src/main.stet): a query can only reach saved answers and pairings through three functions in src/access.stet, each of which is proved to hide what its user may not see. Only one mutation can disable or enable an account, and it's proved to do that to just the account that's named, and to record it in the departures. The report is a query, so trying out absences can't change the tables.
 
-**At run time:** that only a lead sets someone else's name, that a new name can be read and isn't another duty's or teammate's, and the limits on a duty's fields, such as that it needs at least one person.
+**At run time:** that whoever sends an invitation or changes its role is recorded as its sender, and that no change leaves one pending if its known sender couldn't still send it. Also that only a lead sets someone else's name, that a new name can be read and isn't another duty's or teammate's, and the limits on a duty's fields, such as that it needs at least one person.
 
 ## What's only tested
-- Accounts and roles, and that the leads' calls refuse members. Which names count as the same or as unreadable (src/naming.stet).
+- Accounts and roles, and that the leads' calls refuse members. src/invitations.tests compares invitations and their links with a plain model. Which names count as the same or as unreadable (src/naming.stet).
 - That no other call gives away a private answer or an email address. src/access.tests plays scenes with and without a secret, as a bystander and as the learner's teacher.
-- The order of lists, and sharing suggestions among equals. How many duties each person has still to rate, the duty's name on a pairing, and the list of retired duties.
-- That valid changes to duties and people, and removing a pairing, are accepted. That changes are kept through races, lost replies and restarts.
-- Everything that the page shows, and the CSV file. test/large_team.py checks the built server with 50 people and 100 duties, before and after some of them leave.
+- The order of lists, and sharing suggestions among equals, in which a finished pairing counts for nothing. How many duties each person has still to rate, the duty's name on a pairing, and the list of retired duties.
+- That valid changes to duties and people, and removing a pairing, are accepted. That changes are kept through races, lost replies and restarts, and that older data opens (src/older_data.tests).
+- Everything that the page shows, and the CSV file. test/large_team.py checks the built server with 50 people, 100 duties and 500 pending invitations, before and after some of them leave.
 
 ## Reading the code
 NOTES.md has the rules in a user's words. src/ is the server: start at state.stet and access.stet. site/src/ is the page, and share/ has the definitions that both use. The screens are read back against the team in src/sample_team.tests.

@@ -46,6 +46,7 @@ pub fn same_duty_page(a: State, b: State, user: User, id: Text) -> ProofOnly<Boo
   claim result
 
   proof same_pairings(a, b, user, id)
+  prove identical(access.team(a), access.team(b))
   (from_a, from_b) =
     (outcome(() => duties.one(user, a, id)), outcome(() => duties.one(user, b, id)))
   proof_only(identical(from_a, from_b))

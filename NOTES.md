@@ -1,7 +1,8 @@
 # Notes
 
 ## Open questions
-None.
+- Should leave that's over still stop a booking that overlaps it? It does for now, since the ticket makes no exception. It isn't listed, so the refusal gives its dates.
+- Should Cover's button for today's leave replace a trial that's already there? For now it adds to it, so that a lead loses nothing that they picked.
 
 ## Rules that always hold
 
@@ -11,8 +12,8 @@ One server is for one team, and people get in by a lead's invitation. A lead is 
 | Who | May |
 |-|-|
 | A visitor | Sign in, accept an invitation or reset a password, and see nothing of the team |
-| A member | Rate themselves, tick what they'd like to learn, see the duties and who covers each, and see the training that they're part of |
-| A lead | Also add, edit and retire duties, see everyone's answers, try out absences, pair a learner with a teacher, and invite and disable members |
+| A member | Rate themselves, tick what they'd like to learn, see the duties and who covers each, see the training that they're part of, and book, change, cancel and see their own leave |
+| A lead | Also add, edit and retire duties, see everyone's answers, try out absences, pair a learner with a teacher, invite and disable members, manage anyone's leave, see Outlook, and set the working days and the time zone |
 | An admin | Also give roles, and demote or disable any other lead or admin |
 
 ### Invitations
@@ -24,6 +25,7 @@ One server is for one team, and people get in by a lead's invitation. A lead is 
 - The whole team sees what I can do alone or teach. Other members can't tell whether I'm unfamiliar with a duty, need help with it or haven't answered. Nor can they tell that I'd like to learn it, unless a lead makes one of them my teacher.
 
 ### Cover
+"Away" and "present" are about a trial of absences, and never about leave.
 - Only a lead changes the duties, and each duty needs at least one person.
 - A duty's cover is just those who are present and can do it alone or teach it.
 - An unanswered rating counts for nothing, and nor does anyone whose account is disabled.
@@ -38,10 +40,24 @@ One server is for one team, and people get in by a lead's invitation. A lead is 
 - Once I've learned a duty, I'm not in training for it again unless a lead pairs me again. A pairing is finished for good once its learner rates themselves able alone or able to teach, however briefly, even in data that was saved before this rule.
 - A finished pairing is never under way. Neither of its people is told that they're learning or teaching, it takes the place of no suggestion, and it adds to nobody's workload.
 
+### Leave
+- Only I and the leads can change my leave. Other members can't tell whether I've booked any, or when, even from a refusal.
+- Leave includes its first and last days. It's refused, with the reason, if it overlaps that person's other leave, or ends before it starts, before today or over 730 days after today.
+- "Today" is the date in the team's time zone, which starts as UTC. The team has at least one working weekday, and starts with Monday to Friday.
+- A disabled person's leave is hidden and ignored until they're enabled, and none can be booked for them. A withdrawn invitee's goes with them.
+- Leave never changes a rating, a tick, a pairing or a stage. Only Leave and Outlook go by it, apart from Cover naming whoever is on leave today.
+
+### Gaps and handovers
+- Outlook covers 182 days from today. On each working day of those, a current duty is in a gap exactly when someone who could cover it is on leave, and trying that day's leave on Cover would show it uncovered or short-handed. Being in training closes no gap.
+- A gap is a longest run of such days on which the same people who could cover it are on leave. A day that isn't worked never breaks one.
+- Two people's shared days are the working days from today until the day before the gap on which neither is on leave. A learner and a teacher are in time if they have one, and the learner is on leave on none of the gap's working days. The teacher may be the one who is going.
+- A gap needs a handover unless its duty's pairings that are under way and in time would make up its shortfall.
+- A suggested handover is always in time, and a gap that needs one gets one whenever a pair fits. Its learner has no pairing under way for that duty.
+
 ## Other rules that a user would notice
 - A duty that needs one person and has exactly one is a weak spot, since it rests on them. One that needs two and has two is "just enough", and isn't.
 - Weak spots are listed as uncovered, then short-handed, then resting on one. Within each, the more frequent duty comes first, and then they go by name.
-- The suggested learner is one who can do it with help, if there is one. Among equal learners or teachers, it's whoever is in the fewest pairings and earlier suggestions, and then the first by name.
+- On Cover, the suggested learner is one who can do it with help, if there is one. Among equal learners or teachers, it's whoever is in the fewest pairings and earlier suggestions, and then the first by name.
 - A tick counts even if there's no rating beside it, and its owner is ranked like someone who is unfamiliar.
 - While enough people are learning a weak spot, its card shows their pairings in place of a suggestion, however old they are. A card says how long ago each of its pairings was made.
 - Someone who can do a weak duty with help, but hasn't asked to learn it, is mentioned to the lead and never suggested.
@@ -62,3 +78,10 @@ One server is for one team, and people get in by a lead's invitation. A lead is 
 - People names the sender beside each pending invitation. If a disabling or a lower role would withdraw any, the page first names those invited people and asks. If more are invited while it's asking, it asks once more and no further, so that nobody can put off their own removal.
 - Someone who has been invited is listed in the team at once, with nothing rated. Someone who is enabled again gets their ratings back.
 - In the grid, the people's columns are equally wide. A phone that's 390 pixels wide shows each duty, its status and at least three people. If there are more to the side, the page says so, and the duty stays in view as they scroll.
+- Leave is listed until its last day has passed. It may begin in the past, and may be booked for someone who has yet to accept their invitation.
+- Outlook's timeline has a row for each person who has leave in its 182 days. A lead sets the working days and the time zone from Outlook.
+- Gaps go by their first day, and then in the order of weak spots. Each links to Cover, with everyone who is on leave on its first day tried as away.
+- A gap lists its duty's pairings that are under way, and marks those that aren't in time. "Pair them" makes an ordinary pairing.
+- A gap suggests one pair at a time. It prefers a learner who is able with help, then the most shared days, then the fewest pairings under way for the two together, then the learner's name and then the teacher's. Other suggestions don't count, and nor do a retired duty's pairings.
+- If no pair fits, a gap gives the first reason that applies: no willing learner is free, nobody can teach it, or no shared day is left. A learner is free if they aren't already learning that duty, and are on leave on none of the gap's working days.
+- On a phone that's 390 pixels wide, a link to every screen is in view, and nothing on Leave or Outlook scrolls sideways but the timeline.

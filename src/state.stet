@@ -7,6 +7,7 @@ import server/store
 import ../share/answer { Answer }
 import ../share/cadence { Cadence }
 import ../share/stage { Stage }
+import ../share/weekday { Weekday }
 import ./naming
 import ./roles
 import ./roles { Role }
@@ -50,6 +51,16 @@ fn only_finishes(earlier: Pairing?, later: Pairing?) -> Bool {
   earlier is some(pairing) and later == Pairing { ..pairing, is_finished: true }
 }
 
+pub type WorkingDays = List<Weekday> where not it.is_empty(), "Choose at least one working day."
+
+// `time_zone` is a name in the tz database.
+pub data Calendar {
+  working_days: WorkingDays = [:monday, :tuesday, :wednesday, :thursday, :friday],
+  time_zone: Text = "UTC",
+}
+
+pub data Settings { calendar: Calendar = Calendar {} }
+
 pub type State {
   // By user id. Show these to others, and not email addresses.
   pub names: store.Table<Text, UserName> = store.Table(),
@@ -63,6 +74,8 @@ pub type State {
   pub senders: store.Table<Text, Text> = store.Table(),
 
   pub duties: store.Table<Text, SavedDuty, store.InMemory, DutyIndexes> = store.Table(),  // by id
+
+  pub settings: Settings = Settings {},
 
   // The next two are private, since even a key shows that someone has answered or asked to learn.
   // main.stet lists the code that may call the methods that read them.
@@ -223,7 +236,7 @@ pub State is saved_state.Stored {
   // This runs after every change, whichever mutation, job or sign-up made it. If a rule is broken,
   // nothing is saved. Each `proved require` has the prover show that no mutation breaks its rule.
   fn rules(before: State, after: State, edit tx: saved_state.Tx) {
-    State { names, departures, senders, duties, answers, pairings } = after
+    State { names, departures, senders, duties, settings, answers, pairings } = after
     is_lead = tx.role >= Role.lead.rank()
 
     only_own_name = names.all_changes(before.names, (member_id, _, _) => member_id == tx.user_id)
@@ -292,6 +305,10 @@ pub State is saved_state.Stored {
     same_duties = duties.all_changes(before.duties, (_, _, _) => false)
     kept_duties = tx.keeps_rule("only a lead changes the duties", is_lead or same_duties)
     proved require kept_duties
+
+    kept_settings =
+      tx.keeps_rule("only a lead changes the settings", is_lead or settings == before.settings)
+    proved require kept_settings
 
     only_own_answers = answers.all_changes(before.answers, (key, _, _) => key.1 == tx.user_id)
       and answers.all_new_values(before.answers, row => row.owner, id => id == tx.user_id)

@@ -264,3 +264,9 @@ test "a pairing starts with two current teammates" {
 
   expect may == (person == "di")
 }
+
+test "only a lead changes the settings" {
+  role = each(Role.member, Role.lead)
+  expect is_allowed("bo", role, db => { db.settings.calendar.time_zone = "Asia/Tokyo" })
+    == (role is :lead)
+}

@@ -4,6 +4,7 @@ import calls
 import extra/text_order
 import server/backend { User }
 import ../share/answer { Answer }
+import ../share/diary { Booking }
 import ../share/stage { Stage }
 import ./cover { Rating }
 import ./roles { Role }
@@ -222,4 +223,26 @@ fn stage_of(db: State, duty_id: Str, learner_id: Str, pairing: Pairing) -> Stage
   } else {
     :needs_teacher
   }
+}
+
+// ## Leave
+
+pub fn may_manage_leave(user: User, person_id: Str) -> Bool {
+  is_lead(user) or user.id == person_id
+}
+
+// This looks at no leave, so its refusal can't give any away.
+pub fn check_may_manage_leave(db: State, user: User, person_id: Str) {
+  if not may_manage_leave(user, person_id) {
+    fail calls.forbidden("Only a lead can change someone else's leave.")
+  }
+
+  _ = teammate(db, person_id)
+}
+
+// To another member, everyone looks as if they had booked nothing.
+pub fn leave_of(db: State, user: User, person_id: Str) -> List<Booking> {
+  claim if user.role < Role.lead.rank() and user.id != person_id { result.is_empty() }
+
+  if may_manage_leave(user, person_id) { db.bookings(person_id) } else { [] }
 }

@@ -3,8 +3,11 @@ import server/access_test { Customer }
 import server/scenarios { Reply, TestClient, anonymous }
 import server/two_worlds
 import ../share/answer { Level }
+import ../share/diary { Booking }
 import ./account { joined, signed_in }
 import ./duties { add_duty }
+import ./holiday_team { march }
+import ./leave
 import ./main { play }
 import ./people { id_of, invited }
 import ./sample_team { Member }
@@ -37,6 +40,10 @@ test "only a lead can tell what a member's email address is" with scenarios {
       () => admin.post_call(Server.people.invite("Ann", "ann@example.com", :member)),
       () => admin.post_call(Server.people.invite("Ann", "amy@example.com", :member)),
     )
+
+    // two_worlds can't make up this call by itself here.
+    invitee = admin.send(Server.people.list()).filter(it => it.is_invited)[0]
+    for outsider in [bo, anonymous()] { _ = outsider.post_call(Server.people.withdraw(invitee.id)) }
   })
 }
 
@@ -147,6 +154,42 @@ test "a teacher can't tell whether a pairing that has stopped is still in the le
   })
 }
 
+test "a member can't tell whether another has booked leave, or when, even from a refusal"
+    with scenarios {
+  set_time_limit(5m)
+  books_in_both = each(false, true)
+  two_worlds.run(play, worlds => {
+    room = Classroom(is_paired: true)
+    (ann, bo) = (room.ann, room.bo)
+    bo.books(march(1, 2))
+    (booking, other) =
+      (Server.leave.book(ann.id, march(15, 26)), Server.leave.book(ann.id, march(1, 5)))
+    reply = if books_in_both {
+      worlds.secretly_either(
+        owner: ann.client,
+        outsiders: [bo.client],
+        () => ann.client.post_call(booking),
+        () => ann.client.post_call(other),
+      )
+    } else {
+      worlds.secretly(
+        owner: ann.client,
+        outsiders: [bo.client],
+        () => ann.client.post_call(booking),
+      )
+    }
+
+    hers = Booking { id: reply.body.replace("\"", ""), person_id: ann.id, dates: march(15, 26) }
+    for person_id in [ann.id, bo.id] {
+      _ = bo.client.post_call(Server.leave.book(person_id, march(20, 30)))
+      _ = bo.client.post_call(
+        Server.leave.update(person_id, hers.id, Edit.of(hers.dates, march(8, 9)))
+      )
+      _ = bo.client.post_call(Server.leave.cancel(Seen.of(Booking { ..hers, person_id })))
+    }
+  })
+}
+
 // List what a lower role may use after `except`, so that a route that's added later is refused too.
 const only_for_admins = """
   /_calls/people/* except /_calls/people/list /_calls/people/invite /_calls/people/withdraw
@@ -163,6 +206,7 @@ fn set_up_users(name: Str) -> Customer {
   duty_id = add_duty(admin, DutyName.of("Duty of {name}") else panic("that's a short name"), 2)
   user.send(Server.skills.rate(duty_id, :with_help))
   user.send(Server.skills.ask_to_learn(duty_id, true))
+  _ = user.send(Server.leave.book(user_id, march(15, 26)))
   leaver.send(Server.skills.rate(duty_id, :teach))
   admin.send(Server.training.start(duty_id, user_id, leaver_id))
   clerk.send(Server.people.invite("new-{name}", "new-{name}@example.com", :member))

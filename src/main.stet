@@ -31,6 +31,9 @@ claim never uses private_rows.read_as except [
 claim never uses state.State.pairing except [access.pairing_of]
 claim never uses state.State.paired_learners except [access.pairings_of]
 
+// The same goes for leave.
+claim never uses state.State.bookings except [access.leave_of, state.State.rules]
+
 // Cover goes by `State.departures`, so whatever shuts an account or reopens it has to change that
 // too.
 claim never uses members.disable except [people.set_disabled]

@@ -1,4 +1,5 @@
-// Opens data that was saved before invitations had senders, or pairings were marked as finished.
+// Opens data that was saved before invitations had senders, pairings were marked as finished, or
+// there was any leave.
 import test_tabs { css }
 import server/members
 import server/private_rows { Private }
@@ -8,11 +9,13 @@ import server/scenarios
 import server/store
 import ../share/answer { Answer }
 import ./account { signed_in }
+import ./calendar
+import ./leave
 import ./main
 import ./people { id_of }
 import ./roles { Role }
 import ./skills
-import ./state { DutyDetails, DutyIndexes, SavedDuty, UserName }
+import ./state { Calendar, DutyDetails, DutyIndexes, SavedDuty, UserName }
 
 data OlderPairing { teacher_id: Text, started_at: Moment }
 
@@ -95,5 +98,13 @@ test "an older invitation has no sender, and stays, until someone changes its ro
     tab.click("Change dee@example.com")
     tab.click("Make lead")
     expect tab.texts(pending) == ["Dee", "Invited by Admin"]
+  })
+}
+
+test "older data has no leave, and the initial settings" with scenarios {
+  play_on_older_data(() => {
+    admin = signed_in("admin")
+    expect admin.send(Server.leave.list()).map(it => it.bookings.size) == [0, 0, 0, 0, 0]
+    expect admin.send(Server.calendar.settings()) == Calendar {}
   })
 }

@@ -111,6 +111,7 @@ pub fn remove_invitees(staff: Staff, edit db: State, edit tx: Tx, ids: [Text]) {
     db.names.remove(id)
     db.departures.remove(id)
     db.senders.remove(id)
+    db.remove_all_leave(id)
   }
 }
 

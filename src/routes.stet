@@ -7,6 +7,7 @@ import ./account_mail
 import ./calendar
 import ./duties
 import ./grid
+import ./leave
 import ./people
 import ./report
 import ./reset
@@ -27,6 +28,7 @@ pub fn add(edit router: backend.Router) {
   calendar.add_routes(edit router)
   duties.add_routes(edit router)
   grid.add_routes(edit router)
+  leave.add_routes(edit router)
   people.add_routes(edit router)
   report.add_routes(edit router)
   reset.add_routes(edit router)

@@ -6,10 +6,14 @@
 //   Payroll   2       teach   unfamiliar*  help          *
 //   Rota      1       alone   teach        teach         help*
 //   Tax       1               help
+import calls { Edit, Seen }
 import server/scenarios { TestClient }
 import ../share/answer { Level }
+import ../share/dates { Dates }
+import ../share/diary { Booking }
 import ./account { signed_in }
 import ./duties { add_duty }
+import ./leave
 import ./people { invited }
 import ./skills
 
@@ -37,6 +41,17 @@ pub fn Member.says(self, duty_id: Str, level: Level?, wants_to_learn: Bool = fal
   if wants_to_learn { @client.send(Server.skills.ask_to_learn(duty_id, true)) }
   @client.send(Server.skills.rate(duty_id, level))
 }
+
+pub fn Member.books(self, dates: Dates) { _ = @client.send(Server.leave.book(@id, dates)) }
+
+pub fn Member.next_leave(self) -> Booking { @client.send(Server.leave.list())[0].bookings[0] }
+
+pub fn Member.moves_next_leave(self, dates: Dates) {
+  booking = @next_leave()
+  _ = @client.send(Server.leave.update(@id, booking.id, Edit.of(booking.dates, dates)))
+}
+
+pub fn Member.cancels_next_leave(self) { @client.send(Server.leave.cancel(Seen.of(@next_leave()))) }
 
 // People and duties are added out of order, so that a list that isn't sorted shows up.
 pub fn SampleTeam.new() -> SampleTeam {

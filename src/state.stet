@@ -6,6 +6,8 @@ import server/saved_state
 import server/store
 import ../share/answer { Answer }
 import ../share/cadence { Cadence }
+import ../share/dates { Dates }
+import ../share/diary { Booking }
 import ../share/stage { Stage }
 import ../share/weekday { Weekday }
 import ./naming
@@ -51,6 +53,8 @@ fn only_finishes(earlier: Pairing?, later: Pairing?) -> Bool {
   earlier is some(pairing) and later == Pairing { ..pairing, is_finished: true }
 }
 
+pub data SavedLeave { dates: Dates }
+
 pub type WorkingDays = List<Weekday> where not it.is_empty(), "Choose at least one working day."
 
 // `time_zone` is a name in the tz database.
@@ -77,14 +81,17 @@ pub type State {
 
   pub settings: Settings = Settings {},
 
-  // The next two are private, since even a key shows that someone has answered or asked to learn.
-  // main.stet lists the code that may call the methods that read them.
+  // The next three are private, since even a key shows that someone has answered, asked to learn or
+  // booked leave. main.stet lists the code that may call the methods that read them.
 
   // By the ids of the duty and the person.
   answers: store.Table<(Text, Text), Private<Answer>> = store.Table(),
 
   // By the ids of the duty and the learner.
   pairings: store.Table<(Text, Text), Pairing> = store.Table(),
+
+  // By the ids of the person and the booking.
+  leave: store.Table<(Text, Text), SavedLeave> = store.Table(),
 }
 
 pub State is store.Tables
@@ -211,6 +218,24 @@ pub fn State.remove_pairing(edit self, duty_id: Str, learner_id: Str) {
   @pairings.remove((duty_id, learner_id))
 }
 
+// Returns all of a person's leave, even if it's over.
+pub fn State.bookings(self, person_id: Str) -> List<Booking> {
+  @leave.all()
+    .under(person_id)
+    .to_list()
+    .map(((key, saved)) => Booking { id: key.1, person_id, dates: saved.dates })
+}
+
+pub fn State.save_leave(edit self, person_id: Str, id: Str, dates: Dates) {
+  @leave.put((person_id, id), SavedLeave { dates })
+}
+
+pub fn State.remove_leave(edit self, person_id: Str, id: Str) { @leave.remove((person_id, id)) }
+
+pub fn State.remove_all_leave(edit self, person_id: Str) {
+  _ = @leave.remove_range(:under(person_id))
+}
+
 fn is_or_was_able(before: State, after: State, duty_id: Str, person_id: Str) -> Bool {
   before.whole_answer(duty_id, person_id).level is some(:alone | :teach)
     or after.whole_answer(duty_id, person_id).level is some(:alone | :teach)
@@ -236,7 +261,7 @@ pub State is saved_state.Stored {
   // This runs after every change, whichever mutation, job or sign-up made it. If a rule is broken,
   // nothing is saved. Each `proved require` has the prover show that no mutation breaks its rule.
   fn rules(before: State, after: State, edit tx: saved_state.Tx) {
-    State { names, departures, senders, duties, settings, answers, pairings } = after
+    State { names, departures, senders, duties, settings, answers, pairings, leave } = after
     is_lead = tx.role >= Role.lead.rank()
 
     only_own_name = names.all_changes(before.names, (member_id, _, _) => member_id == tx.user_id)
@@ -367,5 +392,23 @@ pub State is saved_state.Stored {
 
     kept_teammates = tx.keeps_rule("a pairing starts with two current teammates", are_teammates)
     proved require kept_teammates
+
+    only_own_leave = leave.all_changes(before.leave, (key, _, _) => key.0 == tx.user_id)
+    kept_leave =
+      tx.keeps_rule("only a lead changes someone else's leave", is_lead or only_own_leave)
+    proved require kept_leave
+
+    are_apart = leave.all_changes(before.leave, ((person_id, id), _, later) => {
+      saved = later else return true
+      after.bookings(person_id).all(it => it.id == id or not it.dates.overlaps(saved.dates))
+    })
+
+    tx.guard_rule("nobody's leave overlaps their other leave", are_apart)
+
+    has_owner = leave.all_changes(
+      before.leave,
+      (key, _, later) => later is none or names.has(key.0),
+    ) and names.all_changes(before.names, (id, _, _) => names.has(id) or leave.count_under(id) == 0)
+    tx.guard_rule("leave goes with its person", has_owner)
   }
 }

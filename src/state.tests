@@ -2,11 +2,12 @@
 // would notice if a rule were weakened or removed.
 
 import ../share/answer { Level }
+import ./holiday_team { march }
 
 fn duty_called(name: DutyName) -> SavedDuty { SavedDuty { details: DutyDetails { name } } }
 
 // Ann can teach the payroll, and Bo is learning it from her. Cy would like to as well. Di hasn't
-// asked to, and Ed has learned it since he asked. Another Ann has left.
+// asked to, and Ed has learned it since he asked, and has booked leave. Another Ann has left.
 fn sample_state() -> State {
   var sample = State {}
   sample.duties.insert("payroll", duty_called("Payroll"))
@@ -26,6 +27,7 @@ fn sample_state() -> State {
   sample.names.insert("a leaver", "ann")
   sample.departures.insert("a leaver", Moment.epoch())
   force_pairing(edit sample, "bo", "ann")
+  sample.save_leave("ed", "spring", march(15, 26))
   sample
 }
 
@@ -269,4 +271,26 @@ test "only a lead changes the settings" {
   role = each(Role.member, Role.lead)
   expect is_allowed("bo", role, db => { db.settings.calendar.time_zone = "Asia/Tokyo" })
     == (role is :lead)
+}
+
+test "only a lead changes someone else's leave" {
+  (id, role) = (each("ed", "bo"), each(Role.member, Role.lead))
+  may = id == "ed" or role is :lead
+  expect is_allowed(id, role, db => db.save_leave("ed", "new", march(1, 2))) == may
+  expect is_allowed(id, role, db => db.save_leave("ed", "spring", march(15, 16))) == may
+  expect is_allowed(id, role, db => db.remove_leave("ed", "spring")) == may
+}
+
+test "nobody's leave overlaps their other leave" {
+  id = each("ed", "bo")
+  expect is_allowed("lee", :lead, db => db.save_leave(id, "new", march(26, 30))) == (id == "bo")
+}
+
+test "leave goes with its person" {
+  expect not is_allowed("lee", :lead, db => db.save_leave("a stranger", "new", march(1, 2)))
+  expect not is_allowed("lee", :lead, db => db.names.remove("ed"))
+  expect is_allowed("lee", :lead, db => {
+    db.names.remove("ed")
+    db.remove_all_leave("ed")
+  })
 }

@@ -1,4 +1,5 @@
 import tasks
+import test_tabs { css }
 import server/scenarios { TestClient, kill, move_clock, start }
 import ./account { signed_in }
 import ./holiday_team { HolidayTeam, between, march }
@@ -146,5 +147,45 @@ test "an invitee's leave goes when their invitation is withdrawn, or its sender 
 
     admin.send(invitation)
     expect seen_by(admin).is_empty()
+  })
+}
+
+// ## The screen
+
+test "a member books, changes and cancels leave, and is told why any is refused" with test_tabs {
+  play(() => {
+    tab = HolidayTeam().bo.client.open_tab("/leave")
+    expect tab.is_visible("No leave is booked.")
+    tab.click("Book leave")
+    tab.type("First day", "2027-12-24")
+    tab.type("Last day", "2027-12-23")
+    tab.click("Book")
+    expect tab.is_visible("Leave can't end before it starts.")
+    tab.type("Last day", "2028-01-03")
+    tab.click("Book")
+    expect tab.texts(css("tbody :is(.name, .dates)")) == ["24 December 2027 to 3 January 2028"]
+
+    tab.click("Change Bo's leave, 24 December 2027 to 3 January 2028")
+    tab.type("Last day", "2029-03-01")
+    tab.click("Save")
+    expect tab.is_visible("Leave can't end more than 730 days after today.")
+    tab.type("Last day", "2027-12-31")
+    tab.click("Save")
+    tab.click("Cancel Bo's leave, 24 to 31 December 2027")
+    tab.click("Cancel the leave")
+    expect tab.is_visible("No leave is booked.")
+  })
+}
+
+test "a lead books leave for someone else, and sees everyone's, earliest first" with test_tabs {
+  play(() => {
+    tab = HolidayTeam().lea.open_tab("/leave")
+    tab.click("Book leave")
+    tab.type("Whose leave", "Di")
+    tab.type("First day", "2027-03-08")
+    tab.type("Last day", "2027-03-16")
+    tab.click("Book")
+    expect tab.texts(css("tbody :is(.name, .dates)"))
+      == ["Di", "8 to 16 March 2027", "Ann", "15 to 26 March 2027"]
   })
 }

@@ -82,7 +82,7 @@ test "a new lead is told how to begin, and a member can't see the report" {
   play(() => {
     expect signed_in("admin").open_tab("/").is_visible("List the duties")
     ann = joined("ann")
-    expect ann.open_tab("/").texts(css("nav a")) == ["My skills", "Duties"]
+    expect ann.open_tab("/").texts(css("nav a")) == ["My skills", "Leave", "Duties"]
     expect ann.send(Server.report.without([])) fails e and e.kind is :forbidden
   })
 }

@@ -10,6 +10,7 @@ import ./cover_screen
 import ./duties_screen
 import ./duty_screen
 import ./grid_screen
+import ./leave_screen
 import ./people_screen
 import ./reset_screens
 import ./skills_screen

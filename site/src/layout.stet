@@ -36,6 +36,7 @@ pub view Shell(children: view()) in Layout {
           <NavLink section="training"><Icon name={icons.graduation_cap}/>"Training"</NavLink>
         }
         <NavLink section="my-skills"><Icon name={icons.user_check}/>"My skills"</NavLink>
+        <NavLink section="leave"><Icon name={icons.tree_palm}/>"Leave"</NavLink>
         <NavLink section="duties"><Icon name={icons.clipboard_list}/>"Duties"</NavLink>
         if @is_lead {
           <NavLink section="people"><Icon name={icons.users}/>"People"</NavLink>

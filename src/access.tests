@@ -219,6 +219,7 @@ fn set_up_users(name: Str) -> Customer {
       "/_calls/grid/* /skills.csv",
       "/_calls/report/*",
       "/_calls/calendar/*",
+      "/_calls/leave/off_today",
       "/_calls/training/* except /_calls/training/mine",
       "/_calls/duties/* except /_calls/duties/list /_calls/duties/one",
     ],

@@ -1,10 +1,11 @@
 // Booked leave. Members keep their own, and leads anyone's.
 import calls { Edit, Seen }
 import time { Date }
-import server/backend { Now, Tx, User }
+import server/backend { Now, Staff, Tx, User }
 import ../share/dates { Dates }
 import ../share/diary { Booking, Diary }
 import ./access
+import ./access { Teammate }
 import ./calendar
 import ./state { State }
 
@@ -12,6 +13,13 @@ const most_days_ahead = 730
 
 export query list(user: User, db: State, now: Now) -> List<Diary> {
   diaries(db, user, calendar.today(db.settings.calendar, now))
+}
+
+export query off_today(lead: Staff, db: State, now: Now) -> List<Teammate> {
+  today = calendar.today(db.settings.calendar, now)
+  diaries(db, User.of_staff(lead), today)
+    .filter(it => it.is_on_leave(today))
+    .map(it => Teammate { id: it.person_id, name: it.name })
 }
 
 // There's one for each teammate whose leave `user` may see, in the order of their names.

@@ -5,6 +5,7 @@ import ./account { signed_in }
 import ./holiday_team { HolidayTeam, between, march }
 import ./main { play }
 import ./people { id_of }
+import ./report { weak_spots }
 
 with scenarios
 
@@ -187,5 +188,31 @@ test "a lead books leave for someone else, and sees everyone's, earliest first" 
     tab.click("Book")
     expect tab.texts(css("tbody :is(.name, .dates)"))
       == ["Di", "8 to 16 March 2027", "Ann", "15 to 26 March 2027"]
+  })
+}
+
+// ## Cover
+
+test "Cover names whoever is on leave today, and only counts them as away when it's asked to"
+    with test_tabs {
+  play(() => {
+    team = HolidayTeam()
+    (usual, sheet) = (team.lea.send(Server.report.without([])), team.lea.get("/skills.csv").body)
+    expect team.lea.open_tab("/cover").count(css(".off-today")) == 0
+    move_clock(24h * 16)
+    expect team.lea.send(Server.report.without([])) == usual
+    expect team.lea.get("/skills.csv").body == sheet
+
+    tab = team.lea.open_tab("/cover")
+    expect tab.is_visible("Ann is on leave today.")
+    expect weak_spots(tab)[1] == "Payroll | Rests on one | Has 1, needs 1 | Bo | Ann"
+    tab.click("Cy is away")
+    tab.click("Try them as away")
+    expect weak_spots(tab)[0].starts_with("Payroll | Uncovered | Has 0, needs 1")
+    expect tab.is_visible("With Ann and Cy away") and tab.is_disabled("Try them as away")
+
+    team.di.books(march(17, 17))
+    tab.reload()
+    expect tab.is_visible("Ann and Di are on leave today.")
   })
 }

@@ -1,11 +1,17 @@
 // Where a lead marks people as away, and reads what that would change.
 import avatar { Avatar }
 import ../../share/status { Status }
+import ../../src/access { Teammate }
 import ../../src/report { Finding, Report }
 import ./wording
 
 // `away` is the choice as it's made, and `found` catches up with it when the server replies.
-pub view Absences(found: Report, away: List<Text>, on.change: List<Text>) {
+pub view Absences(
+  found: Report,
+  off_today: List<Teammate>,
+  away: List<Text>,
+  on.change: List<Text>,
+) {
   live absent = found.people.filter(it => it.is_away).map(it => it.name)
 
   <div class="card stack absences">
@@ -30,6 +36,17 @@ pub view Absences(found: Report, away: List<Text>, on.change: List<Text>) {
         </button>
       }
     </div>
+    if not off_today.is_empty() {
+      untried = off_today.map(it => it.id).filter(id => not away.has(id))
+      <div class="row off-today">
+        <p>
+          "{wording.listed(off_today.map(it => it.name))} {if off_today.size == 1 { "is" } else { "are" }} on leave today."
+        </p>
+        <button class="small" disabled={untried.is_empty()} on.click={on.change(away + untried)}>
+          "Try them as away"
+        </button>
+      </div>
+    }
     <div role="status">
       if @absent.is_empty() {
         <p class="muted">

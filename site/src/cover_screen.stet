@@ -1,5 +1,6 @@
 // The lead's main screen, which shows where the team is thin and what to do about it.
 import ../../share/status { Status }
+import ../../src/leave
 import ../../src/report { Finding }
 import ./absences { Absences }
 import ./cover_asides { CoveredDuties, KeyPeople, StillToRate }
@@ -10,6 +11,7 @@ import ./weak_spot { WeakSpot }
 // to another lead.
 view CoverScreen(edit away: Text = "") at "/cover" in Shell {
   live found = await Server.report.without(ids_in(@away))
+  live off_today = await Server.leave.off_today()
 
   <title>"Cover"</title>
   <header>
@@ -18,7 +20,12 @@ view CoverScreen(edit away: Text = "") at "/cover" in Shell {
   if @found.findings.is_empty() {
     <GettingStarted/>
   } else {
-    <Absences found={@found} away={ids_in(@away)} on.change={@away = value.join(",")}/>
+    <Absences
+      found={@found}
+      off_today={@off_today}
+      away={ids_in(@away)}
+      on.change={@away = value.join(",")}
+    />
     <Totals findings={@found.findings}/>
     <div class="with-aside">
       <WeakSpots findings={@found.findings.filter(it => it.cover.status.is_weak)}/>

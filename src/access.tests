@@ -218,6 +218,7 @@ fn set_up_users(name: Str) -> Customer {
       "/_calls/people/*",
       "/_calls/grid/* /skills.csv",
       "/_calls/report/*",
+      "/_calls/outlook/*",
       "/_calls/calendar/*",
       "/_calls/leave/off_today",
       "/_calls/training/* except /_calls/training/mine",

@@ -8,6 +8,7 @@ import ./calendar
 import ./duties
 import ./grid
 import ./leave
+import ./outlook
 import ./people
 import ./report
 import ./reset
@@ -29,6 +30,7 @@ pub fn add(edit router: backend.Router) {
   duties.add_routes(edit router)
   grid.add_routes(edit router)
   leave.add_routes(edit router)
+  outlook.add_routes(edit router)
   people.add_routes(edit router)
   report.add_routes(edit router)
   reset.add_routes(edit router)

@@ -11,6 +11,7 @@ import ./duties_screen
 import ./duty_screen
 import ./grid_screen
 import ./leave_screen
+import ./outlook_screen
 import ./people_screen
 import ./reset_screens
 import ./skills_screen

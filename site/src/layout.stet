@@ -32,6 +32,7 @@ pub view Shell(children: view()) in Layout {
       <nav>
         if @is_lead {
           <NavLink section="cover"><Icon name={icons.shield_half}/>"Cover"</NavLink>
+          <NavLink section="outlook"><Icon name={icons.calendar_range}/>"Outlook"</NavLink>
           <NavLink section="grid"><Icon name={icons.layout_grid}/>"Grid"</NavLink>
           <NavLink section="training"><Icon name={icons.graduation_cap}/>"Training"</NavLink>
         }

@@ -1,0 +1,27 @@
+// What booked leave will do to the team's cover. It's only for leads.
+import ../../share/diary
+import ../../src/outlook
+import ./gap_card { GapCard }
+import ./layout { Shell }
+
+view OutlookScreen() at "/outlook" in Shell {
+  live found = await Server.outlook.from_today()
+
+  <title>"Outlook"</title>
+  <header>
+    <hgroup>
+      <h1>"Outlook"</h1><p>"{@found.period.described()}, going by today's ratings."</p>
+    </hgroup>
+  </header>
+  <section>
+    <h2>"Gaps"</h2>
+    if @found.gaps.is_empty() {
+      <p class="empty">"There are no gaps in this period."</p>
+    }
+    <div>
+      for gap in @found.gaps key "{gap.duty_id} {gap.dates.first}" row_height 220 {
+        <GapCard gap={gap} away={diary.ids_on_leave(@found.diaries, gap.dates.first)}/>
+      }
+    </div>
+  </section>
+}

@@ -1,0 +1,110 @@
+// These read Outlook back, against answers worked out by hand from holiday_team.tests.
+import calls { Edit }
+import test_tabs { BrowserTab, css }
+import server/scenarios { kill, move_clock, start }
+import ./duties { retire_duty }
+import ./holiday_team { HolidayTeam, between, march }
+import ./main { play }
+import ./people
+import ./report { weak_spots }
+import ./state { DutyDetails }
+
+with scenarios, test_tabs
+
+// Gives the text of these parts of each gap's card.
+fn cards(team: HolidayTeam, parts: Str) -> List<Text> {
+  tab = team.lea.open_tab("/outlook")
+  tab.resize(1280, 3000)  // Only the cards in view are drawn.
+  found = List.filled_by(tab.count(css(".gap")), i => {
+    tab.texts(css(".gap:nth-of-type({i + 1}) :is(h3, {parts})")).join(" | ")
+  })
+
+  expect tab.is_visible("There are no gaps in this period.") == found.is_empty()
+  tab.close()
+  found
+}
+
+fn shown_gaps(team: HolidayTeam) -> List<Text> { cards(team, "h3 + .badge, .seats, .situation") }
+
+const payroll_gap = "Payroll | Uncovered | Has 0, needs 1 | 15 to 26 March 2027, without Ann"
+
+test "a gap runs over working days, for as long as the same people are missing" {
+  play(() => {
+    team = HolidayTeam()
+    expect shown_gaps(team) == [payroll_gap]
+    _ = team.lea.send(Server.leave.book(team.di.id, march(20, 23)))
+    kill()
+    start([])
+    expect shown_gaps(team) == [
+      payroll_gap,
+      "Invoices | Short-handed | Has 1, needs 2 | 22 to 23 March 2027, without Ann and Di",
+    ]
+
+    usual = DutyDetails { name: "Invoices", needed: 2 }
+    _ = team.lea.send(Server.duties.update(team.invoices, Edit.of(usual, DutyDetails {
+      ..usual,
+      needed: 3,
+    })))
+
+    expect shown_gaps(team) == [
+      payroll_gap,
+      "Invoices | Short-handed | Has 2, needs 3 | 15 to 19 March 2027, without Ann",
+      "Invoices | Short-handed | Has 1, needs 3 | 22 to 23 March 2027, without Ann and Di",
+      "Invoices | Short-handed | Has 2, needs 3 | 24 to 26 March 2027, without Ann",
+    ]
+  })
+}
+
+test "a gap's link tries everyone who is on leave on its first day, whatever they can do" {
+  play(() => {
+    team = HolidayTeam()
+    team.di.books(march(20, 23))
+    team.cy.books(march(12, 15))
+    for (gap, tried) in [
+      ("Invoices, 22 to 23", "Ann and Di"), ("Payroll, 15 to 26", "Ann and Cy"),
+    ] {
+      tab = team.lea.open_tab("/outlook")
+      tab.click("Try it on Cover: {gap} March 2027")
+      expect tab.is_visible("With {tried} away")
+    }
+  })
+}
+
+test "gaps that begin together are in the order of weak spots, and a retired duty has none" {
+  play(() => {
+    team = HolidayTeam()
+    for details in [
+      DutyDetails { name: "Audit", cadence: :daily, needed: 2 },
+      DutyDetails { name: "Watering", cadence: :daily, needed: 1 },
+      DutyDetails { name: "backups", needed: 1 },
+    ] {
+      id = team.lea.send(Server.duties.add(details))
+      team.ann.says(id, :alone)
+      if details.needed == 2 { team.bo.says(id, :alone) }
+    }
+
+    team.ann.says(team.tax, :alone)
+    retire_duty(team.lea, team.tax)
+    expect cards(team, "h3") == ["Watering", "backups", "Payroll", "Audit"]
+  })
+}
+
+test "a disabled person's leave makes no gap until they're enabled" {
+  play(() => {
+    team = HolidayTeam()
+    team.lea.send(Server.people.set_disabled(team.ann.id, true))
+    expect shown_gaps(team).is_empty()
+    expect weak_spots(team.lea.open_tab("/cover"))[0].starts_with("Payroll | Uncovered")
+    team.lea.send(Server.people.set_disabled(team.ann.id, false))
+    expect shown_gaps(team) == [payroll_gap]
+  })
+}
+
+test "a member can't get Outlook, or ask who is on leave today" {
+  play(() => {
+    bo = HolidayTeam().bo.client
+    expect bo.send(Server.outlook.from_today()) fails e and e.kind is :forbidden
+    expect bo.send(Server.leave.off_today()) fails e and e.kind is :forbidden
+    expect bo.open_tab("/outlook").is_visible("You don't have permission to do that.")
+  })
+}

@@ -8,8 +8,12 @@ import ./access { Duty }
 import ./calendar
 import ./cover { Rating }
 import ./gaps { Run, WorkingDay }
+import ./handover { Choices, Plan, Timing }
 import ./leave
+import ./report
 import ./state { Calendar, State }
+import ./suggest { Workload }
+import ./training { Training }
 
 const days_covered = 182
 
@@ -23,21 +27,29 @@ pub data Gap {
   count: Size,
   needed: Int,
   missing: List<Text>,
+  are_in_time: List<Bool>,  // for each of the duty's `Outlook.trainings`, in order
+  plan: Plan?,              // unless those that are in time would make up the shortfall
 }
 
-pub data Outlook { period: Dates, diaries: List<Diary>, gaps: List<Gap> }
+// `trainings` are the pairings under way. They're sent once, since a duty may have many gaps.
+pub data Outlook { period: Dates, diaries: List<Diary>, trainings: List<Training>, gaps: List<Gap> }
 
 export query from_today(lead: Staff, db: State, now: Now) -> Outlook {
   (user, today) = (User.of_staff(lead), calendar.today(db.settings.calendar, now))
   last = today.plus_days(days_covered - 1) else panic("today is long before the year 9999")
   (period, diaries) = (Dates { first: today, last }, leave.diaries(db, user, today))
   (days, team) = (working_days(period, db.settings.calendar, diaries), access.team(db))
+  trainings = training.under_way(db, user)
+  workload = report.workload_from(trainings)
 
   // Sorts are stable, so gaps that begin together are in the order of weak spots.
-  duties = access.duties(db).sorted_by(it => Int(it.details.cadence))
-  var found = duties.flat_map(duty => gaps_of(duty, access.ratings(db, user, team, duty.id), days))
+  var found = access.duties(db).sorted_by(it => Int(it.details.cadence)).flat_map(duty => {
+    ratings = access.ratings(db, user, team, duty.id)
+    gaps_of(duty, days, ratings, trainings.filter(it => it.duty_id == duty.id), workload)
+  })
+
   found.sort_by(it => (it.dates.first, Int(it.status)))
-  Outlook { period, diaries, gaps: found }
+  Outlook { period, diaries, trainings, gaps: found }
 }
 
 fn working_days(period: Dates, week: Calendar, diaries: [Diary]) -> List<WorkingDay> {
@@ -46,14 +58,33 @@ fn working_days(period: Dates, week: Calendar, diaries: [Diary]) -> List<Working
     .map(date => WorkingDay { date, on_leave: Set.of(diary.ids_on_leave(diaries, date)) })
 }
 
-fn gaps_of(duty: Duty, ratings: [Rating], days: [WorkingDay]) -> List<Gap> {
+fn gaps_of(
+  duty: Duty,
+  days: [WorkingDay],
+  ratings: [Rating],
+  trainings: [Training],
+  workload: Workload,
+) -> List<Gap> {
   able = cover.covering(ratings, [])
-  gaps.find(days, able, duty.details.needed).map(run => Gap(duty, able, days, run))
+  choices = Choices(days, ratings, trainings.map(it => it.learner.id), workload)
+  timings = trainings.map(
+    it => Timing(handover.days_off(days, it.learner.id), handover.days_off(days, it.teacher.id))
+  )
+  gaps.find(days, able, duty.details.needed)
+    .map(run => Gap(duty, days, run, able, timings, choices))
 }
 
-fn Gap.new(duty: Duty, able: [Rating], days: [WorkingDay], run: Run) -> Gap {
+fn Gap.new(
+  duty: Duty,
+  days: [WorkingDay],
+  run: Run,
+  able: [Rating],
+  timings: [Timing],
+  choices: Choices,
+) -> Gap {
   missing = able.filter(it => days[run.start].on_leave.has(it.person_id)).map(it => it.name)
   (count, needed) = (able.size - missing.size, duty.details.needed)
+  are_in_time = timings.map(it => it.is_in_time(run))
   Gap {
     duty_id: duty.id,
     duty_name: duty.details.name,
@@ -62,5 +93,7 @@ fn Gap.new(duty: Duty, able: [Rating], days: [WorkingDay], run: Run) -> Gap {
     count,
     needed,
     missing,
+    plan: if count + are_in_time.count(it => it) < needed { choices.plan(run) } else { none },
+    are_in_time,
   }
 }

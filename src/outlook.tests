@@ -29,6 +29,7 @@ fn shown_gaps(team: HolidayTeam) -> List<Text> { cards(team, "h3 + .badge, .seat
 const payroll_gap = "Payroll | Uncovered | Has 0, needs 1 | 15 to 26 March 2027, without Ann"
 
 test "a gap runs over working days, for as long as the same people are missing" {
+  set_time_limit(2m)
   play(() => {
     team = HolidayTeam()
     expect shown_gaps(team) == [payroll_gap]
@@ -39,6 +40,7 @@ test "a gap runs over working days, for as long as the same people are missing" 
       payroll_gap,
       "Invoices | Short-handed | Has 1, needs 2 | 22 to 23 March 2027, without Ann and Di",
     ]
+    expect plans(team)[1] == "Invoices | 22 to 23 March 2027 | No willing learner is free."
 
     usual = DutyDetails { name: "Invoices", needed: 2 }
     _ = team.lea.send(Server.duties.update(team.invoices, Edit.of(usual, DutyDetails {
@@ -106,5 +108,86 @@ test "a member can't get Outlook, or ask who is on leave today" {
     expect bo.send(Server.outlook.from_today()) fails e and e.kind is :forbidden
     expect bo.send(Server.leave.off_today()) fails e and e.kind is :forbidden
     expect bo.open_tab("/outlook").is_visible("You don't have permission to do that.")
+  })
+}
+
+// ## Handovers
+
+fn plans(team: HolidayTeam) -> List<Text> {
+  cards(team, ".situation strong, .under-way > span, .plan :is(.name, p)")
+}
+
+test "a handover goes to the closest learner who is in time, with the most shared days" {
+  set_time_limit(2m)
+  play(() => {
+    team = HolidayTeam()
+    expect plans(team) == ["Payroll | 15 to 26 March 2027 | Bo | Ann | 10 shared days"]
+    team.bo.books(march(26, 26))
+    expect plans(team) == [
+      "Payroll | 15 to 26 March 2027 | Cy | Ann | 10 shared days",
+      "Invoices | 26 March 2027 | No willing learner is free.",
+    ]
+    team.bo.moves_next_leave(march(1, 11))
+    expect plans(team) == ["Payroll | 15 to 26 March 2027 | Bo | Ann | 1 shared day"]
+    team.bo.moves_next_leave(march(1, 12))
+    expect plans(team) == ["Payroll | 15 to 26 March 2027 | Cy | Ann | 10 shared days"]
+
+    team.bo.cancels_next_leave()
+    team.di.says(team.payroll, :teach)
+    expect plans(team).is_empty()
+    team.di.books(march(10, 26))
+    invoices = "Invoices | 15 to 26 March 2027 | No willing learner is free."
+    expect plans(team) == ["Payroll | 15 to 26 March 2027 | Bo | Ann | 10 shared days", invoices]
+    team.ann.books(march(1, 5))
+    expect plans(team) == ["Payroll | 15 to 26 March 2027 | Bo | Di | 7 shared days", invoices]
+  })
+}
+
+test "a pairing closes no gap, and only stands in for a suggestion while it's in time" {
+  set_time_limit(2m)
+  play(() => {
+    team = HolidayTeam()
+    team.lea.open_tab("/outlook").click("Pair them for Payroll, 15 to 26 March 2027")
+    expect shown_gaps(team) == [payroll_gap]
+    expect plans(team) == ["Payroll | 15 to 26 March 2027 | Bo is learning it from Ann."]
+
+    team.bo.books(march(17, 17))
+    expect plans(team) == [
+      "Payroll | 15 to 26 March 2027 | Bo is learning it from Ann. | Not in time | Cy | Ann | 10 shared days",
+      "Invoices | 17 March 2027 | No willing learner is free.",
+    ]
+    expect team.lea.open_tab("/training").texts(css(".training .badge")) == ["Under way"]
+
+    team.bo.says(team.payroll, :alone)
+    expect shown_gaps(team) == [
+      "Payroll | Uncovered | Has 0, needs 1 | 17 March 2027, without Ann and Bo",
+      "Invoices | Short-handed | Has 1, needs 2 | 17 March 2027, without Ann and Bo",
+    ]
+  })
+}
+
+test "among equals it's the pair with the fewest pairings, and then the first by name" {
+  set_time_limit(2m)
+  play(() => {
+    team = HolidayTeam()
+    for teacher in [team.di, team.ann] { teacher.says(team.tax, :teach) }
+    for learner in [team.cy, team.bo] { learner.says(team.tax, none, wants_to_learn: true) }
+    team.di.books(march(15, 26))
+    expect plans(team)[1] == "Tax | 15 to 26 March 2027 | Bo | Ann | 10 shared days"
+    team.lea.send(Server.training.start(team.payroll, team.bo.id, team.ann.id))
+    expect plans(team)[1] == "Tax | 15 to 26 March 2027 | Cy | Di | 10 shared days"
+  })
+}
+
+test "if no pair fits, a gap gives the first reason that applies" {
+  set_time_limit(2m)
+  play(() => {
+    team = HolidayTeam()
+    team.ann.moves_next_leave(march(1, 2))
+    expect plans(team) == ["Payroll | 1 to 2 March 2027 | No shared day is left."]
+    team.ann.says(team.payroll, :alone)
+    expect plans(team) == ["Payroll | 1 to 2 March 2027 | Nobody can teach it."]
+    for learner in [team.bo, team.cy] { learner.books(march(2, 2)) }
+    expect plans(team)[0] == "Payroll | 1 to 2 March 2027 | No willing learner is free."
   })
 }

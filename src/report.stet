@@ -107,7 +107,7 @@ fn unaffected(trainings: [Training], away: [Text]) -> List<Training> {
   trainings.filter(it => not away.has(it.learner.id) and not away.has(it.teacher.id))
 }
 
-fn workload_from(trainings: [Training]) -> Workload {
+pub fn workload_from(trainings: [Training]) -> Workload {
   var workload = Workload()
   for it in trainings {
     workload.get_or_insert(it.learner.id, 0) += 1

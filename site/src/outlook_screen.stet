@@ -20,7 +20,11 @@ view OutlookScreen() at "/outlook" in Shell {
     }
     <div>
       for gap in @found.gaps key "{gap.duty_id} {gap.dates.first}" row_height 220 {
-        <GapCard gap={gap} away={diary.ids_on_leave(@found.diaries, gap.dates.first)}/>
+        <GapCard
+          gap={gap}
+          trainings={@found.trainings.filter(it => it.duty_id == gap.duty_id)}
+          away={diary.ids_on_leave(@found.diaries, gap.dates.first)}
+        />
       }
     </div>
   </section>

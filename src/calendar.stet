@@ -8,6 +8,8 @@ import ./state { Calendar, State }
 
 export query settings(_lead: Staff, db: State) -> Calendar { db.settings.calendar }
 
+export query time_zones(_lead: Staff) -> List<Text> { tzdata.names() }
+
 export mutation update(_lead: Staff, edit db: State, change: Edit<Calendar>) -> Calendar {
   given = change.over(db.settings.calendar)
   if tzdata.load(given.time_zone) is none {

@@ -191,3 +191,69 @@ test "if no pair fits, a gap gives the first reason that applies" {
     expect plans(team)[0] == "Payroll | 1 to 2 March 2027 | No willing learner is free."
   })
 }
+
+// ## The calendar
+
+test "a day that isn't worked doesn't break a gap, and Outlook ends after 182 days" {
+  set_time_limit(2m)
+  play(() => {
+    team = HolidayTeam()
+    team.ann.moves_next_leave(march(15, 19))
+    team.ann.books(march(22, 26))
+    team.ann.books(between("2027-08-23", "2027-09-10"))
+    expect plans(team) == [
+      "Payroll | 15 to 26 March 2027 | Bo | Ann | 10 shared days",
+      "Payroll | 23 to 27 August 2027 | Bo | Ann | 115 shared days",
+    ]
+
+    tab = team.lea.open_tab("/outlook")
+    expect tab.is_visible("1 March to 29 August 2027, going by today's ratings.")
+    tab.click("Working days and time zone")
+    tab.click("Saturday")
+    tab.click("Save")
+    expect plans(team) == [
+      "Payroll | 15 to 19 March 2027 | Bo | Ann | 12 shared days",
+      "Payroll | 22 to 26 March 2027 | Bo | Ann | 13 shared days",
+      "Payroll | 23 to 28 August 2027 | Bo | Ann | 140 shared days",
+    ]
+  })
+}
+
+test "the form says why a week with no working day or an unknown time zone is refused" {
+  play(() => {
+    tab = HolidayTeam().lea.open_tab("/outlook")
+    tab.click("Working days and time zone")
+    for day in ["Monday", "Tuesday", "Wednesday", "Thursday", "Friday"] { tab.click(day) }
+    tab.click("Save")
+    expect tab.is_visible("Choose at least one working day.")
+    tab.click("Sunday")
+    tab.type(css("[role=combobox]"), "Mars/Olympus")
+    tab.click("Save")
+    expect tab.is_visible("Choose a known time zone, such as Europe/London.")
+  })
+}
+
+test "Outlook begins on today's date in the team's time zone" {
+  set_time_limit(2m)
+  play(() => {
+    team = HolidayTeam()
+    move_clock(24h * 11 + 3h)  // It's noon in UTC, on Friday 12 March.
+    expect plans(team) == ["Payroll | 15 to 26 March 2027 | Bo | Ann | 1 shared day"]
+    tab = team.lea.open_tab("/outlook")
+    tab.click("Working days and time zone")
+    tab.type(css("[role=combobox]"), "auck")
+    tab.click("Pacific/Auckland")
+    tab.click("Save")
+    tab.close()
+    expect plans(team) == ["Payroll | 15 to 26 March 2027 | No shared day is left."]
+    expect team.bo.books(march(12, 12)) fails e and e.message == "Leave can't end before today."
+
+    move_clock(24h * 4)
+    expect plans(team) == ["Payroll | 17 to 26 March 2027 | No shared day is left."]
+    expect team.lea.send(Server.leave.off_today()).map(it => it.name) == ["Ann"]
+
+    move_clock(24h * 10)  // It's 27 March there, but 26 March in UTC.
+    expect plans(team).is_empty() and team.lea.send(Server.leave.off_today()).is_empty()
+    expect team.lea.open_tab("/leave").is_visible("No leave is booked.")
+  })
+}

@@ -257,3 +257,32 @@ test "Outlook begins on today's date in the team's time zone" {
     expect team.lea.open_tab("/leave").is_visible("No leave is booked.")
   })
 }
+
+// ## The timeline
+
+// Measures the first and last day of each bar, where today is 1.
+fn bars(tab: BrowserTab) -> List<Text> {
+  track = tab.bounding_box(css(".scale .days"))
+  tab.bounding_boxes(css(".bar")).map(bar => {
+    (from, length) = ((bar.x - track.x) / track.width * 182.0, bar.width / track.width * 182.0)
+    "{(from + 1.0).to_fixed(0)} to {(from + length).to_fixed(0)}"
+  })
+}
+
+test "the timeline draws the part of each teammate's leave that's in the period" {
+  play(() => {
+    team = HolidayTeam()
+    team.di.books(between("2027-08-23", "2027-09-10"))
+    team.di.books(between("2027-02-25", "2027-03-01"))
+    team.cy.books(between("2027-08-30", "2027-08-31"))
+    tab = team.lea.open_tab("/outlook")
+    expect tab.texts(css(".month")) == ["March", "April", "May", "June", "July", "August"]
+    expect tab.texts(css(".lane .name")) == ["Ann", "Di"]
+    expect bars(tab) == ["15 to 26", "1 to 1", "176 to 182"]
+    expect tab.attribute(css(".bar + .bar"), "aria-label") == "Di: 23 August to 10 September 2027"
+
+    for member in [team.ann, team.di] { team.lea.send(Server.people.set_disabled(member.id, true)) }
+    tab.reload()
+    expect tab.is_visible("No leave is booked in this period.")
+  })
+}

@@ -6,6 +6,7 @@ import ../../src/outlook
 import ./calendar_form { CalendarDialog }
 import ./gap_card { GapCard }
 import ./layout { Shell }
+import ./timeline { Timeline }
 
 view OutlookScreen() at "/outlook" in Shell {
   live found = await Server.outlook.from_today()
@@ -24,6 +25,10 @@ view OutlookScreen() at "/outlook" in Shell {
   if @is_editing {
     <CalendarDialog saved={@settings} on.close={@is_editing = false}/>
   }
+  <section>
+    <h2>"Who is on leave"</h2>
+    <Timeline period={@found.period} diaries={@found.diaries}/>
+  </section>
   <section>
     <h2>"Gaps"</h2>
     if @found.gaps.is_empty() {

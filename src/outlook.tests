@@ -286,3 +286,46 @@ test "the timeline draws the part of each teammate's leave that's in the period"
     expect tab.is_visible("No leave is booked in this period.")
   })
 }
+
+// ## On a phone
+
+fn scrolls_sideways(tab: BrowserTab) -> Bool {
+  ["html", "main", ".shell > header nav"].any(it => tab.overflows_horizontally(css(it)))
+}
+
+test "on a phone, a member books and cancels leave" {
+  play(() => {
+    tab = HolidayTeam().ann.client.open_tab("/")
+    tab.resize(390, 800)
+    tab.click("Leave")
+    tab.click("Book leave")
+    tab.type("First day", "2027-12-24")
+    tab.type("Last day", "2028-02-28")
+    expect not tab.overflows_horizontally(css("dialog[open]"))
+    tab.click("Book")
+    expect not scrolls_sideways(tab) and not tab.overflows_horizontally(css(":has(> table)"))
+    tab.click("Cancel Ann's leave, 24 December 2027 to 28 February 2028")
+    tab.click("Cancel the leave")
+    expect tab.texts(css(".dates")) == ["15 to 26 March 2027"]
+  })
+}
+
+test "on a phone, a lead pairs a gap and has every screen in reach, and only the timeline scrolls" {
+  play(() => {
+    tab = HolidayTeam().lea.open_tab("/")
+    tab.resize(390, 800)
+    links = tab.bounding_boxes(css("nav a"))
+    expect links.size == 8 and links.all(it => it.x >= 0.0 and it.x + it.width <= 390.0)
+    for screen in [
+      "Grid", "Training", "My skills", "Leave", "Duties", "People", "Cover", "Outlook",
+    ] {
+      tab.click(css("nav a", text: screen))
+      expect tab.texts(css("nav a[aria-current]")) == [screen] and not scrolls_sideways(tab)
+    }
+
+    expect tab.overflows_horizontally(css(".timeline"))
+      and not tab.overflows_horizontally(css(".gap"))
+    tab.click("Pair them for Payroll, 15 to 26 March 2027")
+    expect tab.is_visible("Bo is learning it from Ann.")
+  })
+}

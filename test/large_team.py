@@ -1,5 +1,5 @@
 #!/usr/bin/env python3
-"""Runs the built server with a large team, and compares its report with a count made here."""
+"""Runs the built server with a large team, and compares its reports with counts made here."""
 import http.client
 import json
 import os
@@ -9,6 +9,8 @@ import subprocess
 import time
 import uuid
 from concurrent.futures import ThreadPoolExecutor
+from datetime import date, timedelta
+from itertools import groupby
 from pathlib import Path
 
 PEOPLE, DUTIES, INVITATIONS = 50, 100, 500
@@ -19,8 +21,10 @@ LOG = Path("server.log")
 
 class Client:
     cookie = ""
+    waited = 0  # for the last reply, in seconds
 
     def call(self, export, **arguments):
+        began = time.monotonic()
         connection = http.client.HTTPConnection("127.0.0.1", int(os.environ["PORT"]), timeout=60)
         connection.request("POST", f"/_calls/{export}", json.dumps(arguments), {
             "content-type": "application/json",
@@ -29,6 +33,7 @@ class Client:
         })
         reply = connection.getresponse()
         body = reply.read()
+        self.waited = time.monotonic() - began
         connection.close()
         assert reply.status == 200, (export, reply.status, body)
         if cookies := reply.headers.get_all("set-cookie"):
@@ -102,6 +107,65 @@ def check_reports(lead, ids, team):
             check_finding(finding, {name: team[name] for name in team.keys() - away})
 
 
+def book_leave(number, client, person_id, days):
+    """Makes ten bookings, and returns their days. None has today, which may end during the run."""
+    ends = sorted(random.Random(number).sample(range(1, len(days)), 20))
+    bookings = [days[first:last + 1] for first, last in zip(ends[::2], ends[1::2])]
+    for booked in bookings:
+        dates = {"first": str(booked[0]), "last": str(booked[-1])}
+        client.call("leave/book", person_id=person_id, dates=dates)
+    return {day for booked in bookings for day in booked}
+
+
+def timed_gaps(lead):
+    """Takes the best of three, since other tests may be sharing the machine."""
+    times = []
+    for _ in range(3):
+        gaps = lead.call("outlook/from_today")["gaps"]
+        times.append(lead.waited)
+    print(f"With {len(gaps)} gaps, Outlook took {min(times):.3f} s.")
+    assert min(times) < 1
+    return gaps
+
+
+def check_outlook(lead, clients, ids, team):
+    today = date.fromisoformat(lead.call("outlook/from_today")["period"]["first"])
+    days = [today + timedelta(n) for n in range(182)]
+    leave = {str(n): book_leave(n, clients[n], ids[str(n)], days) for n in range(PEOPLE)}
+    working_days = [day for day in days if day.weekday() < 5]
+    expected = []
+    for duty in (cover["duty"] for cover in lead.call("duties/list")):
+        able = sorted(name for name in team if team[name][duty["id"]][0] in ("alone", "teach"))
+        for missing, run in groupby(working_days, lambda day: [n for n in able if day in leave[n]]):
+            if missing and len(able) - len(missing) < duty["details"]["needed"]:
+                dates = [str(day) for day in run]
+                expected.append((duty["id"], dates[0], dates[-1], missing))
+    found = [
+        (gap["duty_id"], gap["dates"]["first"], gap["dates"]["last"], sorted(gap["missing"]))
+        for gap in timed_gaps(lead)
+    ]
+    assert expected and sorted(found) == sorted(expected)
+
+
+def check_busiest_outlook(lead, clients, duty_ids):
+    """Half the team can teach and half want to learn, and nearly every day begins a new gap."""
+    def take_sides(number, client):
+        for duty_id in duty_ids:
+            client.call("skills/rate", duty_id=duty_id, level=("with_help", "teach")[number % 2])
+            if number % 2 == 0:
+                client.call("skills/ask_to_learn", duty_id=duty_id, wants_to_learn=True)
+
+    with ThreadPoolExecutor(PEOPLE) as pool:
+        list(pool.map(take_sides, range(PEOPLE), clients))
+    for duty in (cover["duty"] for cover in lead.call("duties/list")):
+        change = {"was": duty["details"], "now": duty["details"] | {"needed": 99}}
+        lead.call("duties/update", id=duty["id"], change=change)
+    usual = lead.call("calendar/settings")
+    week = usual["working_days"] + ["saturday", "sunday"]
+    lead.call("calendar/update", change={"was": usual, "now": usual | {"working_days": week}})
+    assert len(timed_gaps(lead)) > 150 * DUTIES
+
+
 def check_withdrawals(lead, sender, sender_id):
     """Has someone send many invitations, half of them as leads, and removes them in two steps."""
     lead.call("people/set_role", id=sender_id, role="admin")
@@ -132,12 +196,18 @@ def check_large_team():
     ids = {it["name"]: it["id"] for it in lead.call("people/list")}
     everyone = {str(n): answers[n] for n in range(PEOPLE)}
     check_reports(lead, ids, everyone)
+    check_outlook(lead, clients, ids, everyone)
 
     check_withdrawals(lead, clients[0], ids["0"])
     leavers = {str(n) for n in range(0, PEOPLE, 7)}
     for name in leavers:
         lead.call("people/set_disabled", id=ids[name], is_disabled=True)
     check_reports(lead, ids, {name: everyone[name] for name in everyone.keys() - leavers})
+
+    for name in leavers:
+        lead.call("people/set_disabled", id=ids[name], is_disabled=False)
+        clients[int(name)] = signed_in(f"person{name}@example.com")
+    check_busiest_outlook(lead, clients, duty_ids)
 
 
 settings = {"ADMIN_EMAIL": "lead@example.com", "ADMIN_PASSWORD": PASSWORD, "SMTP": "log"}

@@ -242,7 +242,11 @@ pub fn check_may_manage_leave(db: State, user: User, person_id: Str) {
 
 // To another member, everyone looks as if they had booked nothing.
 pub fn leave_of(db: State, user: User, person_id: Str) -> List<Booking> {
-  claim if user.role < Role.lead.rank() and user.id != person_id { result.is_empty() }
+  claim if user.role < Role.lead.rank() and user.id != person_id {
+    result.is_empty()
+  } else {
+    db.are_the_bookings(result, person_id)
+  }
 
   if may_manage_leave(user, person_id) { db.bookings(person_id) } else { [] }
 }

@@ -145,13 +145,19 @@ export query would_withdraw(_: Staff, id: Text, role: Role?) -> List<Text> {
 }
 
 spec fn is_withdrawn(db: State, id: Str) -> Bool {
-  db.names.row(id) is none and db.departures.row(id) is none and db.senders.row(id) is none
+  db.names.row(id) is none
+    and db.departures.row(id) is none
+    and db.senders.row(id) is none
+    and every booking: Text { db.saved_leave(id, booking) is none }
 }
 
 spec fn is_untouched(before: State, after: State, id: Str) -> Bool {
   after.names.row(id) == before.names.row(id)
     and after.departures.row(id) == before.departures.row(id)
     and after.senders.row(id) == before.senders.row(id)
+    and every booking: Text {
+      after.saved_leave(id, booking) == before.saved_leave(id, booking)
+    }
 }
 
 spec fn withdraws_only(before: State, after: State, ids: [Text]) -> Bool {

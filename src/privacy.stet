@@ -1,9 +1,10 @@
-// Proves that a member's queries don't depend on any answer or pairing that they may not see.
-// Nothing calls this code. Each function asks the same of two states that look alike to the member,
-// and compares the replies. Add one for each new query of theirs that reads answers or pairings.
-import server/backend { User }
+// Proves that a member's queries don't depend on any answer, pairing or leave that they may not
+// see. Nothing calls this code. Each function asks the same of two states that look alike to the
+// member, and compares the replies. Add one for each new query of theirs that reads any of those.
+import server/backend { Now, User }
 import ./access
 import ./duties
+import ./leave
 import ./roles { Role }
 import ./skills
 import ./state { State }
@@ -77,6 +78,17 @@ pub fn same_own_training(a: State, b: State, user: User) -> ProofOnly<Bool> fail
   }
 
   prove identical(training.under_way(a, user), training.under_way(b, user))
+  proof_only(identical(from_a, from_b))
+}
+
+pub fn same_own_leave(a: State, b: State, user: User, now: Now) -> ProofOnly<Bool> fails nothing {
+  proved require look_alike(a, b, user) and identical(a.settings, b.settings)
+  proved require identical(a.bookings(user.id), b.bookings(user.id))
+  claim result
+
+  prove identical(access.team(a), access.team(b))
+  (from_a, from_b) =
+    (outcome(() => leave.list(user, a, now)), outcome(() => leave.list(user, b, now)))
   proof_only(identical(from_a, from_b))
 }
 

@@ -1,5 +1,6 @@
 // What the server saves, and the rules that it follows. Rows are held in memory, and each change is
 // synced to a log on disk before the reply is sent.
+import time { Date }
 import server/members
 import server/private_rows { Private }
 import server/saved_state
@@ -218,8 +219,29 @@ pub fn State.remove_pairing(edit self, duty_id: Str, learner_id: Str) {
   @pairings.remove((duty_id, learner_id))
 }
 
+pub spec fn State.saved_leave(self, person_id: Str, id: Str) -> Dates? {
+  @leave.row((person_id, id))?.dates
+}
+
+pub spec fn State.is_on_leave(self, person_id: Str, day: Date) -> Bool {
+  @is_present(person_id, []) and any id: Text {
+    @saved_leave(person_id, id) is some(dates) and dates.first <= day and day <= dates.last
+  }
+}
+
+pub spec fn State.are_the_bookings(self, shown: [Booking], person_id: Str) -> Bool {
+  every it in shown {
+    it.person_id == person_id and @saved_leave(person_id, it.id) == some(it.dates)
+  }
+    and every id: Text {
+      if @saved_leave(person_id, id) is not none { shown.any(it => it.id == id) }
+    }
+}
+
 // Returns all of a person's leave, even if it's over.
 pub fn State.bookings(self, person_id: Str) -> List<Booking> {
+  claim @are_the_bookings(result, person_id)
+
   @leave.all()
     .under(person_id)
     .to_list()

@@ -1,5 +1,8 @@
 // Who could learn a duty before one of its gaps, and from whom. These are pure functions. `days` is
 // always the working days from today on, in order.
+part handover_spec
+part proofs/handover
+
 import ./cover { Rating }
 import ./gaps { Run, WorkingDay }
 import ./suggest { Workload }
@@ -10,9 +13,16 @@ pub data Timing { is_learner_off: List<Bool>, shared_before: List<Int> }
 
 pub fn Timing.new(is_learner_off: [Bool], is_teacher_off: [Bool]) -> Timing {
   require is_learner_off.size == is_teacher_off.size
+  claim result.is_learner_off == is_learner_off and result.shared_before.size == is_learner_off.size
+  claim every i, it in result.shared_before {
+    it == count_shared(is_learner_off, is_teacher_off, i)
+  }
 
   var shared_before = List<Int>(), shared = 0
   for i in 0..is_learner_off.size {
+    invariant shared_before.size == i and shared == count_shared(is_learner_off, is_teacher_off, i)
+    invariant every j, it in shared_before { it == count_shared(is_learner_off, is_teacher_off, j) }
+
     shared_before.push(shared)
     if not is_learner_off[i] and not is_teacher_off[i] { shared += 1 }
   }
@@ -45,11 +55,25 @@ pub fn Choices.new(
   learning: [Text],
   workload: Workload,
 ) -> Choices {
+  claim result.are_for(days, ratings, learning, workload)
+
   learners = ratings
     .filter(it => it.answer.is_willing_learner() and not learning.has(it.person_id))
     .map(it => Candidate(days, it, workload))
   teachers = ratings.filter(it => it.answer.can_teach()).map(it => Candidate(days, it, workload))
   pairs = learners.flat_map(learner => teachers.map(teacher => Pair(learner, teacher)))
+  prove every a in learners {
+    every b in teachers {
+      pairs.any(it => it.learner == a.rating and it.teacher == b.rating)
+    }
+  }
+
+  prove every it in ratings {
+    (not may_learn(it, learning) or learners.any(a => a.rating == it))
+      and (not it.answer.can_teach() or teachers.any(b => b.rating == it))
+  }
+
+  proof pairs_are_right(learners, teachers, pairs, days, workload)
   Choices { learners, teachers, pairs }
 }
 
@@ -62,6 +86,8 @@ fn Candidate.new(days: [WorkingDay], rating: Rating, workload: Workload) -> Cand
 }
 
 fn Pair.new(learner: Candidate, teacher: Candidate) -> Pair {
+  claim result.joins(learner, teacher)
+
   Pair {
     learner: learner.rating,
     teacher: teacher.rating,
@@ -71,6 +97,8 @@ fn Pair.new(learner: Candidate, teacher: Candidate) -> Pair {
 }
 
 pub fn Choices.plan(self, gap: Run) -> Plan {
+  claim @lead_to(result, gap)
+
   if not @learners.any(it => works_through(it.is_off, gap)) { return :no_free_learner }
   if @teachers.is_empty() { return :no_teacher }
   match @pairs.min_by(it => it.rank(gap)) {

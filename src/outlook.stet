@@ -1,4 +1,8 @@
 // The leads' view of the next half year: everyone's leave, and the gaps that it leaves in cover.
+part outlook_spec
+part proofs/outlook
+
+import time { Date }
 import server/backend { Now, Staff, User }
 import ../share/dates { Dates }
 import ../share/diary { Diary }
@@ -11,6 +15,7 @@ import ./gaps { Run, WorkingDay }
 import ./handover { Choices, Plan, Timing }
 import ./leave
 import ./report
+import ./roles { Role }
 import ./state { Calendar, State }
 import ./suggest { Workload }
 import ./training { Training }
@@ -35,24 +40,71 @@ pub data Gap {
 pub data Outlook { period: Dates, diaries: List<Diary>, trainings: List<Training>, gaps: List<Gap> }
 
 export query from_today(lead: Staff, db: State, now: Now) -> Outlook {
+  spec ids = access.team(db).map(it => it.id)
+  claim succeeds and result.period.first == calendar.today(db.settings.calendar, now)
+  claim succeeds and time.epoch_day(result.period.last) == time.epoch_day(result.period.first) + 181
+
+  // `Staff` is always a lead, but a proof doesn't know that.
+  claim if succeeds and lead.role >= Role.lead.rank() {
+    are_right(result.gaps, db, ids, result.period, result.trainings)
+  }
+
+  claim if succeeds and lead.role >= Role.lead.rank() {
+    every duty_id: Text { warns_of(result.gaps, db, ids, result.period, duty_id) }
+  }
+
   (user, today) = (User.of_staff(lead), calendar.today(db.settings.calendar, now))
   last = today.plus_days(days_covered - 1) else panic("today is long before the year 9999")
   (period, diaries) = (Dates { first: today, last }, leave.diaries(db, user, today))
   (days, team) = (working_days(period, db.settings.calendar, diaries), access.team(db))
+  prove if access.is_lead(user) { are_the_days(days, db, period) } by {
+    days_are_right(db, period, diaries, days)
+  }
+
   trainings = training.under_way(db, user)
   workload = report.workload_from(trainings)
 
   // Sorts are stable, so gaps that begin together are in the order of weak spots.
-  var found = access.duties(db).sorted_by(it => Int(it.details.cadence)).flat_map(duty => {
+  duties = access.duties(db).sorted_by(it => Int(it.details.cadence))
+  by_duty = duties.map(duty => {
     ratings = access.ratings(db, user, team, duty.id)
     gaps_of(duty, days, ratings, trainings.filter(it => it.duty_id == duty.id), workload)
   })
 
+  prove every i, duty in duties {
+    if access.is_lead(user) {
+      are_right(by_duty[i], db, ids, period, trainings)
+        and warns_of(by_duty[i], db, ids, period, duty.id)
+    }
+  } by {
+    gaps_are_right(
+      db,
+      ids,
+      period,
+      duty,
+      days,
+      access.ratings(db, user, team, duty.id),
+      trainings.filter(it => it.duty_id == duty.id),
+      workload,
+      by_duty[i],
+    )
+  }
+
+  var found = by_duty.flatten()
   found.sort_by(it => (it.dates.first, Int(it.status)))
+  prove if access.is_lead(user) {
+    are_right(found, db, ids, period, trainings)
+      and every duty_id: Text { warns_of(found, db, ids, period, duty_id) }
+  } by {
+    none_is_lost(db, ids, period, trainings, duties, by_duty, found)
+  }
+
   Outlook { period, diaries, trainings, gaps: found }
 }
 
 fn working_days(period: Dates, week: Calendar, diaries: [Diary]) -> List<WorkingDay> {
+  claim are_made_from(result, period, week, diaries)
+
   period.first.through(period.last)
     .filter(date => week.working_days.any(it => it.number == date.weekday()))
     .map(date => WorkingDay { date, on_leave: Set.of(diary.ids_on_leave(diaries, date)) })
@@ -65,13 +117,29 @@ fn gaps_of(
   trainings: [Training],
   workload: Workload,
 ) -> List<Gap> {
+  proved require are_in_order(days)
+  claim are_the_gaps(result, duty, days, ratings, trainings, workload)
+
   able = cover.covering(ratings, [])
   choices = Choices(days, ratings, trainings.map(it => it.learner.id), workload)
   timings = trainings.map(
     it => Timing(handover.days_off(days, it.learner.id), handover.days_off(days, it.teacher.id))
   )
-  gaps.find(days, able, duty.details.needed)
-    .map(run => Gap(duty, days, run, able, timings, choices))
+  prove every i, it in trainings { timings[i].is_of(days, it.learner.id, it.teacher.id) } by {
+    handover.counts_agree(days, it.learner.id, it.teacher.id, days.size)
+  }
+
+  runs = gaps.find(days, able, duty.details.needed)
+  found = runs.map(run => Gap(duty, days, run, able, timings, choices))
+  prove every i, it in found { it.is_for(duty, days, runs[i], ratings, trainings, workload) } by {
+    gap_is_for(it, duty, days, runs[i], able, timings, choices, ratings, trainings, workload)
+  }
+
+  prove every i, run in runs {
+    every j in run.start..run.end { found[i].dates.includes(days[j].date) }
+  }
+
+  found
 }
 
 fn Gap.new(
@@ -82,6 +150,8 @@ fn Gap.new(
   timings: [Timing],
   choices: Choices,
 ) -> Gap {
+  claim result.is_made_from(duty, days, run, able, timings, choices)
+
   missing = able.filter(it => days[run.start].on_leave.has(it.person_id)).map(it => it.name)
   (count, needed) = (able.size - missing.size, duty.details.needed)
   are_in_time = timings.map(it => it.is_in_time(run))

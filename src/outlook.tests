@@ -276,7 +276,7 @@ test "the timeline draws the part of each teammate's leave that's in the period"
     team.di.books(between("2027-02-25", "2027-03-01"))
     team.cy.books(between("2027-08-30", "2027-08-31"))
     tab = team.lea.open_tab("/outlook")
-    expect tab.texts(css(".month")) == ["March", "April", "May", "June", "July", "August"]
+    expect tab.texts(css(".month")) == ["Mar", "Apr", "May", "Jun", "Jul", "Aug"]
     expect tab.texts(css(".lane .name")) == ["Ann", "Di"]
     expect bars(tab) == ["15 to 26", "1 to 1", "176 to 182"]
     expect tab.attribute(css(".bar + .bar"), "aria-label") == "Di: 23 August to 10 September 2027"

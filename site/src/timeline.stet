@@ -50,7 +50,7 @@ view Scale(period: Dates) {
         period={period}
         class="month"
       >
-        {time.month_names[month.month - 1]}
+        {time.month_names[month.month - 1].first_bytes(3)}
       </Stretch>
     }
     for day in period.first.through(period.last) if day.weekday() == 1 key "{day}" {

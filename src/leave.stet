@@ -13,6 +13,8 @@ import ./state { State }
 const most_days_ahead = 730
 
 export query list(user: User, db: State, now: Now) -> List<Diary> {
+  claim succeeds and are_the_diaries(result, db, user, calendar.today(db.settings.calendar, now))
+
   diaries(db, user, calendar.today(db.settings.calendar, now))
 }
 
@@ -35,15 +37,18 @@ pub spec fn is_as_saved(shown: Diary, db: State, today: Date) -> Bool {
     }
 }
 
-// There's one for each teammate whose leave `user` may see, in the order of their names.
-pub fn diaries(db: State, user: User, today: Date) -> List<Diary> {
-  claim every it in result {
+spec fn are_the_diaries(shown: [Diary], db: State, user: User, today: Date) -> Bool {
+  every it in shown {
     may_manage(db, user, it.person_id) and is_as_saved(it, db, today)
   }
+    and every id: Text {
+      if may_manage(db, user, id) { shown.any(it => it.person_id == id) }
+    }
+}
 
-  claim every id: Text {
-    if may_manage(db, user, id) { result.any(it => it.person_id == id) }
-  }
+// There's one for each teammate whose leave `user` may see, in the order of their names.
+pub fn diaries(db: State, user: User, today: Date) -> List<Diary> {
+  claim are_the_diaries(result, db, user, today)
 
   access.team(db).filter(it => access.may_manage_leave(user, it.id)).map(person => Diary {
     person_id: person.id,

@@ -3,6 +3,7 @@
 ## Open questions
 - Should leave that's over still stop a booking that overlaps it? It does for now, since the ticket makes no exception. It isn't listed, so the refusal gives its dates.
 - Should Cover's button for today's leave replace a trial that's already there? For now it adds to it, so that a lead loses nothing that they picked.
+- Is the grid exempt from "nothing but the timeline scrolling sideways" on a phone? It's taken to be, so its people still scroll, as an earlier ticket asked.
 
 ## Rules that always hold
 
@@ -79,6 +80,7 @@ One server is for one team, and people get in by a lead's invitation. A lead is 
 - Someone who has been invited is listed in the team at once, with nothing rated. Someone who is enabled again gets their ratings back.
 - In the grid, the people's columns are equally wide. A phone that's 390 pixels wide shows each duty, its status and at least three people. If there are more to the side, the page says so, and the duty stays in view as they scroll.
 - Leave is listed until its last day has passed. It may begin in the past, and may be booked for someone who has yet to accept their invitation.
+- Cover names whoever is on leave today beside its trial of absences, so not until there's a duty.
 - Outlook's timeline has a row for each person who has leave in its 182 days. A lead sets the working days and the time zone from Outlook.
 - Gaps go by their first day, and then in the order of weak spots. Each links to Cover, with everyone who is on leave on its first day tried as away.
 - A gap lists its duty's pairings that are under way, and marks those that aren't in time. "Pair them" makes an ordinary pairing.

@@ -2,14 +2,17 @@
 
 A skills self-assessment for one team. A lead lists the recurring duties and how many capable people each needs. Everyone rates themselves, and ticks what they'd like to learn. The lead then sees which duties rest on one person, tries out any set of absences, and pairs a willing learner with a teacher. A pairing is finished for good when the learner says that they can do the duty alone. There's also a grid of everyone's answers, which downloads as CSV.
 
+People book their leave too. Outlook shows a lead the next 182 days of it, the gaps that it leaves in cover, and who could hand each duty over in time.
+
 ## Starting it
     ADMIN_EMAIL=you@example.com ADMIN_PASSWORD=choose-a-long-one stet run --watch
 
-Open http://127.0.0.1:8081 and sign in as that admin, who is the first lead. Press "Admin" to set your name, add some duties, and invite the team from People. Their invitations are printed in the terminal, since no mail relay is set. The server starts without those two settings too, but then it has no account to sign in to.
+Open http://127.0.0.1:8081 and sign in as that admin, who is the first lead. Press "Admin" to set your name, add some duties, set the working days and the time zone in Outlook, and invite the team from People. Their invitations are printed in the terminal, since no mail relay is set. The server starts without those two settings too, but then it has no account to sign in to.
 
 `stet prove --thorough` and `stet test --thorough --scripts` check it. The tests need Node 22.15 or later, Chromium and Python 3.9 or later.
 
 ## Limits
+- Public holidays, half days and duties' due dates aren't known. Outlook counts every working weekday as a whole day, and shows a gap whether or not the duty falls due in it.
 - An invitation from before the app recorded senders has no known sender, so it stays when whoever sent it is disabled or demoted. Withdraw it in People, or send it again to become its sender.
 - Names with look-alike letters, such as a Latin and a Cyrillic a, count as different. So a teammate who sets out to can pass for another. People shows the leads each one's address.
 - One person's calls aren't limited, since everyone is an invited colleague. One with a script could keep the server busy or make its data grow.
@@ -18,6 +21,7 @@ Open http://127.0.0.1:8081 and sign in as that admin, who is the first lead. Pre
 For every change that the server can make (src/state.stet):
 - Nobody changes someone else's ratings or ticks, whatever their role.
 - Only a lead or an admin changes the duties, or says who has left. Nobody else starts, changes or removes a pairing, apart from its learner finishing it.
+- Only a lead or an admin changes someone else's leave, the working days or the time zone.
 - A pairing is marked as finished whenever its learner's rating changes to or from "able alone" or "able to teach". Only a learner who has or just had such a rating can mark it.
 - A pairing starts only between two current teammates, if the learner has asked to learn and can't yet do it alone, and the teacher says that they can teach it.
 
@@ -30,7 +34,18 @@ For the lead's report, whatever is saved and whoever is marked as away (src/repo
 - A suggested teacher is present and can teach, and there's one whenever anyone fits.
 - Each duty comes with the saved answers of exactly the teammates who are away, and of exactly those who are present and can do it with help.
 
+For Outlook, whatever is saved (src/outlook_spec.stet). Finding today's date in the team's time zone is only tested.
+- On each working day of the 182 from today, a current duty is in a gap exactly when a teammate who could cover it is on leave, and fewer are left than it needs. Who could cover it is defined as it is for the report. The gap has the right status, and says truly how many it has and needs.
+- A gap comes with its duty's pairings that are under way, each rightly marked as in time or not. It has a suggestion or a reason exactly when those in time wouldn't make up its shortfall.
+- A suggested pair is in time, and neither has left. The learner has asked, can't yet do it alone and has no pairing under way for it, and the teacher can teach it. A reason is given only if there's no such pair.
+
+For the two steps that Outlook is made from, given the days, ratings and counts of pairings (src/gaps.stet and src/handover_spec.stet). Counting each person's pairings, and that Outlook lists each gap just once, are only tested.
+- Each gap is a longest run of working days on which the same people are missing.
+- No pair that fits is better than the suggested one, by being able with help, then by shared days and then by fewest pairings. Its count of shared days is right, and a reason is the first that applies.
+
 For the other calls:
+- A booking is accepted exactly when it's for a current teammate, is made by them or a lead, overlaps none of their other leave, and doesn't end before it starts, before today or over 730 days after today. A change is accepted only on those terms. Either is saved as it was given, and cancelled leave is gone. None of the three changes any other leave, or a rating, a tick, a pairing or a stage.
+- The list of leave has exactly the bookings that aren't over: a member's own, or for a lead, every current teammate's.
 - If adding or editing a duty is accepted, it's saved as it was given. Retiring one or bringing it back keeps its details. None of those changes another duty.
 - The list of duties, a duty's screen, My skills and the grid are sent that same cover, with nobody away.
 - A rating or a tick for a current duty is accepted and saved as it was given, except that a tick is refused from someone who can already do it alone. Their other answers stay as they were. A rating of "able alone" or "able to teach" finishes their pairing for that duty, no other answer does, and no answer undoes that.
@@ -38,8 +53,8 @@ For the other calls:
 - A lead's pairing is accepted exactly when it meets the rule above, the duty is current, and the learner isn't learning it from someone else. It replaces one that has finished or stopped, and has the new date.
 - A lead's list has every pairing of a current duty. A member's has exactly those that are their own and under way. Each has its people's saved names, and the stage that follows from their answers, from who has left and from whether it's finished. A finished one is never under way, here or in the report.
 - If a removal is accepted, that pairing is gone. Starting or removing one changes no other.
-- Disabling someone takes everyone who has a pending invitation from them out of the team. Giving them a role takes out just those whom that role couldn't invite. Neither of those, nor enabling them, changes anyone else's name, departure or sender. That the withdrawn links stop working is only tested.
-- A member's four queries that read answers or pairings give the same reply, or the same refusal, whatever the hidden ones are (src/privacy.stet). So no count or order gives one away.
+- Disabling someone takes everyone who has a pending invitation from them out of the team. Giving them a role takes out just those whom that role couldn't invite. Neither of those, nor enabling them, changes anyone else's name, departure, sender or leave. Someone who is withdrawn has no leave left. That the withdrawn links stop working is only tested.
+- A member's four queries that read answers or pairings give the same reply, or the same refusal, whatever the hidden ones are (src/privacy.stet). So no count or order gives one away. Nor do those four, or their list of leave, depend on anyone else's leave.
 
 ### Where the proofs stop
 - They cover a call from its arguments to its result, if it doesn't panic. They don't cover the network, the page or the CSV file, and they take the word of Stet's libraries, such as the store.
@@ -48,21 +63,22 @@ For the other calls:
 - A new query isn't covered until it has claims of its own.
 
 ## What's checked in other ways
-**By the compiler** (src/main.stet): a query can only reach saved answers and pairings through three functions in src/access.stet, each of which is proved to hide what its user may not see. Only one mutation can disable or enable an account, and it's proved to do that to just the account that's named, and to record it in the departures. The report is a query, so trying out absences can't change the tables.
+**By the compiler** (src/main.stet): a query can only reach saved answers, pairings and leave through four functions in src/access.stet, each of which is proved to hide what its user may not see. Only one mutation can disable or enable an account, and it's proved to do that to just the account that's named, and to record it in the departures. The report is a query, so trying out absences can't change the tables.
 
-**At run time:** that whoever sends an invitation or changes its role is recorded as its sender, and that no change leaves one pending if its known sender couldn't still send it. Also that only a lead sets someone else's name, that a new name can be read and isn't another duty's or teammate's, and the limits on a duty's fields, such as that it needs at least one person.
+**At run time:** that whoever sends an invitation or changes its role is recorded as its sender, and that no change leaves one pending if its known sender couldn't still send it. Also that only a lead sets someone else's name, that a new name can be read and isn't another duty's or teammate's, and the limits on a duty's fields, such as that it needs at least one person. Also that a week has a working day, and that no change leaves overlapping leave, or leave whose person is gone.
 
 ## What's only tested
 - Accounts and roles, and that the leads' calls refuse members. src/invitations.tests compares invitations and their links with a plain model. Which names count as the same or as unreadable (src/naming.stet).
-- That no other call gives away a private answer or an email address. src/access.tests plays scenes with and without a secret, as a bystander and as the learner's teacher.
+- That no other call gives away a private answer, someone's leave or an email address, even by a refusal. src/access.tests plays scenes with and without a secret, as a bystander and as the learner's teacher.
 - The order of lists, and sharing suggestions among equals, in which a finished pairing counts for nothing. How many duties each person has still to rate, the duty's name on a pairing, and the list of retired duties.
-- That valid changes to duties and people, and removing a pairing, are accepted. That changes are kept through races, lost replies and restarts, and that older data opens (src/older_data.tests).
-- Everything that the page shows, and the CSV file. test/large_team.py checks the built server with 50 people, 100 duties and 500 pending invitations, before and after some of them leave.
+- The order of gaps, the names of a gap's duty and missing people, choosing between equal handovers by name, and who Cover says is on leave today. src/outlook_model.tests compares all of Outlook's gaps with a plain model, which tries each day's leave on Cover. That an unknown time zone is refused, and that a disabled person's own leave is kept.
+- That valid changes to duties, people, leave and the settings, and removing a pairing or leave, are accepted. That changes are kept through races, lost replies and restarts, and that older data opens (src/older_data.tests).
+- Everything that the page shows, and the CSV file. test/large_team.py checks the built server with 50 people, 100 duties and 500 pending invitations, before and after some of them leave. With ten bookings each, it checks that Outlook answers in under a second.
 
 ## Reading the code
-NOTES.md has the rules in a user's words. src/ is the server: start at state.stet and access.stet. site/src/ is the page, and share/ has the definitions that both use. The screens are read back against the team in src/sample_team.tests.
+NOTES.md has the rules in a user's words. src/ is the server: start at state.stet and access.stet. site/src/ is the page, and share/ has the definitions that both use. The screens are read back against the teams in src/sample_team.tests and src/holiday_team.tests.
 
-The page uses Stet's look, data_table, dialog, toasts, menus, tooltips, relative_time, avatar and icons. It leaves out combobox's MultiSelect for absences, since a lead flips people in and out many times, and a button for each keeps the whole team in view. People and Training are the look's lists and not data tables, since they're short and need no sorting or searching.
+The page uses Stet's look, data_table, dialog, toasts, menus, tooltips, combobox, relative_time, avatar and icons. It leaves out combobox's MultiSelect for absences, since a lead flips people in and out many times, and a button for each keeps the whole team in view. People and Training are the look's lists and not data tables, since they're short and need no sorting or searching. Outlook's timeline isn't one either, since a bar spans many days' columns, and Stet has no part for charts here.
 
 ## Putting it online
 Stet's pages are experimental.

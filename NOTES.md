@@ -1,9 +1,7 @@
 # Notes
 
 ## Open questions
-- Should leave that's over still stop a booking that overlaps it? It does for now, since the ticket makes no exception. It isn't listed, so the refusal gives its dates.
-- Should Cover's button for today's leave replace a trial that's already there? For now it adds to it, so that a lead loses nothing that they picked.
-- Is the grid exempt from "nothing but the timeline scrolling sideways" on a phone? It's taken to be, so its people still scroll, as an earlier ticket asked.
+- Should a member's warning count other people's leave, as Outlook does? It doesn't, since by trying dates a member could then tell when a colleague is on leave, and that has to stay private. So if Ann and Di are two of three people for a duty that needs two, Di isn't warned when her dates meet Ann's, though a lead who books them for her is.
 
 ## Rules that always hold
 
@@ -42,11 +40,18 @@ One server is for one team, and people get in by a lead's invitation. A lead is 
 - A finished pairing is never under way. Neither of its people is told that they're learning or teaching, it takes the place of no suggestion, and it adds to nobody's workload.
 
 ### Leave
-- Only I and the leads can change my leave. Other members can't tell whether I've booked any, or when, even from a refusal.
-- Leave includes its first and last days. It's refused, with the reason, if it overlaps that person's other leave, or ends before it starts, before today or over 730 days after today.
+- Only I and the leads can change my leave. Other members can't tell whether I've booked any, or when, even from a refusal or a warning.
+- Leave includes its first and last days. It's refused, with the reason, if it overlaps that person's other leave, even leave that's over, or ends before it starts, before today or over 730 days after today.
 - "Today" is the date in the team's time zone, which starts as UTC. The team has at least one working weekday, and starts with Monday to Friday.
 - A disabled person's leave is hidden and ignored until they're enabled, and none can be booked for them. A withdrawn invitee's goes with them.
 - Leave never changes a rating, a tick, a pairing or a stage. Only Leave and Outlook go by it, apart from Cover naming whoever is on leave today.
+
+### Warnings of short duties
+- Once a form for booking or changing leave has its person and both dates, it lists the duties that the leave would leave short, in order of name, each with its number of days. If there are none, or the dates would be refused, it shows nothing.
+- A day counts for a current duty if it's a working day of that leave, today or later, its person could cover the duty, and fewer people than it needs would be left. Days beyond Outlook's 182 count too.
+- A lead's warning counts who is left as Outlook does. A member's counts nobody else as on leave, so it may have fewer duties or days.
+- A duty that I'm warned of really would be short during that leave, on at least as many working days as the warning says.
+- A warning never stops a booking or a change, and seeing one saves nothing.
 
 ### Gaps and handovers
 - Outlook covers 182 days from today. On each working day of those, a current duty is in a gap exactly when someone who could cover it is on leave, and trying that day's leave on Cover would show it uncovered or short-handed. Being in training closes no gap.
@@ -79,11 +84,12 @@ One server is for one team, and people get in by a lead's invitation. A lead is 
 - People names the sender beside each pending invitation. If a disabling or a lower role would withdraw any, the page first names those invited people and asks. If more are invited while it's asking, it asks once more and no further, so that nobody can put off their own removal.
 - Someone who has been invited is listed in the team at once, with nothing rated. Someone who is enabled again gets their ratings back.
 - In the grid, the people's columns are equally wide. A phone that's 390 pixels wide shows each duty, its status and at least three people. If there are more to the side, the page says so, and the duty stays in view as they scroll.
-- Leave is listed until its last day has passed. It may begin in the past, and may be booked for someone who has yet to accept their invitation.
-- Cover names whoever is on leave today beside its trial of absences, so not until there's a duty.
-- Outlook's timeline has a row for each person who has leave in its 182 days. A lead sets the working days and the time zone from Outlook.
+- Leave is listed until its last day has passed, so a refusal for overlapping it gives its dates. It may begin in the past, and may be booked for someone who has yet to accept their invitation.
+- Cover names whoever is on leave today beside its trial of absences, so not until there's a duty. Its button adds them to any trial that's already there.
+- A member's warning says that other people's leave isn't counted.
+- Outlook's timeline has a row for each person who has leave in its 182 days. If it has more to the side, the page says so. A lead sets the working days and the time zone from Outlook.
 - Gaps go by their first day, and then in the order of weak spots. Each links to Cover, with everyone who is on leave on its first day tried as away.
 - A gap lists its duty's pairings that are under way, and marks those that aren't in time. "Pair them" makes an ordinary pairing.
 - A gap suggests one pair at a time. It prefers a learner who is able with help, then the most shared days, then the fewest pairings under way for the two together, then the learner's name and then the teacher's. Other suggestions don't count, and nor do a retired duty's pairings.
 - If no pair fits, a gap gives the first reason that applies: no willing learner is free, nobody can teach it, or no shared day is left. A learner is free if they aren't already learning that duty, and are on leave on none of the gap's working days.
-- On a phone that's 390 pixels wide, a link to every screen is in view, and nothing on Leave or Outlook scrolls sideways but the timeline.
+- On a phone that's 390 pixels wide, a link to every screen is in view, and nothing on Leave or Outlook scrolls sideways but the timeline. The grid's people scroll sideways too.

@@ -14,6 +14,7 @@ import ./sample_team { Member }
 import ./skills
 import ./state { DutyName }
 import ./training
+import ./warning
 
 // This fails if a member can see or change what's another's, or use what's only for leads. It finds
 // each export by itself, so the list has just what the app is meant to share.
@@ -28,12 +29,17 @@ test "each route keeps users apart" with scenarios {
   ])
 }
 
+// A warning has too many combinations of inputs for two_worlds to try, so the scenes ask for one.
+fn ask_for_warning(outsider: TestClient, person_id: Str) {
+  _ = outsider.post_call(Server.warning.short_duties(person_id, march(20, 30), none))
+}
+
 // The test above lets a `:shared` route send anything. This one plays a scene twice, changing only
 // a secret, and fails if any route then sends an outsider something different.
 test "only a lead can tell what a member's email address is" with scenarios {
   set_time_limit(5m)
   two_worlds.run(play, worlds => {
-    (admin, (bo, _)) = (signed_in("admin"), invited("bo"))
+    (admin, (bo, bo_id)) = (signed_in("admin"), invited("bo"))
     _ = worlds.secretly_either(
       owner: admin,
       outsiders: [bo, anonymous()],
@@ -43,7 +49,10 @@ test "only a lead can tell what a member's email address is" with scenarios {
 
     // two_worlds can't make up this call by itself here.
     invitee = admin.send(Server.people.list()).filter(it => it.is_invited)[0]
-    for outsider in [bo, anonymous()] { _ = outsider.post_call(Server.people.withdraw(invitee.id)) }
+    for outsider in [bo, anonymous()] {
+      _ = outsider.post_call(Server.people.withdraw(invitee.id))
+      for id in [bo_id, invitee.id] { ask_for_warning(outsider, id) }
+    }
   })
 }
 
@@ -60,6 +69,8 @@ test "a member can't tell that another needs help, wants to learn or is being ta
       ann.send(Server.skills.ask_to_learn(payroll, true))
       lead.post_call(Server.training.start(payroll, ann_id, cy_id))
     })
+
+    for outsider in [bo, anonymous()] { ask_for_warning(outsider, id_of(lead, "bo")) }
   })
 }
 
@@ -87,12 +98,14 @@ test "a member can't tell someone who is unfamiliar from someone who hasn't answ
     with scenarios {
   set_time_limit(5m)
   two_worlds.run(play, worlds => {
-    (payroll, ann, bo) = (add_duty(signed_in("admin"), "Payroll", 3), joined("ann"), joined("bo"))
+    (payroll, ann) = (add_duty(signed_in("admin"), "Payroll", 3), joined("ann"))
+    (bo, bo_id) = invited("bo")
     _ = worlds.secretly(
       owner: ann,
       outsiders: [bo],
       () => ann.post_call(Server.skills.rate(payroll, :unfamiliar)),
     )
+    ask_for_warning(bo, bo_id)
   })
 }
 
@@ -107,6 +120,7 @@ test "a tick that's kept under 'able alone' is hidden, even from a former teache
       outsiders: [room.bo.client],
       () => room.ann_unticks(),
     )
+    ask_for_warning(room.bo.client, room.bo.id)
   })
 }
 
@@ -120,6 +134,7 @@ test "a teacher can't tell how their learner rates themselves" with scenarios {
       outsiders: [room.bo.client],
       () => room.ann_rates(level),
     )
+    ask_for_warning(room.bo.client, room.bo.id)
   })
 }
 
@@ -133,6 +148,8 @@ test "a teacher can't tell what else their learner is learning" with scenarios {
       room.ann.says(rota, :unfamiliar, wants_to_learn: true)
       room.lead.post_call(Server.training.start(rota, room.ann.id, cy.id))
     })
+
+    ask_for_warning(room.bo.client, room.bo.id)
   })
 }
 
@@ -148,6 +165,7 @@ test "a teacher can't tell whether a pairing that has stopped is still in the le
       outsiders: [room.bo.client],
       () => room.lead.post_call(removal),
     )
+    ask_for_warning(room.bo.client, room.bo.id)
 
     // two_worlds can't make up this call by itself here.
     expect room.bo.client.send(Server.account.rename(Edit.of("bo", "Bo K"))) == "Bo K"
@@ -181,11 +199,32 @@ test "a member can't tell whether another has booked leave, or when, even from a
 
     hers = Booking { id: reply.body.replace("\"", ""), person_id: ann.id, dates: march(15, 26) }
     for person_id in [ann.id, bo.id] {
+      ask_for_warning(bo.client, person_id)
       _ = bo.client.post_call(Server.leave.book(person_id, march(20, 30)))
       _ = bo.client.post_call(
         Server.leave.update(person_id, hers.id, Edit.of(hers.dates, march(8, 9)))
       )
       _ = bo.client.post_call(Server.leave.cancel(Seen.of(Booking { ..hers, person_id })))
+    }
+  })
+}
+
+test "a member can't tell from a warning that another has booked leave" with scenarios {
+  set_time_limit(5m)
+  two_worlds.run(play, worlds => {
+    (ann, bo) = (Member("ann"), Member("bo"))
+    payroll = add_duty(signed_in("admin"), "Payroll", 1)
+    for member in [ann, bo] { member.says(payroll, :alone) }
+    reply = worlds.secretly(
+      owner: ann.client,
+      outsiders: [bo.client],
+      () => ann.client.post_call(Server.leave.book(ann.id, march(15, 26))),
+    )
+
+    for person_id in [ann.id, bo.id] {
+      for in_place_of in [none, some(reply.body.replace("\"", ""))] {
+        _ = bo.client.post_call(Server.warning.short_duties(person_id, march(20, 30), in_place_of))
+      }
     }
   })
 }

@@ -158,7 +158,7 @@ export mutation cancel(user: User, edit db: State, edit tx: Tx, seen: Seen<Booki
   db.remove_leave(person_id, id)
 }
 
-fn check_dates(dates: Dates, today: Date, others: [Booking]) {
+pub fn check_dates(dates: Dates, today: Date, others: [Booking]) {
   if dates.last < dates.first {
     fail calls.invalid("Leave can't end before it starts.", field: "last")
   }

@@ -102,7 +102,7 @@ export query from_today(lead: Staff, db: State, now: Now) -> Outlook {
   Outlook { period, diaries, trainings, gaps: found }
 }
 
-fn working_days(period: Dates, week: Calendar, diaries: [Diary]) -> List<WorkingDay> {
+pub fn working_days(period: Dates, week: Calendar, diaries: [Diary]) -> List<WorkingDay> {
   claim are_made_from(result, period, week, diaries)
 
   period.first.through(period.last)

@@ -15,6 +15,7 @@ import ./reset
 import ./skills
 import ./state { database }
 import ./training
+import ./warning
 
 // To keep one user from filling the server, add `calls_per_tenant` (`stet doc OVERLOAD`).
 pub fn config() -> http.Config {
@@ -36,6 +37,7 @@ pub fn add(edit router: backend.Router) {
   reset.add_routes(edit router)
   skills.add_routes(edit router)
   training.add_routes(edit router)
+  warning.add_routes(edit router)
   router.read("GET /skills.csv", grid.download)
   backend.add_sign_out(edit router, database)
   router.background(() => account_mail.send_codes(database))

@@ -1,12 +1,13 @@
 // These read warnings back, against answers worked out by hand from holiday_team.tests.
 import calls { Edit }
+import test_tabs { BrowserTab, css, wait }
 import server/scenarios { TestClient, move_clock }
-import ./duties { retire_duty }
+import ./duties { add_duty, retire_duty }
 import ./holiday_team { HolidayTeam, between, march }
 import ./main { play }
 import ./people
 import ./sample_team { Member }
-import ./state { Calendar, DutyDetails }
+import ./state { Calendar, DutyDetails, DutyName }
 import ./training
 
 with scenarios
@@ -106,5 +107,167 @@ test "dates that would be refused get no warning, and a change may overlap what 
 
     expect own_warning(ann, march(26, 30)) == ""
     expect warned(ann.client, ann, march(26, 30), in_place_of: id) == "Payroll 3"
+  })
+}
+
+// ## The forms
+
+fn new_booking(client: TestClient) -> BrowserTab {
+  tab = client.open_tab("/leave")
+  tab.click("Book leave")
+  tab
+}
+
+fn fill_in(tab: BrowserTab, dates: Dates) {
+  tab.type("First day", "{dates.first}")
+  tab.type("Last day", "{dates.last}")
+}
+
+fn shown(tab: BrowserTab) -> List<Text> {
+  lines = tab.texts(css(".short-duties li"))
+  expect tab.count(css("dialog [role=status] > *")) == min(lines.size, 1)
+  lines
+}
+
+fn gaps_seen_by(lead: TestClient) -> List<Text> {
+  lead.send(Server.outlook.from_today()).gaps.map(it => "{it.duty_name}: {it.dates.described()}")
+}
+
+const only_own_leave = "Other people's leave is private, so it isn't counted."
+
+test "seeing a warning saves nothing, and one press books in spite of it" with test_tabs {
+  play(() => {
+    HolidayTeam { lea, ann, .. } = team_with_no_leave()
+    tab = new_booking(ann.client)
+    fill_in(tab, march(15, 26))
+    expect shown(tab) == ["Payroll: 10 working days"] and tab.is_visible(only_own_leave)
+    tab.click("Close")
+    expect lea.send(Server.leave.list()).all(it => it.bookings.is_empty())
+    expect gaps_seen_by(lea).is_empty()
+
+    tab.click("Book leave")
+    expect shown(tab).is_empty()
+    fill_in(tab, march(15, 26))
+    tab.click("Book")
+    expect tab.texts(css(".dates")) == ["15 to 26 March 2027"]
+    expect gaps_seen_by(lea) == ["Payroll: 15 to 26 March 2027"]
+  })
+}
+
+test "the warning follows the dates, the settings and the duties" with test_tabs {
+  play(() => {
+    HolidayTeam { lea, ann, invoices, .. } = team_with_no_leave()
+    tab = new_booking(ann.client)
+    fill_in(tab, between("2027-02-25", "2027-03-02"))
+    expect shown(tab) == ["Payroll: 2 working days"]
+    tab.type("First day", "")
+    expect shown(tab).is_empty()
+    fill_in(tab, march(20, 21))
+    expect shown(tab).is_empty()
+
+    longer = Calendar { working_days: Calendar {}.working_days + [:saturday] }
+    _ = lea.send(Server.calendar.update(Edit.of(Calendar {}, longer)))
+    usual = DutyDetails { name: "Invoices", needed: 2 }
+    _ = lea.send(Server.duties.update(invoices, Edit.of(usual, DutyDetails { ..usual, needed: 3 })))
+    wait(5s)
+    expect shown(tab) == ["Invoices: 1 working day", "Payroll: 1 working day"]
+  })
+}
+
+test "a lead's warning follows whose leave it is" with test_tabs {
+  play(() => {
+    tab = new_booking(HolidayTeam().lea)
+    fill_in(tab, march(18, 30))
+    expect shown(tab).is_empty()
+    tab.type("Whose leave", "Di")
+    expect shown(tab) == ["Invoices: 7 working days"] and not tab.is_visible(only_own_leave)
+    tab.type("Whose leave", "Cy")
+    expect shown(tab).is_empty()
+  })
+}
+
+test "the form for changing leave warns at once, and follows its dates" with test_tabs {
+  play(() => {
+    ann = HolidayTeam().ann
+    tab = ann.client.open_tab("/leave")
+    tab.click("Change Ann's leave, 15 to 26 March 2027")
+    expect shown(tab) == ["Payroll: 10 working days"]
+    tab.type("Last day", "")
+    expect shown(tab).is_empty()
+    tab.type("Last day", "2027-03-17")
+    expect shown(tab) == ["Payroll: 3 working days"]
+    tab.click("Close")
+    expect ann.next_leave().dates == march(15, 26)
+
+    tab.click("Change Ann's leave, 15 to 26 March 2027")
+    tab.type("Last day", "2027-03-17")
+    tab.click("Save")
+    expect ann.next_leave().dates == march(15, 17)
+  })
+}
+
+test "dates that would be refused show nothing until they're sent" with test_tabs {
+  play(() => {
+    tab = new_booking(HolidayTeam().ann.client)
+    tab.type("First day", "2027-04-09")
+    expect shown(tab).is_empty()
+    for (dates, reason) in [
+      (between("2027-04-09", "2027-04-08"), "Leave can't end before it starts."),
+      (march(26, 30), "That overlaps the leave booked for 15 to 26 March 2027."),
+      (between("2029-02-26", "2029-03-01"), "Leave can't end more than 730 days after today."),
+    ] {
+      fill_in(tab, dates)
+      expect shown(tab).is_empty() and not tab.is_visible(reason)
+      tab.click("Book")
+      expect shown(tab).is_empty() and tab.is_visible(reason)
+    }
+  })
+}
+
+test "a warning that's late or lost holds up no booking, and the old one doesn't stand in for it"
+    with test_tabs {
+  (is_lost, is_by_lead) = (each(false, true), each(false, true))
+  play(() => {
+    HolidayTeam { lea, ann, .. } = team_with_no_leave()
+    tab = new_booking(if is_by_lead { lea } else { ann.client })
+    if is_by_lead { tab.type("Whose leave", "Ann") }
+    fill_in(tab, march(15, 26))
+    tab.set_network(
+      if is_lost { :lost_request(100) } else { :late_reply(20s) },
+      only: "short_duties",
+    )
+    tab.type("Last day", "2027-03-17")
+    expect shown(tab).is_empty()
+    tab.click("Book")
+    expect ann.next_leave().dates == march(15, 17)
+    expect tab.texts(css(".dates")) == ["15 to 17 March 2027"]
+      and tab.count(css("dialog[open]")) == 0
+  })
+}
+
+test "on a phone, a long warning can be read to its end, and the leave booked" with test_tabs {
+  play(() => {
+    HolidayTeam { lea, ann, .. } = team_with_no_leave()
+    for n in 10..39 {
+      name = DutyName.of("{n}{"W".repeat(n * 2)}") else panic("that's up to 80 characters")
+      ann.says(add_duty(lea, name, 1), :alone)
+    }
+
+    tab = new_booking(ann.client)
+    tab.resize(390, 800)
+    fill_in(tab, march(15, 26))
+    expect shown(tab).size == 30
+    for part in ["html", "dialog[open]", ".short-duties"] {
+      expect not tab.overflows_horizontally(css(part))
+    }
+
+    tab.scroll_by(css("dialog[open]"), 0.0, 5000.0)
+    for target in [css(".short-duties li:last-child"), "Book"] {
+      box = tab.bounding_box(target)
+      expect box.y >= 0.0 and box.y + box.height <= 800.0
+    }
+
+    tab.click("Book")
+    expect ann.next_leave().dates == march(15, 26)
   })
 }

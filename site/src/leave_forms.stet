@@ -1,12 +1,24 @@
 // The forms for booking leave and changing it.
 import editing { Draft }
+import time { Date }
 import widgets/dialog
+import ../../share/dates { Dates }
 import ../../share/diary { Booking, Diary }
 import ../../src/leave
 import ./layout { Field }
+import ./leave_warning { LeaveWarning }
 
 // `diaries` are those that the user may book in. A member has just their own, so isn't asked whose.
 pub view BookLeaveDialog(diaries: List<Diary>, on.close) {
+  var chosen_id = ""
+  var first: Date? = none
+  var last: Date? = none
+  live whose = if diaries is [own] {
+    some(own)
+  } else {
+    diaries.first_where(it => it.person_id == @chosen_id)
+  }
+
   <dialog.Dialog aria-label="New leave" on.close={on.close()}>
     <h2>"New leave"</h2>
     <form
@@ -22,15 +34,30 @@ pub view BookLeaveDialog(diaries: List<Diary>, on.close) {
         <div>
           <label>
             "Whose leave"
-            <select name="person_id" required>
+            <select name="person_id" required on.change={@chosen_id = value}>
               <option value="">"Choose…"</option>
               for it in diaries { <option value={it.person_id}>{it.name}</option> }
             </select>
           </label>
         </div>
       }
-      <Field label="First day" name="first" type="date" required/>
-      <Field label="Last day" name="last" type="date" required/>
+      <Field
+        label="First day"
+        name="first"
+        type="date"
+        required
+        on.input={@first = Date.parse(value)}
+      />
+      <Field
+        label="Last day"
+        name="last"
+        type="date"
+        required
+        on.input={@last = Date.parse(value)}
+      />
+      if @whose is some(diary) and @first is some(first) and @last is some(last) {
+        <LeaveWarning person_id={diary.person_id} dates={Dates { first, last }}/>
+      }
       <footer>
         <button type="button" on.click={on.close()}>"Close"</button>
         <button class="primary">"Book"</button>
@@ -54,6 +81,9 @@ pub view ChangeLeaveDialog(name: Text, booking: Booking, on.close) {
     >
       <Field label="First day" type="date" value={edit @draft.first} required/>
       <Field label="Last day" type="date" value={edit @draft.last} required/>
+      if @draft.value() is some(dates) {
+        <LeaveWarning person_id={booking.person_id} dates={dates} in_place_of={booking.id}/>
+      }
       <footer>
         <button type="button" on.click={on.close()}>"Close"</button>
         <button class="primary">"Save"</button>

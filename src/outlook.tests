@@ -329,3 +329,22 @@ test "on a phone, a lead pairs a gap and has every screen in reach, and only the
     expect tab.is_visible("Bo is learning it from Ann.")
   })
 }
+
+test "the timeline says that it has more to the side, but only while it has" {
+  play(() => {
+    team = HolidayTeam()
+    team.di.books(between("2027-08-02", "2027-08-20"))
+    (tab, hint) = (team.lea.open_tab("/leave"), "Scroll sideways to see all 182 days")
+    tab.resize(390, 800)
+    tab.click("Outlook")
+    expect tab.is_visible(hint) and not scrolls_sideways(tab)
+    tab.resize(1280, 800)
+    expect not tab.is_visible(hint) and not tab.overflows_horizontally(css(".timeline"))
+    tab.resize(1000, 800)
+    expect tab.is_visible(hint) and tab.overflows_horizontally(css(".timeline"))
+
+    for member in [team.ann, team.di] { member.cancels_next_leave() }
+    expect test_tabs.becomes_true(5s, () => tab.is_visible("No leave is booked in this period."))
+    expect not tab.is_visible(hint)
+  })
+}

@@ -15,15 +15,6 @@
 .duty { display: grid; justify-items: start; gap: 0.25rem; overflow-wrap: anywhere }
 .narrow-grid :global(th) { font-size: 0.75rem }
 .narrow-grid .duty { padding-block: 0.5rem }
-.scroll-hint {
-  display: flex;
-  align-items: center;
-  justify-content: end;
-  gap: 0.375rem;
-  margin-block: 0 0.5rem;
-  color: var(--primary-text);
-  font-weight: 500;
-}
 
 .answer {
   display: flex;
@@ -41,8 +32,4 @@
 
 @media screen {
   .skills-grid { max-height: max(20rem, calc(100dvh - 12rem)) }
-}
-
-@media print {
-  .scroll-hint { display: none }
 }

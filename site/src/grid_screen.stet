@@ -1,7 +1,6 @@
 // The whole team at a glance, with a row for each duty and a column for each person.
 import browser
 import fields
-import icons { Icon }
 import extra/data_table
 import widgets/tooltips
 import ../../share/answer { Answer, Level }
@@ -10,6 +9,7 @@ import ../../src/access { Teammate }
 import ../../src/grid { Grid }
 import ./layout { Shell }
 import ./marks { LearnMark, LevelMark, StatusBadge }
+import ./scroll_hint { ScrollHint }
 
 view GridScreen() at "/grid" in Shell {
   live whole = await Server.grid.whole()
@@ -76,9 +76,7 @@ view GridTable(whole: Grid) {
 
   <div class.narrow-grid={@is_narrow} on.mount={follow_width(element)}>
     if data_table.total_width(@table.visible_columns) > @width {
-      <p class="scroll-hint">
-        "Scroll sideways to see all {whole.people.size} people" <Icon name={icons.arrow_right}/>
-      </p>
+      <ScrollHint whole="{whole.people.size} people"/>
     }
     <data_table.Table
       table={@table}

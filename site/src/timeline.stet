@@ -1,21 +1,32 @@
 // Everyone's leave in a period, with a row for each person who has any, and a column for each day.
+import browser
 import time { Date }
 import widgets/tooltips
 import ../../share/dates { Dates }
 import ../../share/diary { Diary }
+import ./scroll_hint { ScrollHint }
 
 pub view Timeline(period: Dates, diaries: List<Diary>) {
   live rows = diaries.filter(diary => diary.bookings.any(it => it.dates.overlaps(period)))
+  live day_count = time.days_between(period.first, period.last) + 1
+  var is_cut_off = false
+
+  fn follow_width(element: HTMLElement) {
+    @is_cut_off = element.scroll_width > element.client_width
+    ResizeObserver(_ => @is_cut_off = element.scroll_width > element.client_width).observe(element)
+  }
 
   if @rows.is_empty() {
     <p class="empty">"No leave is booked in this period."</p>
   } else {
+    if @is_cut_off { <ScrollHint whole="{@day_count} days"/> }
     <div
       class="timeline"
       role="region"
       aria-label="Timeline of leave"
       tabindex="0"
-      style.--days={time.days_between(period.first, period.last) + 1}
+      style.--days={@day_count}
+      on.mount={follow_width(element)}
     >
       <div class="lane scale" aria-hidden="true"><span></span><Scale period={period}/></div>
       for diary in @rows {

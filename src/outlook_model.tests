@@ -1,5 +1,6 @@
-// Compares Outlook with a slow, plain model on drawn teams. The model tries each day's leave on
-// Cover, and every pair for every gap. A day is a number here, where 0 is Monday 1 March 2027.
+// Compares Outlook and the warnings with a slow, plain model on drawn teams. The model tries each
+// day's leave on Cover, and every pair for every gap. A day is a number here, where 0 is Monday
+// 1 March 2027.
 import calls { Edit }
 import random
 import time { Date }
@@ -18,11 +19,20 @@ import ./report { Finding }
 import ./sample_team { Member }
 import ./state { Calendar, DutyDetails }
 import ./training
+import ./warning { ShortDuty }
+import ./leave
 
 with scenarios
 
 data Holiday { id: Text, first: Int, last: Int }
-data World { lead: TestClient, today: Int, weekdays: List<Int>, holidays: List<Holiday> }
+
+data World {
+  lead: TestClient,
+  team: List<Member>,
+  today: Int,
+  weekdays: List<Int>,
+  holidays: List<Holiday>,
+}
 
 fn date_of(day: Int) -> Date {
   Date.of(2027, 3, 1)?.plus_days(day) else panic("that's a date")
@@ -76,7 +86,7 @@ fn World.new(seed: Int) -> World {
   _ = lead.send(Server.calendar.update(Edit.of(Calendar {}, week)))
   today = dice.below(7)
   move_clock(24h * today)
-  World { lead, today, weekdays, holidays }
+  World { lead, team, today, weekdays, holidays }
 }
 
 fn World.working_days(self, first: Int, last: Int) -> List<Int> {
@@ -199,5 +209,52 @@ test "Outlook agrees with trying each day on Cover, and each pair by hand" {
     world = World(seed)
     found = world.lead.send(Server.outlook.from_today())
     expect found.gaps == world.shortages().map(it => world.expected(it))
+  })
+}
+
+// Tries each working day of some new leave on Cover, with or without everyone else's leave.
+fn World.warning(self, wanted: Holiday, counts_others: Bool) -> List<ShortDuty> {
+  var short = List<Text>()
+  for day in @working_days(max(wanted.first, @today), wanted.last) {
+    away: List<Text> = if counts_others { @on_leave(day) + [wanted.id] } else { [wanted.id] }
+    for finding in @lead.send(Server.report.without(away)).findings {
+      could_cover = finding.absent.any(
+        it => it.person_id == wanted.id and it.answer.level is some(:alone | :teach)
+      )
+      if could_cover and finding.cover.status is :uncovered | :short {
+        short.push(finding.cover.duty.id)
+      }
+    }
+  }
+
+  @lead.send(Server.duties.list()).filter(it => short.has(it.duty.id)).map(it => ShortDuty {
+    id: it.duty.id,
+    name: it.duty.details.name,
+    days: short.count(id => id == it.duty.id),
+  })
+}
+
+test "a warning agrees with booking the leave, and trying each of its days on Cover" {
+  set_time_limit(5m)
+  seed = each(0..40)
+  play(() => {
+    var world = World(seed), dice = random.new(u64(seed))
+    present = world.lead.send(Server.leave.list()).map(it => it.person_id)
+    for member in world.team.filter(it => present.has(it.id)) {
+      for from in [-3, 170] {
+        first = from + dice.below(20)
+        wanted = Holiday { id: member.id, first, last: first + dice.below(12) - 1 }
+        dates = Dates { first: date_of(wanted.first), last: date_of(wanted.last) }
+        question = Server.warning.short_duties(member.id, dates, none)
+        (for_lead, own) = (world.lead.send(question), member.client.send(question))
+        if world.lead.post_call(Server.leave.book(member.id, dates)).status() == 200 {
+          world.holidays.push(wanted)
+          expect for_lead == world.warning(wanted, counts_others: true)
+          expect own == world.warning(wanted, counts_others: false)
+        } else {
+          expect for_lead.is_empty() and own.is_empty()
+        }
+      }
+    }
   })
 }

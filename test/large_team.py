@@ -117,15 +117,19 @@ def book_leave(number, client, person_id, days):
     return {day for booked in bookings for day in booked}
 
 
-def timed_gaps(lead):
+def timed(lead, export, **arguments):
     """Takes the best of three, since other tests may be sharing the machine."""
     times = []
     for _ in range(3):
-        gaps = lead.call("outlook/from_today")["gaps"]
+        reply = lead.call(export, **arguments)
         times.append(lead.waited)
-    print(f"With {len(gaps)} gaps, Outlook took {min(times):.3f} s.")
+    print(f"{export} took {min(times):.3f} s.")
     assert min(times) < 1
-    return gaps
+    return reply
+
+
+def timed_gaps(lead):
+    return timed(lead, "outlook/from_today")["gaps"]
 
 
 def check_outlook(lead, clients, ids, team):
@@ -145,6 +149,7 @@ def check_outlook(lead, clients, ids, team):
         for gap in timed_gaps(lead)
     ]
     assert expected and sorted(found) == sorted(expected)
+    return leave
 
 
 def check_busiest_outlook(lead, clients, duty_ids):
@@ -164,6 +169,29 @@ def check_busiest_outlook(lead, clients, duty_ids):
     week = usual["working_days"] + ["saturday", "sunday"]
     lead.call("calendar/update", change={"was": usual, "now": usual | {"working_days": week}})
     assert len(timed_gaps(lead)) > 150 * DUTIES
+
+
+def check_longest_warning(lead, clients, lead_id, leave):
+    """Everyone can do every duty, and the lead tries the longest leave that could be booked."""
+    def become_able(client):
+        for duty in duties:
+            client.call("skills/rate", duty_id=duty["id"], level="alone")
+
+    duties = [cover["duty"] for cover in lead.call("duties/list")]
+    with ThreadPoolExecutor(PEOPLE) as pool:
+        list(pool.map(become_able, clients + [lead]))
+    for n, duty in enumerate(duties):
+        change = {"was": duty["details"], "now": duty["details"] | {"needed": n % 99 + 1}}
+        duty["details"] = lead.call("duties/update", id=duty["id"], change=change)
+
+    # It starts tomorrow, since today may end during the run. By now every weekday is worked.
+    today = date.fromisoformat(lead.call("outlook/from_today")["period"]["first"])
+    days = [today + timedelta(n) for n in range(1, 731)]
+    left = [sum(day not in booked for booked in leave.values()) for day in days]
+    expected = [(it["id"], sum(n < it["details"]["needed"] for n in left)) for it in duties]
+    dates = {"first": str(days[0]), "last": str(days[-1])}
+    found = timed(lead, "warning/short_duties", person_id=lead_id, dates=dates, in_place_of=None)
+    assert [(it["id"], it["days"]) for it in found] == [it for it in expected if it[1] > 0]
 
 
 def check_withdrawals(lead, sender, sender_id):
@@ -196,7 +224,7 @@ def check_large_team():
     ids = {it["name"]: it["id"] for it in lead.call("people/list")}
     everyone = {str(n): answers[n] for n in range(PEOPLE)}
     check_reports(lead, ids, everyone)
-    check_outlook(lead, clients, ids, everyone)
+    leave = check_outlook(lead, clients, ids, everyone)
 
     check_withdrawals(lead, clients[0], ids["0"])
     leavers = {str(n) for n in range(0, PEOPLE, 7)}
@@ -208,6 +236,7 @@ def check_large_team():
         lead.call("people/set_disabled", id=ids[name], is_disabled=False)
         clients[int(name)] = signed_in(f"person{name}@example.com")
     check_busiest_outlook(lead, clients, duty_ids)
+    check_longest_warning(lead, clients, ids["Admin"], leave)
 
 
 settings = {"ADMIN_EMAIL": "lead@example.com", "ADMIN_PASSWORD": PASSWORD, "SMTP": "log"}

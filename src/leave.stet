@@ -37,7 +37,7 @@ pub spec fn is_as_saved(shown: Diary, db: State, today: Date) -> Bool {
     }
 }
 
-spec fn are_the_diaries(shown: [Diary], db: State, user: User, today: Date) -> Bool {
+pub spec fn are_the_diaries(shown: [Diary], db: State, user: User, today: Date) -> Bool {
   every it in shown {
     may_manage(db, user, it.person_id) and is_as_saved(it, db, today)
   }
@@ -59,11 +59,17 @@ pub fn diaries(db: State, user: User, today: Date) -> List<Diary> {
   })
 }
 
-spec fn may_manage(db: State, user: User, person_id: Str) -> Bool {
+pub spec fn may_manage(db: State, user: User, person_id: Str) -> Bool {
   db.is_present(person_id, []) and (user.id == person_id or user.role >= Role.lead.rank())
 }
 
-spec fn may_book(db: State, person_id: Str, dates: Dates, today: Date, in_place_of: Text?) -> Bool {
+pub spec fn may_book(
+  db: State,
+  person_id: Str,
+  dates: Dates,
+  today: Date,
+  in_place_of: Text?,
+) -> Bool {
   dates.first <= dates.last
     and today <= dates.last
     and time.epoch_day(dates.last) <= time.epoch_day(today) + 730

@@ -104,6 +104,8 @@ export query from_today(lead: Staff, db: State, now: Now) -> Outlook {
 
 pub fn working_days(period: Dates, week: Calendar, diaries: [Diary]) -> List<WorkingDay> {
   claim are_made_from(result, period, week, diaries)
+  claim result.map(it => it.date) == period.first.through(period.last)
+    .filter(day => week.working_days.any(it => it.number == time.weekday_of(day)))
 
   period.first.through(period.last)
     .filter(date => week.working_days.any(it => it.number == date.weekday()))

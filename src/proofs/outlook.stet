@@ -19,7 +19,12 @@ spec fn are_the_days(days: [WorkingDay], db: State, period: Dates) -> Bool {
     }
 }
 
-spec fn are_made_from(days: [WorkingDay], period: Dates, week: Calendar, diaries: [Diary]) -> Bool {
+pub spec fn are_made_from(
+  days: [WorkingDay],
+  period: Dates,
+  week: Calendar,
+  diaries: [Diary],
+) -> Bool {
   are_in_order(days)
     and every day: Date {
       days.any(it => it.date == day)

@@ -2,7 +2,7 @@
 
 A skills self-assessment for one team. A lead lists the recurring duties and how many capable people each needs. Everyone rates themselves, and ticks what they'd like to learn. The lead then sees which duties rest on one person, tries out any set of absences, and pairs a willing learner with a teacher. A pairing is finished for good when the learner says that they can do the duty alone. There's also a grid of everyone's answers, which downloads as CSV.
 
-People book their leave too. Outlook shows a lead the next 182 days of it, the gaps that it leaves in cover, and who could hand each duty over in time.
+People book their leave too, and the form warns of the duties that it would leave short. Outlook shows a lead the next 182 days of it, the gaps that it leaves in cover, and who could hand each duty over in time.
 
 ## Starting it
     ADMIN_EMAIL=you@example.com ADMIN_PASSWORD=choose-a-long-one stet run --watch
@@ -13,6 +13,7 @@ Open http://127.0.0.1:8081 and sign in as that admin, who is the first lead. Pre
 
 ## Limits
 - Public holidays, half days and duties' due dates aren't known. Outlook counts every working weekday as a whole day, and shows a gap whether or not the duty falls due in it.
+- A member's warning doesn't count other people's leave, which is private. So it misses a duty that's only short because two people's leave overlaps. A lead's warning and Outlook show that.
 - An invitation from before the app recorded senders has no known sender, so it stays when whoever sent it is disabled or demoted. Withdraw it in People, or send it again to become its sender.
 - Names with look-alike letters, such as a Latin and a Cyrillic a, count as different. So a teammate who sets out to can pass for another. People shows the leads each one's address.
 - One person's calls aren't limited, since everyone is an invited colleague. One with a script could keep the server busy or make its data grow.
@@ -43,6 +44,11 @@ For the two steps that Outlook is made from, given the days, ratings and counts 
 - Each gap is a longest run of working days on which the same people are missing.
 - No pair that fits is better than the suggested one, by being able with help, then by shared days and then by fewest pairings. Its count of shared days is right, and a reason is the first that applies.
 
+For the warning about some leave, whatever is saved (src/warning.stet and src/warning_spec.stet). Finding today's date, and the forms asking about the person and dates that they show, are only tested.
+- It's given exactly to those who may book that person's leave, and it's empty if the dates would be refused.
+- Otherwise it has exactly the current duties that the person could cover and that would have too few people left on any of the leave's working days from today on, each with its name and its number of such days. A lead's counts everyone's leave, and a member's nobody else's.
+- Whoever asks, each duty in it really would be short on at least that many days, counting everyone's leave.
+
 For the other calls:
 - A booking is accepted exactly when it's for a current teammate, is made by them or a lead, overlaps none of their other leave, and doesn't end before it starts, before today or over 730 days after today. A change is accepted only on those terms. Either is saved as it was given, and cancelled leave is gone. None of the three changes any other leave, or a rating, a tick, a pairing or a stage.
 - The list of leave has exactly the bookings that aren't over: a member's own, or for a lead, every current teammate's.
@@ -54,7 +60,7 @@ For the other calls:
 - A lead's list has every pairing of a current duty. A member's has exactly those that are their own and under way. Each has its people's saved names, and the stage that follows from their answers, from who has left and from whether it's finished. A finished one is never under way, here or in the report.
 - If a removal is accepted, that pairing is gone. Starting or removing one changes no other.
 - Disabling someone takes everyone who has a pending invitation from them out of the team. Giving them a role takes out just those whom that role couldn't invite. Neither of those, nor enabling them, changes anyone else's name, departure, sender or leave. Someone who is withdrawn has no leave left. That the withdrawn links stop working is only tested.
-- A member's four queries that read answers or pairings give the same reply, or the same refusal, whatever the hidden ones are (src/privacy.stet). So no count or order gives one away. Nor do those four, or their list of leave, depend on anyone else's leave.
+- A member's five queries that read answers or pairings, of which the warning is one, give the same reply, or the same refusal, whatever the hidden ones are (src/privacy.stet). So no count or order gives one away. Nor do those five, or their list of leave, depend on anyone else's leave.
 
 ### Where the proofs stop
 - They cover a call from its arguments to its result, if it doesn't panic. They don't cover the network, the page or the CSV file, and they take the word of Stet's libraries, such as the store.
@@ -63,7 +69,7 @@ For the other calls:
 - A new query isn't covered until it has claims of its own.
 
 ## What's checked in other ways
-**By the compiler** (src/main.stet): a query can only reach saved answers, pairings and leave through four functions in src/access.stet, each of which is proved to hide what its user may not see. Only one mutation can disable or enable an account, and it's proved to do that to just the account that's named, and to record it in the departures. The report is a query, so trying out absences can't change the tables.
+**By the compiler** (src/main.stet): a query can only reach saved answers, pairings and leave through four functions in src/access.stet, each of which is proved to hide what its user may not see. Only one mutation can disable or enable an account, and it's proved to do that to just the account that's named, and to record it in the departures. The report and the warning are queries, so neither trying out absences nor seeing a warning can change the tables.
 
 **At run time:** that whoever sends an invitation or changes its role is recorded as its sender, and that no change leaves one pending if its known sender couldn't still send it. Also that only a lead sets someone else's name, that a new name can be read and isn't another duty's or teammate's, and the limits on a duty's fields, such as that it needs at least one person. Also that a week has a working day, and that no change leaves overlapping leave, or leave whose person is gone.
 
@@ -71,9 +77,9 @@ For the other calls:
 - Accounts and roles, and that the leads' calls refuse members. src/invitations.tests compares invitations and their links with a plain model. Which names count as the same or as unreadable (src/naming.stet).
 - That no other call gives away a private answer, someone's leave or an email address, even by a refusal. src/access.tests plays scenes with and without a secret, as a bystander and as the learner's teacher.
 - The order of lists, and sharing suggestions among equals, in which a finished pairing counts for nothing. How many duties each person has still to rate, the duty's name on a pairing, and the list of retired duties.
-- The order of gaps, the names of a gap's duty and missing people, choosing between equal handovers by name, and who Cover says is on leave today. src/outlook_model.tests compares all of Outlook's gaps with a plain model, which tries each day's leave on Cover. That an unknown time zone is refused, and that a disabled person's own leave is kept.
+- The order of gaps, the names of a gap's duty and missing people, choosing between equal handovers by name, and who Cover says is on leave today. src/outlook_model.tests compares all of Outlook's gaps, and the warnings, with a plain model, which tries each day's leave on Cover. That an unknown time zone is refused, and that a disabled person's own leave is kept.
 - That valid changes to duties, people, leave and the settings, and removing a pairing or leave, are accepted. That changes are kept through races, lost replies and restarts, and that older data opens (src/older_data.tests).
-- Everything that the page shows, and the CSV file. test/large_team.py checks the built server with 50 people, 100 duties and 500 pending invitations, before and after some of them leave. With ten bookings each, it checks that Outlook answers in under a second.
+- Everything that the page shows, that a form doesn't wait for its warning, and the CSV file. test/large_team.py checks the built server with 50 people, 100 duties and 500 pending invitations, before and after some of them leave. With ten bookings each, it checks that Outlook, and the warning for two years of leave, each answer in under a second.
 
 ## Reading the code
 NOTES.md has the rules in a user's words. src/ is the server: start at state.stet and access.stet. site/src/ is the page, and share/ has the definitions that both use. The screens are read back against the teams in src/sample_team.tests and src/holiday_team.tests.

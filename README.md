@@ -19,53 +19,66 @@ Open http://127.0.0.1:8081 and sign in as that admin, who is the first lead. Pre
 - One person's calls aren't limited, since everyone is an invited colleague. One with a script could keep the server busy or make its data grow.
 
 ## What's proved
-For every change that the server can make (src/state.stet):
-- Nobody changes someone else's ratings or ticks, whatever their role.
-- Only a lead or an admin changes the duties, or says who has left. Nobody else starts, changes or removes a pairing, apart from its learner finishing it.
-- Only a lead or an admin changes someone else's leave, the working days or the time zone.
-- A pairing is marked as finished whenever its learner's rating changes to or from "able alone" or "able to teach". Only a learner who has or just had such a rating can mark it.
-- A pairing starts only between two current teammates, if the learner has asked to learn and can't yet do it alone, and the teacher says that they can teach it.
+These hold whatever is saved. A teammate is someone who hasn't been disabled, and a lead includes an admin. "Where the proofs stop", below, applies to all of them.
 
-For the lead's report, whatever is saved and whoever is marked as away (src/report_spec.stet and src/cover.stet):
-- It has each current duty and each current teammate once.
-- A duty's cover is exactly the teammates who aren't away, and whose saved rating is "able alone" or "able to teach". So someone who has left or hasn't answered adds nothing, and nobody counts twice.
+**Who can change what** (src/state.stet)
+- Nobody changes someone else's ratings or ticks, whatever their role.
+- Only a lead changes the duties, the working days, the time zone or someone else's leave, or says who has left.
+- Only a lead starts, changes or removes a pairing, apart from its learner finishing it.
+
+**Duties and answers** (src/duties.stet and src/skills.stet)
+- If adding or editing a duty is accepted, it's saved as it was given. Retiring one or bringing it back keeps its details. None of those changes another duty.
+- A rating or a tick for a current duty is accepted and saved as it was given, except that a tick is refused from someone who can already do it alone. Their other answers stay as they were.
+- My skills is sent your own answers as you saved them. A lead's grid, and their screen for a duty, are sent everyone's.
+
+**Cover, whoever is tried as away** (src/report_spec.stet and src/cover.stet)
+- It has each current duty and each teammate once.
+- A duty's cover is exactly the teammates who aren't away, and whose saved rating is "able alone" or "able to teach". So someone who has left or hasn't answered adds nothing, and nobody counts twice. The list of duties, a duty's screen, My skills and the grid count the same way, with nobody away.
 - A duty is a weak spot exactly when it has fewer people than it needs, or fewer than two. Each person is listed with just the duties that they alone cover.
 - A duty gets a suggestion exactly when it would still be weak once its learners could do it. A learner counts if their pairing is under way, and neither of its people is away.
-- A suggested learner is present, has asked to learn, can't yet do it alone and isn't counted as a learner already. There's one whenever anyone fits, and it's someone who can do it with help if any of them can.
-- A suggested teacher is present and can teach, and there's one whenever anyone fits.
-- Each duty comes with the saved answers of exactly the teammates who are away, and of exactly those who are present and can do it with help.
+- The suggested learner is present, has asked to learn, can't yet do it alone and isn't counted as a learner already. Someone who can do it with help comes first. The suggested teacher is present and can teach. Neither is left blank if anyone fits.
+- Each duty comes with the saved answers of just those who are away, and of just those who are present and can do it with help.
 
-For Outlook, whatever is saved (src/outlook_spec.stet). Finding today's date in the team's time zone is only tested.
-- On each working day of the 182 from today, a current duty is in a gap exactly when a teammate who could cover it is on leave, and fewer are left than it needs. Who could cover it is defined as it is for the report. The gap has the right status, and says truly how many it has and needs.
-- A gap comes with its duty's pairings that are under way, each rightly marked as in time or not. It has a suggestion or a reason exactly when those in time wouldn't make up its shortfall.
-- A suggested pair is in time, and neither has left. The learner has asked, can't yet do it alone and has no pairing under way for it, and the teacher can teach it. A reason is given only if there's no such pair.
+**Pairings** (src/training.stet and src/state.stet)
+- A lead can pair two teammates for a current duty exactly when the learner has asked to learn it, can't yet do it alone and isn't learning it from someone else, and the teacher says that they can teach it. That replaces a pairing that has finished or stopped, and has the new date.
+- A pairing is finished once its learner rates themselves "able alone" or "able to teach". No other answer finishes it, and no answer undoes that. A finished pairing is never under way.
+- The Training screen is sent every pairing of a current duty. My skills is sent just those that are your own and under way. Each has its people's saved names and the right stage.
+- If a removal is accepted, that pairing is gone. Starting or removing one changes no other.
 
-For the two steps that Outlook is made from, given the days, ratings and counts of pairings (src/gaps.stet and src/handover_spec.stet). Counting each person's pairings, and that Outlook lists each gap just once, are only tested.
-- Each gap is a longest run of working days on which the same people are missing.
-- No pair that fits is better than the suggested one, by being able with help, then by shared days and then by fewest pairings. Its count of shared days is right, and a reason is the first that applies.
+**Leave** (src/leave.stet)
+- A booking is accepted exactly when it's for a teammate, is made by them or a lead, overlaps none of their other leave, and doesn't end before it starts, before today or over 730 days after today. A change is refused unless it meets the same terms.
+- A booking or a change is saved as it was given, and cancelled leave is gone. None of the three changes any other leave, or a rating, a tick, a pairing or a stage.
+- The list of leave has exactly the bookings that aren't over: a member's own, or for a lead, every teammate's.
 
-For the warning about some leave, whatever is saved (src/warning.stet and src/warning_spec.stet). Finding today's date, and the forms asking about the person and dates that they show, are only tested.
-- It's given exactly to those who may book that person's leave, and it's empty if the dates would be refused.
-- Otherwise it has exactly the current duties that the person could cover and that would have too few people left on any of the leave's working days from today on, each with its name and its number of such days. A lead's counts everyone's leave, and a member's nobody else's.
+**The warning about some leave** (src/warning.stet and src/warning_spec.stet)
+- Just those who may book that person's leave can get it. It's empty if the server would refuse the dates.
+- Otherwise it names exactly the current duties that the person could cover, and that would have too few people left on a working day of the leave, today or later. Each has its number of such days. A lead's warning counts everyone's leave, and a member's counts nobody else's.
 - Whoever asks, each duty in it really would be short on at least that many days, counting everyone's leave.
 
-For the other calls:
-- A booking is accepted exactly when it's for a current teammate, is made by them or a lead, overlaps none of their other leave, and doesn't end before it starts, before today or over 730 days after today. A change is accepted only on those terms. Either is saved as it was given, and cancelled leave is gone. None of the three changes any other leave, or a rating, a tick, a pairing or a stage.
-- The list of leave has exactly the bookings that aren't over: a member's own, or for a lead, every current teammate's.
-- If adding or editing a duty is accepted, it's saved as it was given. Retiring one or bringing it back keeps its details. None of those changes another duty.
-- The list of duties, a duty's screen, My skills and the grid are sent that same cover, with nobody away.
-- A rating or a tick for a current duty is accepted and saved as it was given, except that a tick is refused from someone who can already do it alone. Their other answers stay as they were. A rating of "able alone" or "able to teach" finishes their pairing for that duty, no other answer does, and no answer undoes that.
-- In My skills, the grid and a duty's ratings, an answer reaches its owner and the leads just as it was saved. It reaches another member without its tick, and without its rating if that's below "able alone".
-- A lead's pairing is accepted exactly when it meets the rule above, the duty is current, and the learner isn't learning it from someone else. It replaces one that has finished or stopped, and has the new date.
-- A lead's list has every pairing of a current duty. A member's has exactly those that are their own and under way. Each has its people's saved names, and the stage that follows from their answers, from who has left and from whether it's finished. A finished one is never under way, here or in the report.
-- If a removal is accepted, that pairing is gone. Starting or removing one changes no other.
-- Disabling someone takes everyone who has a pending invitation from them out of the team. Giving them a role takes out just those whom that role couldn't invite. Neither of those, nor enabling them, changes anyone else's name, departure, sender or leave. Someone who is withdrawn has no leave left. That the withdrawn links stop working is only tested.
-- A member's five queries that read answers or pairings, of which the warning is one, give the same reply, or the same refusal, whatever the hidden ones are (src/privacy.stet). So no count or order gives one away. Nor do those five, or their list of leave, depend on anyone else's leave.
+**Outlook** (src/outlook_spec.stet, src/gaps.stet and src/handover_spec.stet)
+- On each working day of the 182 from today, a current duty is in a gap exactly when a teammate who could cover it is on leave, and fewer are left than it needs. The gap has the right status, and says truly how many it has and needs.
+- A gap comes with its duty's pairings that are under way, each rightly marked as in time or not. If those in time wouldn't make up its shortfall, it suggests a pair, or gives a reason if no pair fits. Otherwise it does neither.
+- A suggested pair are teammates, and are in time. The learner has asked, can't yet do it alone and has no pairing under way for it, and the teacher can teach it.
+- The step that finds gaps makes each as long as it can be while the same people are missing.
+- The step that chooses a pair takes the best that fits: a learner who is able with help, then the most shared days, then the fewest pairings. Its count of shared days is right, and its reason is the first that applies. Counting each person's pairings, and that Outlook lists what these two steps find just once and unchanged, are only tested.
+
+**People** (src/people.stet)
+- Disabling someone takes those whose invitations are recorded as theirs out of the team. Giving them a role takes out just those whom that role couldn't invite. Whoever is taken out has no leave left.
+- Everyone else keeps their name, their place in the team, their invitation's sender and their leave. They do when someone is enabled, too.
+- That accepting an invitation takes it off that record, and that a withdrawn link stops working, are only tested.
+
+**Privacy** (src/access.stet and src/privacy.stet)
+- A member isn't sent anyone else's tick, or a rating of theirs below "able alone".
+- What a member gets for the list of duties, a duty's screen, My skills, their own training and a warning doesn't depend on any answer or pairing that's hidden from them. So no count, order or refusal there gives one away.
+- None of those, nor their list of leave, depends on anyone else's leave.
 
 ### Where the proofs stop
-- They cover a call from its arguments to its result, if it doesn't panic. They don't cover the network, the page or the CSV file, and they take the word of Stet's libraries, such as the store.
+- They cover a call to the server from its arguments to its result, if it doesn't panic. They don't cover the network, the page or the CSV file, and they take the word of Stet's libraries, such as the store. So it's only tested that a form asks for a warning about the person and dates that it shows.
 - They trust the server to say who is calling, and to let only leads into the leads' calls.
-- To a proof, the team is those who are in the table of names and not in that of departures. That those tables agree with the accounts is checked whenever they change. That each new account gets a name, and that no name is left without an account, is only tested.
+- Finding today's date in the team's time zone, saving the settings as they were given, and which dates each chosen weekday stands for are only tested.
+- A change that's "accepted" above still has to pass the checks at run time, below. That those let a valid one through is only tested.
+- That a new booking or duty gets an id of its own, and so doesn't replace an older one, is only tested.
+- They go by the saved lists of names and of who has left, and not by the accounts. That those lists agree with the accounts is checked whenever they change. That each new account gets a name, and that no name is left without an account, is only tested.
 - A new query isn't covered until it has claims of its own.
 
 ## What's checked in other ways
@@ -77,7 +90,7 @@ For the other calls:
 - Accounts and roles, and that the leads' calls refuse members. src/invitations.tests compares invitations and their links with a plain model. Which names count as the same or as unreadable (src/naming.stet).
 - That no other call gives away a private answer, someone's leave or an email address, even by a refusal. src/access.tests plays scenes with and without a secret, as a bystander and as the learner's teacher.
 - The order of lists, and sharing suggestions among equals, in which a finished pairing counts for nothing. How many duties each person has still to rate, the duty's name on a pairing, and the list of retired duties.
-- The order of gaps, the names of a gap's duty and missing people, choosing between equal handovers by name, and who Cover says is on leave today. src/outlook_model.tests compares all of Outlook's gaps, and the warnings, with a plain model, which tries each day's leave on Cover. That an unknown time zone is refused, and that a disabled person's own leave is kept.
+- The order of gaps, the names of a gap's duty and missing people, choosing between equal handovers by name, the leave on Outlook's timeline, and who Cover says is on leave today. src/outlook_model.tests compares all of Outlook's gaps, and the warnings, with a plain model, which tries each day's leave on Cover. That an unknown time zone is refused, and that a disabled person's own leave is kept.
 - That valid changes to duties, people, leave and the settings, and removing a pairing or leave, are accepted. That changes are kept through races, lost replies and restarts, and that older data opens (src/older_data.tests).
 - Everything that the page shows, that a form doesn't wait for its warning, and the CSV file. test/large_team.py checks the built server with 50 people, 100 duties and 500 pending invitations, before and after some of them leave. With ten bookings each, it checks that Outlook, and the warning for two years of leave, each answer in under a second.
 

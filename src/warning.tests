@@ -271,3 +271,34 @@ test "on a phone, a long warning can be read to its end, and the leave booked" w
     expect ann.next_leave().dates == march(15, 26)
   })
 }
+
+// ## The forms' buttons
+
+// Changes the last day, and holds a button down from before the warning comes until after it has.
+fn press_as_warning_comes(tab: BrowserTab, last_day: Str, button: Str, expected: Str) {
+  tab.set_network(:late_reply(600ms), only: "short_duties")
+  tab.type("Last day", last_day)
+  tab.hover(button)
+  tab.pointer_down()
+  expect shown(tab).is_empty()
+  wait(600ms)
+  expect shown(tab) == [expected]
+  tab.pointer_up()
+}
+
+test "a press on Book or Save counts once, though a warning comes in the middle of it"
+    with test_tabs {
+  set_time_limit(2m)
+  width = each(1280, 390)
+  play(() => {
+    tab = new_booking(team_with_no_leave().ann.client)
+    tab.resize(width, 800)
+    tab.type("First day", "2027-03-15")
+    press_as_warning_comes(tab, "2027-03-26", "Book", "Payroll: 10 working days")
+    expect tab.texts(css(".dates")) == ["15 to 26 March 2027"]
+
+    tab.click("Change Ann's leave, 15 to 26 March 2027")
+    press_as_warning_comes(tab, "2027-03-17", "Save", "Payroll: 3 working days")
+    expect tab.texts(css(".dates")) == ["15 to 17 March 2027"]
+  })
+}

@@ -1,6 +1,6 @@
 // These read warnings back, against answers worked out by hand from holiday_team.tests.
 import calls { Edit }
-import test_tabs { BrowserTab, css, wait }
+import test_tabs { BoundingBox, BrowserTab, css, wait }
 import server/scenarios { TestClient, move_clock }
 import ./duties { add_duty, retire_duty }
 import ./holiday_team { HolidayTeam, between, march }
@@ -300,5 +300,63 @@ test "a press on Book or Save counts once, though a warning comes in the middle 
     tab.click("Change Ann's leave, 15 to 26 March 2027")
     press_as_warning_comes(tab, "2027-03-17", "Save", "Payroll: 3 working days")
     expect tab.texts(css(".dates")) == ["15 to 17 March 2027"]
+  })
+}
+
+fn controls(tab: BrowserTab) -> List<BoundingBox> {
+  tab.bounding_boxes(css("dialog[open] :is(input, select, button)"))
+}
+
+// It's wholly inside the window, and isn't scrolled out of the dialog or the warning.
+fn is_in_view(tab: BrowserTab, target: Str, window_height: Int) -> Bool {
+  frames = tab.bounding_boxes(css("dialog[open], .short-duties"))
+  box = tab.bounding_box(target)
+  box.y >= 0.0
+    and box.y + box.height <= F64(window_height)
+    and frames.all(it => box.y >= it.y and box.y + box.height <= it.y + it.height)
+}
+
+// The form is open, with a first day of Saturday 20 March. Its warning comes, changes and goes.
+fn try_warnings(tab: BrowserTab, duty_count: Int, window_height: Int) {
+  tab.type("Last day", "2027-03-21")
+  expect shown(tab).is_empty()
+  places = controls(tab)
+  for (last_day, days) in [("2027-04-02", "10 working days"), ("2027-03-22", "1 working day")] {
+    tab.type("Last day", last_day)
+    expect shown(tab).size == duty_count and shown(tab).last() == "Payroll: {days}"
+    expect controls(tab) == places
+    expect is_in_view(tab, css(".short-duties strong"), window_height)
+
+    tab.scroll_by(css(".short-duties"), 0.0, 5000.0)
+    expect is_in_view(tab, css(".short-duties li:last-child"), window_height)
+    expect controls(tab) == places
+  }
+
+  tab.type("Last day", "2027-03-21")
+  expect shown(tab).is_empty() and controls(tab) == places
+}
+
+test "no warning moves a control in either form, and each starts in view and can be read to its end"
+    with test_tabs {
+  set_time_limit(5m)
+  (is_by_lead, duty_count) = (each(false, true), each(1, 30))
+  play(() => {
+    HolidayTeam { lea, ann, .. } = team_with_no_leave()
+    for n in 1..duty_count { ann.says(add_duty(lea, "Duty {n}", 1), :alone) }
+    tab = (if is_by_lead { lea } else { ann.client }).open_tab("/leave")
+    for (width, height) in [(1280, 800), (390, 800), (1280, 641), (320, 568), (844, 390)] {
+      tab.resize(width, height)
+      tab.click("Book leave")
+      if is_by_lead { tab.type("Whose leave", "Ann") }
+      tab.type("First day", "2027-03-20")
+      try_warnings(tab, duty_count, height)
+      tab.click("Book")
+
+      tab.click("Change Ann's leave, 20 to 21 March 2027")
+      try_warnings(tab, duty_count, height)
+      tab.click("Close")
+      tab.click("Cancel Ann's leave, 20 to 21 March 2027")
+      tab.click("Cancel the leave")
+    }
   })
 }

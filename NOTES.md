@@ -52,6 +52,7 @@ One server is for one team, and people get in by a lead's invitation. A lead is 
 - A lead's warning counts who is left as Outlook does. A member's counts nobody else as on leave, so it may have fewer duties or days.
 - A duty that I'm warned of really would be short during that leave, on at least as many working days as the warning says.
 - A warning never stops a booking or a change, and seeing one saves nothing.
+- A warning never costs me a press. Its form's fields and buttons stay put as it appears, changes or goes.
 
 ### Gaps and handovers
 - Outlook covers 182 days from today. On each working day of those, a current duty is in a gap exactly when someone who could cover it is on leave, and trying that day's leave on Cover would show it uncovered or short-handed. Being in training closes no gap.
@@ -86,6 +87,7 @@ One server is for one team, and people get in by a lead's invitation. A lead is 
 - In the grid, the people's columns are equally wide. A phone that's 390 pixels wide shows each duty, its status and at least three people. If there are more to the side, the page says so, and the duty stays in view as they scroll.
 - Leave is listed until its last day has passed, so a refusal for overlapping it gives its dates. It may begin in the past, and may be booked for someone who has yet to accept their invitation.
 - Cover names whoever is on leave today beside its trial of absences, so not until there's a duty. Its button adds them to any trial that's already there.
+- A warning is under its form's buttons, and its start is in view without scrolling. A long one scrolls by itself.
 - A member's warning says that other people's leave isn't counted.
 - Outlook's timeline has a row for each person who has leave in its 182 days. If it has more to the side, the page says so. A lead sets the working days and the time zone from Outlook.
 - Gaps go by their first day, and then in the order of weak spots. Each links to Cover, with everyone who is on leave on its first day tried as away.

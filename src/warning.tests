@@ -261,7 +261,7 @@ test "on a phone, a long warning can be read to its end, and the leave booked" w
       expect not tab.overflows_horizontally(css(part))
     }
 
-    tab.scroll_by(css("dialog[open]"), 0.0, 5000.0)
+    tab.scroll_by(css(".short-duties"), 0.0, 5000.0)
     for target in [css(".short-duties li:last-child"), "Book"] {
       box = tab.bounding_box(target)
       expect box.y >= 0.0 and box.y + box.height <= 800.0
@@ -344,7 +344,7 @@ test "no warning moves a control in either form, and each starts in view and can
     HolidayTeam { lea, ann, .. } = team_with_no_leave()
     for n in 1..duty_count { ann.says(add_duty(lea, "Duty {n}", 1), :alone) }
     tab = (if is_by_lead { lea } else { ann.client }).open_tab("/leave")
-    for (width, height) in [(1280, 800), (390, 800), (1280, 641), (320, 568), (844, 390)] {
+    for (width, height) in [(1280, 800), (390, 800), (1280, 544), (320, 568), (844, 390)] {
       tab.resize(width, height)
       tab.click("Book leave")
       if is_by_lead { tab.type("Whose leave", "Ann") }

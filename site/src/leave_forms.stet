@@ -19,7 +19,7 @@ pub view BookLeaveDialog(diaries: List<Diary>, on.close) {
     diaries.first_where(it => it.person_id == @chosen_id)
   }
 
-  <dialog.Dialog aria-label="New leave" on.close={on.close()}>
+  <dialog.Dialog class="leave-dialog" aria-label="New leave" on.close={on.close()}>
     <h2>"New leave"</h2>
     <form
       on.submit={
@@ -41,35 +41,39 @@ pub view BookLeaveDialog(diaries: List<Diary>, on.close) {
           </label>
         </div>
       }
-      <Field
-        label="First day"
-        name="first"
-        type="date"
-        required
-        on.input={@first = Date.parse(value)}
-      />
-      <Field
-        label="Last day"
-        name="last"
-        type="date"
-        required
-        on.input={@last = Date.parse(value)}
-      />
-      if @whose is some(diary) and @first is some(first) and @last is some(last) {
-        <LeaveWarning person_id={diary.person_id} dates={Dates { first, last }}/>
-      }
+      <div class="both-days">
+        <Field
+          label="First day"
+          name="first"
+          type="date"
+          required
+          on.input={@first = Date.parse(value)}
+        />
+        <Field
+          label="Last day"
+          name="last"
+          type="date"
+          required
+          on.input={@last = Date.parse(value)}
+        />
+      </div>
       <footer>
         <button type="button" on.click={on.close()}>"Close"</button>
         <button class="primary">"Book"</button>
       </footer>
     </form>
+    <div class="warning-room">
+      if @whose is some(diary) and @first is some(first) and @last is some(last) {
+        <LeaveWarning person_id={diary.person_id} dates={Dates { first, last }}/>
+      }
+    </div>
   </dialog.Dialog>
 }
 
 pub view ChangeLeaveDialog(name: Text, booking: Booking, on.close) {
   var draft = Draft.of(booking.dates)
 
-  <dialog.Dialog aria-label="Change leave" on.close={on.close()}>
+  <dialog.Dialog class="leave-dialog" aria-label="Change leave" on.close={on.close()}>
     <h2>"Change {name}'s leave"</h2>
     <form
       edits={edit @draft}
@@ -79,15 +83,19 @@ pub view ChangeLeaveDialog(name: Text, booking: Booking, on.close) {
         on.close()
       }
     >
-      <Field label="First day" type="date" value={edit @draft.first} required/>
-      <Field label="Last day" type="date" value={edit @draft.last} required/>
-      if @draft.value() is some(dates) {
-        <LeaveWarning person_id={booking.person_id} dates={dates} in_place_of={booking.id}/>
-      }
+      <div class="both-days">
+        <Field label="First day" type="date" value={edit @draft.first} required/>
+        <Field label="Last day" type="date" value={edit @draft.last} required/>
+      </div>
       <footer>
         <button type="button" on.click={on.close()}>"Close"</button>
         <button class="primary">"Save"</button>
       </footer>
     </form>
+    <div class="warning-room">
+      if @draft.value() is some(dates) {
+        <LeaveWarning person_id={booking.person_id} dates={dates} in_place_of={booking.id}/>
+      }
+    </div>
   </dialog.Dialog>
 }

@@ -11,7 +11,7 @@ pub view LeaveWarning(person_id: Text, dates: Dates, in_place_of: Text? = none) 
   // A screen reader only announces a status that was there before its text came.
   <div class="announced" role="status">
     if @found is some(duties) and not duties.is_empty() {
-      <div class="alert warning short-duties">
+      <div class="alert warning short-duties" tabindex="0">
         <strong>"This would leave duties short"</strong>
         <ul>
           for it in duties {

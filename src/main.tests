@@ -14,3 +14,6 @@ pub fn play(scene: fn()) {
 
   scenarios.run(main, settings: settings, scene)
 }
+
+// The pixels inside A4's usual margins, in portrait and in landscape.
+pub const a4_sheets: List<(Int, Int)> = [(717, 1046), (1046, 717)]

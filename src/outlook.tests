@@ -4,7 +4,7 @@ import test_tabs { BrowserTab, css }
 import server/scenarios { kill, move_clock, start }
 import ./duties { retire_duty }
 import ./holiday_team { HolidayTeam, between, march }
-import ./main { play }
+import ./main { a4_sheets, play }
 import ./people
 import ./report { weak_spots }
 import ./state { DutyDetails }
@@ -346,5 +346,30 @@ test "the timeline says that it has more to the side, but only while it has" {
     for member in [team.ann, team.di] { member.cancels_next_leave() }
     expect test_tabs.becomes_true(5s, () => tab.is_visible("No leave is booked in this period."))
     expect not tab.is_visible(hint)
+  })
+}
+
+// ## On paper
+
+test "a printed timeline has all of its days, even if it was scrolled in a narrow window" {
+  set_time_limit(2m)
+  play(() => {
+    team = HolidayTeam()
+    team.di.books(between("2027-08-02", "2027-08-27"))
+    tab = team.lea.open_tab("/outlook")
+    for (width, height) in a4_sheets {
+      tab.resize(390, 800)
+      tab.scroll_by(css(".timeline"), 2000.0, 0.0)
+      tab.set_printing(true)
+      tab.resize(width, height)
+
+      (names, days) =
+        (tab.bounding_box(css(".scale > span")), tab.bounding_box(css(".scale .days")))
+      expect names.x >= 0.0 and days.x >= names.x + names.width - 0.1
+      expect days.x + days.width <= F64(width) and not tab.overflows_horizontally(css(".timeline"))
+      expect tab.texts(css(".month")) == ["Mar", "Apr", "May", "Jun", "Jul", "Aug"]
+      expect bars(tab) == ["15 to 26", "155 to 180"]
+      tab.set_printing(false)
+    }
   })
 }

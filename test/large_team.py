@@ -1,68 +1,15 @@
 #!/usr/bin/env python3
 """Runs the built server with a large team, and compares its reports with counts made here."""
-import http.client
-import json
-import os
 import random
-import re
-import subprocess
 import time
-import uuid
 from concurrent.futures import ThreadPoolExecutor
 from datetime import date, timedelta
 from itertools import groupby
-from pathlib import Path
+
+from built_server import invited, running_server, signed_in
 
 PEOPLE, DUTIES, INVITATIONS = 50, 100, 500
-PASSWORD = "a-password"
 LEVELS = [None] * 8 + ["unfamiliar"] * 12 + ["with_help"] * 4 + ["alone", "teach"]
-LOG = Path("server.log")
-
-
-class Client:
-    cookie = ""
-    waited = 0  # for the last reply, in seconds
-
-    def call(self, export, **arguments):
-        began = time.monotonic()
-        connection = http.client.HTTPConnection("127.0.0.1", int(os.environ["PORT"]), timeout=60)
-        connection.request("POST", f"/_calls/{export}", json.dumps(arguments), {
-            "content-type": "application/json",
-            "idempotency-key": str(uuid.uuid4()),
-            "cookie": self.cookie,
-        })
-        reply = connection.getresponse()
-        body = reply.read()
-        self.waited = time.monotonic() - began
-        connection.close()
-        assert reply.status == 200, (export, reply.status, body)
-        if cookies := reply.headers.get_all("set-cookie"):
-            self.cookie = "; ".join(cookie.split(";")[0] for cookie in cookies)
-        return json.loads(body)
-
-
-def logged(pattern, count=1):
-    """Waits until the log has `count` matches, and returns the last of them."""
-    for _ in range(3000):
-        found = re.findall(pattern, LOG.read_text())
-        if len(found) >= count:
-            return found[count - 1]
-        time.sleep(0.02)
-    raise TimeoutError(f"The log never had {pattern}:\n{LOG.read_text()[-2000:]}")
-
-
-def signed_in(email):
-    client = Client()
-    client.call("account/sign_in", email=email, password=PASSWORD)
-    return client
-
-
-def invited(lead, number):
-    email = f"person{number}@example.com"
-    lead.call("people/invite", name=str(number), email=email, role="member")
-    code = logged(r"/reset#(\w+)\W", number + 1)
-    Client().call("reset/set_password", code=code, password=PASSWORD)
-    return signed_in(email)
 
 
 def answer_everything(number, client, duty_ids):
@@ -211,13 +158,12 @@ def check_withdrawals(lead, sender, sender_id):
         assert pending == ["member"] * left
 
 
-def check_large_team():
-    lead = signed_in("lead@example.com")
+def check_large_team(lead):
     duty_ids = [
         lead.call("duties/add", details={"name": f"Duty {n}", "needed": n % 3 + 1})
         for n in range(DUTIES)
     ]
-    clients = [invited(lead, number) for number in range(PEOPLE)]
+    clients = [invited(lead, number, str(number)) for number in range(PEOPLE)]
     with ThreadPoolExecutor(PEOPLE) as pool:
         answers = list(pool.map(answer_everything, range(PEOPLE), clients, [duty_ids] * PEOPLE))
 
@@ -239,14 +185,5 @@ def check_large_team():
     check_longest_warning(lead, clients, ids["Admin"], leave)
 
 
-settings = {"ADMIN_EMAIL": "lead@example.com", "ADMIN_PASSWORD": PASSWORD, "SMTP": "log"}
-with LOG.open("a") as log:
-    server = subprocess.Popen(
-        [os.environ["PROGRAM"]], env=os.environ | settings, stdout=log, stderr=log
-    )
-try:
-    logged(r"ready \d+")
-    check_large_team()
-finally:
-    server.terminate()
-    server.wait()
+with running_server() as admin:
+    check_large_team(admin)

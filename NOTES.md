@@ -61,6 +61,9 @@ One server is for one team, and people get in by a lead's invitation. A lead is 
 - A gap needs a handover unless its duty's pairings that are under way and in time would make up its shortfall.
 - A suggested handover is always in time, and a gap that needs one gets one whenever a pair fits. Its learner has no pairing under way for that duty.
 
+### Printouts
+- A printout of Outlook leaves out no day and no person that its screen has.
+
 ## Other rules that a user would notice
 - A duty that needs one person and has exactly one is a weak spot, since it rests on them. One that needs two and has two is "just enough", and isn't.
 - Weak spots are listed as uncovered, then short-handed, then resting on one. Within each, the more frequent duty comes first, and then they go by name.
@@ -89,7 +92,7 @@ One server is for one team, and people get in by a lead's invitation. A lead is 
 - Cover names whoever is on leave today beside its trial of absences, so not until there's a duty. Its button adds them to any trial that's already there.
 - A warning is under its form's buttons, and its start is in view without scrolling. A long one scrolls by itself.
 - A member's warning says that other people's leave isn't counted.
-- Outlook's timeline has a row for each person who has leave in its 182 days. If it has more to the side, the page says so. A lead sets the working days and the time zone from Outlook.
+- Outlook's timeline has a row for each person who has leave in its 182 days. If it has more to the side, the page says so. On paper it fits the width, and each page of it has the dates. A lead sets the working days and the time zone from Outlook.
 - Gaps go by their first day, and then in the order of weak spots. Each links to Cover, with everyone who is on leave on its first day tried as away.
 - A gap lists its duty's pairings that are under way, and marks those that aren't in time. "Pair them" makes an ordinary pairing.
 - A gap suggests one pair at a time. It prefers a learner who is able with help, then the most shared days, then the fewest pairings under way for the two together, then the learner's name and then the teacher's. Other suggestions don't count, and nor do a retired duty's pairings.

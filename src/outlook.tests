@@ -364,7 +364,7 @@ test "a printed timeline has all of its days, even if it was scrolled in a narro
       tab.resize(width, height)
 
       (names, days) =
-        (tab.bounding_box(css(".scale > span")), tab.bounding_box(css(".scale .days")))
+        (tab.bounding_box(css(".scale .lane > span")), tab.bounding_box(css(".scale .days")))
       expect names.x >= 0.0 and days.x >= names.x + names.width - 0.1
       expect days.x + days.width <= F64(width) and not tab.overflows_horizontally(css(".timeline"))
       expect tab.texts(css(".month")) == ["Mar", "Apr", "May", "Jun", "Jul", "Aug"]

@@ -28,7 +28,9 @@ pub view Timeline(period: Dates, diaries: List<Diary>) {
       style.--days={@day_count}
       on.mount={follow_width(element)}
     >
-      <div class="lane scale" aria-hidden="true"><span></span><Scale period={period}/></div>
+      <div class="scale" aria-hidden="true">
+        <div class="lane"><span></span><Scale period={period}/></div>
+      </div>
       for diary in @rows {
         <div class="lane">
           <span class="name">{diary.name}</span>

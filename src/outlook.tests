@@ -8,6 +8,7 @@ import ./main { a4_sheets, play }
 import ./people
 import ./report { weak_spots }
 import ./state { DutyDetails }
+import ./skills
 
 with scenarios, test_tabs
 
@@ -255,6 +256,68 @@ test "Outlook begins on today's date in the team's time zone" {
     move_clock(24h * 10)  // It's 27 March there, but 26 March in UTC.
     expect plans(team).is_empty() and team.lea.send(Server.leave.off_today()).is_empty()
     expect team.lea.open_tab("/leave").is_visible("No leave is booked.")
+  })
+}
+
+// ## Gaps that run on after the 182 days, the last of which is Sunday 29 August
+
+// Only Bo wants to learn Payroll, and Ann has just this leave.
+fn team_with_ann_away(first: Str, last: Str) -> HolidayTeam {
+  team = HolidayTeam()
+  team.cy.client.send(Server.skills.ask_to_learn(team.payroll, false))
+  team.ann.moves_next_leave(between(first, last))
+  team
+}
+
+test "a gap runs to its true end, and its learner has to be there until then" {
+  set_time_limit(2m)
+  play(() => {
+    team = team_with_ann_away("2027-08-27", "2027-09-10")
+    gap = "Payroll | 27 August to 10 September 2027"
+    expect cards(team, ".situation") == ["{gap}, without Ann"]
+    expect plans(team) == ["{gap} | Bo | Ann | 129 shared days"]
+
+    team.bo.books(between("2027-08-30", "2027-09-10"))
+    expect plans(team) == ["{gap} | No willing learner is free."]
+    tab = team.lea.open_tab("/outlook")
+    expect tab.is_visible("1 March to 29 August 2027, going by today's ratings.")
+    expect tab.texts(css(".lane .name")) == ["Ann"] and bars(tab) == ["180 to 182"]
+    tab.close()
+
+    team.lea.send(Server.training.start(team.payroll, team.bo.id, team.ann.id))
+    paired = "{gap} | Bo is learning it from Ann."
+    expect plans(team) == ["{paired} | Not in time | No willing learner is free."]
+    team.bo.moves_next_leave(between("2027-09-13", "2027-09-17"))
+    expect plans(team) == [paired]
+  })
+}
+
+test "a gap may last as long as any leave, and ends when others are missing" {
+  play(() => {
+    team = team_with_ann_away("2027-08-27", "2029-02-28")
+    team.di.books(between("2027-08-23", "2027-09-03"))
+    expect cards(team, ".situation") == [
+      "Payroll | 27 August 2027 to 28 February 2029, without Ann",
+      "Invoices | 27 August to 3 September 2027, without Ann and Di",
+    ]
+  })
+}
+
+test "a gap runs on through a booking that begins after the 182 days" {
+  play(() => {
+    team = team_with_ann_away("2027-08-27", "2027-08-27")
+    team.ann.books(between("2027-08-30", "2027-09-03"))
+    team.ann.books(between("2027-09-07", "2027-09-10"))
+    expect cards(team, ".situation") == ["Payroll | 27 August to 3 September 2027, without Ann"]
+  })
+}
+
+test "a gap isn't listed until its first working day is among the 182" {
+  play(() => {
+    team = team_with_ann_away("2027-08-28", "2027-09-10")
+    expect shown_gaps(team).is_empty()
+    move_clock(24h)
+    expect cards(team, ".situation") == ["Payroll | 30 August to 10 September 2027, without Ann"]
   })
 }
 

@@ -53,6 +53,13 @@ export query from_today(lead: Staff, db: State, now: Now) -> Outlook {
     every duty_id: Text { warns_of(result.gaps, db, ids, result.period, duty_id) }
   }
 
+  // A lead is never told to count on a learner who will be away too, however far off that is.
+  claim if succeeds and lead.role >= Role.lead.rank() {
+    every gap in result.gaps {
+      gap.keeps_its_learners(db, ids, result.trainings.filter(it => it.duty_id == gap.duty_id))
+    }
+  }
+
   (user, today) = (User.of_staff(lead), calendar.today(db.settings.calendar, now))
   last = today.plus_days(days_covered - 1) else panic("today is long before the year 9999")
   (period, diaries) = (Dates { first: today, last }, leave.diaries(db, user, today))

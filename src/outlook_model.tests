@@ -107,7 +107,7 @@ fn missing_from(finding: Finding) -> List<Text> {
 // Cover lists weak spots in order, so these come out in the order that the gaps should.
 fn World.shortages(self) -> List<Shortage> {
   var found = List<Shortage>(), previous = -1
-  for day in @working_days(@today, @today + 181) {
+  for day in @working_days(@today, @today + 731) {
     away = @on_leave(day)
     findings: List<Finding> = if away.is_empty() {
       []
@@ -133,7 +133,7 @@ fn World.shortages(self) -> List<Shortage> {
     previous = day
   }
 
-  found
+  found.filter(it => it.first < @today + 182)
 }
 
 fn World.shared_days(self, gap: Shortage, a: Str, b: Str) -> Int {

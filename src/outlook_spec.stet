@@ -2,10 +2,12 @@
 // dates, and not by the list of days that Outlook is made from. `team` has the teammates' ids.
 part of outlook
 
+spec fn is_working_day(db: State, day: Date) -> Bool {
+  db.settings.calendar.working_days.any(it => it.number == time.weekday_of(day))
+}
+
 spec fn is_worked(db: State, period: Dates, day: Date) -> Bool {
-  period.first <= day
-    and day <= period.last
-    and db.settings.calendar.working_days.any(it => it.number == time.weekday_of(day))
+  period.first <= day and day <= period.last and is_working_day(db, day)
 }
 
 // How many people Cover would count, if that day's leave were tried as away.
@@ -20,10 +22,35 @@ spec fn is_short_on(db: State, team: [Text], duty_id: Str, day: Date) -> Bool {
     and count_on(db, team, duty_id, day) < duty.details.needed
 }
 
-// Leave makes its duty short on each of its working days, with just as many people as it says.
+// The same people who could cover its duty are on leave on every working day from its first until
+// `last`. This goes by neither the gap's own last day nor Outlook's.
+spec fn Gap.lasts_until(self, db: State, team: [Text], last: Date) -> Bool {
+  every day: Date {
+    if is_working_day(db, day) and @dates.first <= day and day <= last {
+      miss_the_same(db, team, @duty_id, @dates.first, day)
+    }
+  }
+}
+
+spec fn miss_the_same(db: State, team: [Text], duty_id: Str, a: Date, b: Date) -> Bool {
+  every id in team {
+    if db.counts_as_cover(duty_id, id, []) { db.is_on_leave(id, a) == db.is_on_leave(id, b) }
+  }
+}
+
+spec fn Gap.has_true_end(self, db: State, team: [Text]) -> Bool {
+  every day: Date {
+    if is_working_day(db, day) and @dates.first <= day {
+      (day <= @dates.last) == @lasts_until(db, team, day)
+    }
+  }
+}
+
+// It begins in the period, and leave makes its duty short on each of its working days, with just as
+// many people as it says.
 spec fn Gap.is_real(self, db: State, team: [Text], period: Dates) -> Bool {
   is_worked(db, period, @dates.first)
-    and is_worked(db, period, @dates.last)
+    and is_working_day(db, @dates.last)
     and @dates.first <= @dates.last
     and db.duties.row(@duty_id) is some(duty)
     and duty.details.needed == @needed
@@ -96,6 +123,7 @@ spec fn Gap.is_right(self, db: State, team: [Text], period: Dates, trainings: [T
   opaque
 
   @is_real(db, team, period)
+    and @has_true_end(db, team)
     and @has_right_marks(db, period, trainings)
     and @has_right_plan(db, period)
 }
@@ -109,5 +137,20 @@ spec fn are_right(
 ) -> Bool {
   every gap in found {
     gap.is_right(db, team, period, trainings.filter(it => it.duty_id == gap.duty_id))
+  }
+}
+
+// `trainings` are the duty's.
+spec fn Gap.counts_on(self, trainings: [Training], id: Str) -> Bool {
+  (@plan is some(:suggested(it)) and it.learner.person_id == id)
+    or any i, training in trainings { training.learner.id == id and @are_in_time.get(i) == true }
+}
+
+spec fn Gap.keeps_its_learners(self, db: State, team: [Text], trainings: [Training]) -> Bool {
+  every id: Text {
+    every day: Date {
+      is_needed = is_working_day(db, day) and @dates.first <= day and @lasts_until(db, team, day)
+      if @counts_on(trainings, id) and is_needed { not db.is_on_leave(id, day) }
+    }
   }
 }

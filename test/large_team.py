@@ -79,18 +79,26 @@ def timed_gaps(lead):
     return timed(lead, "outlook/from_today")["gaps"]
 
 
-def check_outlook(lead, clients, ids, team):
+def cancel_all_leave(lead):
+    for diary in lead.call("leave/list"):
+        for booking in diary["bookings"]:
+            lead.call("leave/cancel", seen={"value": booking})
+
+
+def check_outlook(lead, clients, ids, team, spread):
+    """Everyone's leave is spread over that many days."""
     today = date.fromisoformat(lead.call("outlook/from_today")["period"]["first"])
-    days = [today + timedelta(n) for n in range(182)]
+    days = [today + timedelta(n) for n in range(spread)]
     leave = {str(n): book_leave(n, clients[n], ids[str(n)], days) for n in range(PEOPLE)}
     working_days = [day for day in days if day.weekday() < 5]
     expected = []
     for duty in (cover["duty"] for cover in lead.call("duties/list")):
         able = sorted(name for name in team if team[name][duty["id"]][0] in ("alone", "teach"))
         for missing, run in groupby(working_days, lambda day: [n for n in able if day in leave[n]]):
-            if missing and len(able) - len(missing) < duty["details"]["needed"]:
-                dates = [str(day) for day in run]
-                expected.append((duty["id"], dates[0], dates[-1], missing))
+            dates = list(run)
+            is_short = missing and len(able) - len(missing) < duty["details"]["needed"]
+            if is_short and dates[0] <= days[181]:
+                expected.append((duty["id"], str(dates[0]), str(dates[-1]), missing))
     found = [
         (gap["duty_id"], gap["dates"]["first"], gap["dates"]["last"], sorted(gap["missing"]))
         for gap in timed_gaps(lead)
@@ -99,7 +107,7 @@ def check_outlook(lead, clients, ids, team):
     return leave
 
 
-def check_busiest_outlook(lead, clients, duty_ids):
+def check_busiest_outlook(lead, clients, duty_ids, ids, leave):
     """Half the team can teach and half want to learn, and nearly every day begins a new gap."""
     def take_sides(number, client):
         for duty_id in duty_ids:
@@ -115,6 +123,15 @@ def check_busiest_outlook(lead, clients, duty_ids):
     usual = lead.call("calendar/settings")
     week = usual["working_days"] + ["saturday", "sunday"]
     lead.call("calendar/update", change={"was": usual, "now": usual | {"working_days": week}})
+    assert len(timed_gaps(lead)) > 150 * DUTIES
+
+    # Then everyone stays away from the day after Outlook's last, for as long as can be booked.
+    today = date.fromisoformat(lead.call("outlook/from_today")["period"]["first"])
+    days = [today + timedelta(n) for n in range(182, 731)]
+    for name in leave:
+        dates = {"first": str(days[0]), "last": str(days[-1])}
+        lead.call("leave/book", person_id=ids[name], dates=dates)
+        leave[name].update(days)
     assert len(timed_gaps(lead)) > 150 * DUTIES
 
 
@@ -170,7 +187,9 @@ def check_large_team(lead):
     ids = {it["name"]: it["id"] for it in lead.call("people/list")}
     everyone = {str(n): answers[n] for n in range(PEOPLE)}
     check_reports(lead, ids, everyone)
-    leave = check_outlook(lead, clients, ids, everyone)
+    check_outlook(lead, clients, ids, everyone, spread=731)
+    cancel_all_leave(lead)
+    leave = check_outlook(lead, clients, ids, everyone, spread=182)
 
     check_withdrawals(lead, clients[0], ids["0"])
     leavers = {str(n) for n in range(0, PEOPLE, 7)}
@@ -181,7 +200,7 @@ def check_large_team(lead):
     for name in leavers:
         lead.call("people/set_disabled", id=ids[name], is_disabled=False)
         clients[int(name)] = signed_in(f"person{name}@example.com")
-    check_busiest_outlook(lead, clients, duty_ids)
+    check_busiest_outlook(lead, clients, duty_ids, ids, leave)
     check_longest_warning(lead, clients, ids["Admin"], leave)
 
 

@@ -57,7 +57,9 @@ One server is for one team, and people get in by a lead's invitation. A lead is 
 ### Gaps and handovers
 - Outlook covers 182 days from today. On each working day of those, a current duty is in a gap exactly when someone who could cover it is on leave, and trying that day's leave on Cover would show it uncovered or short-handed. Being in training closes no gap.
 - A gap is a longest run of such days on which the same people who could cover it are on leave. A day that isn't worked never breaks one.
+- A gap is listed if its first day is among the 182. It then runs to its true end, however far past them that is, and its suggestion and its pairings go by all of its days and everyone's leave on them.
 - Two people's shared days are the working days from today until the day before the gap on which neither is on leave. A learner and a teacher are in time if they have one, and the learner is on leave on none of the gap's working days. The teacher may be the one who is going.
+- A learner who is suggested for a gap, or counted as in time for it, is on leave on none of its working days, wherever it ends.
 - A gap needs a handover unless its duty's pairings that are under way and in time would make up its shortfall.
 - A suggested handover is always in time, and a gap that needs one gets one whenever a pair fits. Its learner has no pairing under way for that duty.
 

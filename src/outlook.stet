@@ -63,9 +63,10 @@ export query from_today(lead: Staff, db: State, now: Now) -> Outlook {
   (user, today) = (User.of_staff(lead), calendar.today(db.settings.calendar, now))
   last = today.plus_days(days_covered - 1) else panic("today is long before the year 9999")
   (period, diaries) = (Dates { first: today, last }, leave.diaries(db, user, today))
-  (days, team) = (working_days(period, db.settings.calendar, diaries), access.team(db))
+  reach = through_all_leave(period, diaries)
+  (days, team) = (working_days(reach, db.settings.calendar, diaries), access.team(db))
   prove if access.is_lead(user) { are_the_days(days, db, period) } by {
-    days_are_right(db, period, diaries, days)
+    days_are_right(db, period, reach, diaries, days)
   }
 
   trainings = training.under_way(db, user)
@@ -75,7 +76,7 @@ export query from_today(lead: Staff, db: State, now: Now) -> Outlook {
   duties = access.duties(db).sorted_by(it => Int(it.details.cadence))
   by_duty = duties.map(duty => {
     ratings = access.ratings(db, user, team, duty.id)
-    gaps_of(duty, days, ratings, trainings.filter(it => it.duty_id == duty.id), workload)
+    gaps_of(duty, period, days, ratings, trainings.filter(it => it.duty_id == duty.id), workload)
   })
 
   prove every i, duty in duties {
@@ -106,7 +107,23 @@ export query from_today(lead: Staff, db: State, now: Now) -> Outlook {
     none_is_lost(db, ids, period, trainings, duties, by_duty, found)
   }
 
+  prove every gap in found {
+    if access.is_lead(user) {
+      gap.keeps_its_learners(db, ids, trainings.filter(it => it.duty_id == gap.duty_id))
+    }
+  } by {
+    learners_are_kept(gap, db, ids, period, trainings.filter(it => it.duty_id == gap.duty_id))
+  }
+
   Outlook { period, diaries, trainings, gaps: found }
+}
+
+// A gap may run on after the period, but not after the last of anyone's leave.
+fn through_all_leave(period: Dates, diaries: [Diary]) -> Dates {
+  claim takes_in(result, period, diaries)
+
+  latest = diaries.flat_map(it => it.bookings).map(it => it.dates.last).max() else return period
+  Dates { ..period, last: max(period.last, latest) }
 }
 
 pub fn working_days(period: Dates, week: Calendar, diaries: [Diary]) -> List<WorkingDay> {
@@ -119,15 +136,17 @@ pub fn working_days(period: Dates, week: Calendar, diaries: [Diary]) -> List<Wor
     .map(date => WorkingDay { date, on_leave: Set.of(diary.ids_on_leave(diaries, date)) })
 }
 
+// Returns those that begin in the period. `days` goes on after it, so that each has its true end.
 fn gaps_of(
   duty: Duty,
+  period: Dates,
   days: [WorkingDay],
   ratings: [Rating],
   trainings: [Training],
   workload: Workload,
 ) -> List<Gap> {
   proved require are_in_order(days)
-  claim are_the_gaps(result, duty, days, ratings, trainings, workload)
+  claim are_the_gaps(result, duty, period, days, ratings, trainings, workload)
 
   able = cover.covering(ratings, [])
   choices = Choices(days, ratings, trainings.map(it => it.learner.id), workload)
@@ -138,7 +157,7 @@ fn gaps_of(
     handover.counts_agree(days, it.learner.id, it.teacher.id, days.size)
   }
 
-  runs = gaps.find(days, able, duty.details.needed)
+  runs = gaps.find(days, able, duty.details.needed).filter(it => days[it.start].date <= period.last)
   found = runs.map(run => Gap(duty, days, run, able, timings, choices))
   prove every i, it in found { it.is_for(duty, days, runs[i], ratings, trainings, workload) } by {
     gap_is_for(it, duty, days, runs[i], able, timings, choices, ratings, trainings, workload)

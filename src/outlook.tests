@@ -195,7 +195,7 @@ test "if no pair fits, a gap gives the first reason that applies" {
 
 // ## The calendar
 
-test "a day that isn't worked doesn't break a gap, and Outlook ends after 182 days" {
+test "a day that isn't worked doesn't break a gap, and Outlook's heading has 182 days" {
   set_time_limit(2m)
   play(() => {
     team = HolidayTeam()
@@ -204,7 +204,7 @@ test "a day that isn't worked doesn't break a gap, and Outlook ends after 182 da
     team.ann.books(between("2027-08-23", "2027-09-10"))
     expect plans(team) == [
       "Payroll | 15 to 26 March 2027 | Bo | Ann | 10 shared days",
-      "Payroll | 23 to 27 August 2027 | Bo | Ann | 115 shared days",
+      "Payroll | 23 August to 10 September 2027 | Bo | Ann | 115 shared days",
     ]
 
     tab = team.lea.open_tab("/outlook")
@@ -215,7 +215,7 @@ test "a day that isn't worked doesn't break a gap, and Outlook ends after 182 da
     expect plans(team) == [
       "Payroll | 15 to 19 March 2027 | Bo | Ann | 12 shared days",
       "Payroll | 22 to 26 March 2027 | Bo | Ann | 13 shared days",
-      "Payroll | 23 to 28 August 2027 | Bo | Ann | 140 shared days",
+      "Payroll | 23 August to 10 September 2027 | Bo | Ann | 140 shared days",
     ]
   })
 }

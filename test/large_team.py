@@ -82,7 +82,7 @@ def timed_gaps(lead):
 def cancel_all_leave(lead):
     for diary in lead.call("leave/list"):
         for booking in diary["bookings"]:
-            lead.call("leave/cancel", seen={"value": booking})
+            lead.call("leave/cancel", seen=booking)
 
 
 def check_outlook(lead, clients, ids, team, spread):

@@ -8,15 +8,31 @@ spec fn are_in_order(days: [WorkingDay]) -> Bool {
   }
 }
 
+// They're the working days from the period's first on, until it's over and so is all leave.
 spec fn are_the_days(days: [WorkingDay], db: State, period: Dates) -> Bool {
   are_in_order(days)
     and every it in days {
-      is_worked(db, period, it.date)
+      is_working_day(db, it.date)
+        and period.first <= it.date
         and every id: Text { it.on_leave.has(id) == db.is_on_leave(id, it.date) }
     }
     and every day: Date {
-      if is_worked(db, period, day) { days.any(it => it.date == day) }
+      if is_working_day(db, day) and period.first <= day {
+        days.any(it => it.date == day) or is_after_all(day, days, db, period)
+      }
     }
+}
+
+spec fn is_after_all(day: Date, days: [WorkingDay], db: State, period: Dates) -> Bool {
+  period.last < day
+    and every it in days { it.date < day }
+    and every id: Text { not db.is_on_leave(id, day) }
+}
+
+spec fn takes_in(reach: Dates, period: Dates, diaries: [Diary]) -> Bool {
+  reach.first == period.first and period.last <= reach.last and every diary in diaries {
+    every it in diary.bookings { it.dates.last <= reach.last }
+  }
 }
 
 pub spec fn are_made_from(
@@ -37,8 +53,15 @@ pub spec fn are_made_from(
     }
 }
 
-proof fn days_are_right(db: State, period: Dates, diaries: [Diary], days: [WorkingDay]) {
-  require are_made_from(days, period, db.settings.calendar, diaries)
+proof fn days_are_right(
+  db: State,
+  period: Dates,
+  reach: Dates,
+  diaries: [Diary],
+  days: [WorkingDay],
+) {
+  require takes_in(reach, period, diaries)
+  require are_made_from(days, reach, db.settings.calendar, diaries)
   require every it in diaries { leave.is_as_saved(it, db, period.first) }
   require every id: Text {
     db.is_present(id, []) == diaries.any(it => it.person_id == id)
@@ -46,7 +69,7 @@ proof fn days_are_right(db: State, period: Dates, diaries: [Diary], days: [Worki
 
   claim are_the_days(days, db, period)
 
-  prove every it in days { is_worked(db, period, it.date) }
+  prove every it in days { is_worked(db, reach, it.date) }
   prove every it in diaries {
     every day in days {
       it.is_on_leave(day.date) == db.is_on_leave(it.person_id, day.date)
@@ -131,6 +154,7 @@ proof fn gap_is_for(
 spec fn are_the_gaps(
   found: [Gap],
   duty: Duty,
+  period: Dates,
   days: [WorkingDay],
   ratings: [Rating],
   trainings: [Training],
@@ -138,10 +162,11 @@ spec fn are_the_gaps(
 ) -> Bool {
   able = ratings.filter(it => it.answer.level is some(:alone | :teach))
   every it in found {
-    any run: Run { it.is_for(duty, days, run, ratings, trainings, workload) }
+    it.dates.first <= period.last
+      and any run: Run { it.is_for(duty, days, run, ratings, trainings, workload) }
   }
     and every day in days {
-      if gaps.is_short(day, able, duty.details.needed) {
+      if day.date <= period.last and gaps.is_short(day, able, duty.details.needed) {
         found.any(it => it.dates.includes(day.date))
       }
     }
@@ -171,6 +196,7 @@ proof fn timing_agrees(
 ) {
   require are_the_days(days, db, period), run.end <= days.size
   require gap.first == days[run.start].date, gap.last == days[run.end - 1].date
+  require gap.first <= period.last
   claim handover.are_in_time(days, run, a, b) == are_in_time(db, period, gap, a, b)
 
   prove (handover.shared_days(days[..run.start], a, b) > 0)
@@ -181,7 +207,46 @@ proof fn timing_agrees(
   }
 
   prove every day: Date {
-    if is_worked(db, gap, day) { is_worked(db, period, day) }
+    if is_worked(db, gap, day) { days.any(it => it.date == day) }
+  }
+}
+
+proof fn end_is_true(
+  db: State,
+  team: [Text],
+  period: Dates,
+  duty: Duty,
+  days: [WorkingDay],
+  run: Run,
+  ratings: [Rating],
+  gap: Gap,
+) {
+  spec able = ratings.filter(it => it.answer.level is some(:alone | :teach))
+
+  require are_the_days(days, db, period), run.is_gap(days, able, duty.details.needed)
+  require access.are_the_ratings(ratings, db, duty.id, true),
+    ratings.map(it => it.person_id) == team
+  require gap.duty_id == duty.id,
+    gap.dates == Dates { first: days[run.start].date, last: days[run.end - 1].date }
+
+  claim gap.has_true_end(db, team)
+
+  prove every it in days {
+    gaps.miss_the_same(days[run.start], it, able)
+      == miss_the_same(db, team, duty.id, gap.dates.first, it.date)
+  }
+
+  prove gap.lasts_until(db, team, gap.dates.last)
+
+  // The next working day is either the one that ended the run, or after all leave.
+  prove every day: Date {
+    if is_after_all(day, days, db, period) {
+      not miss_the_same(db, team, duty.id, gap.dates.first, day)
+    }
+  }
+
+  prove every i, it in days {
+    if run.end <= i { not gap.lasts_until(db, team, it.date) }
   }
 }
 
@@ -202,7 +267,7 @@ proof fn gap_is_right(
     ratings.map(it => it.person_id) == team
   require db.duties.row(duty.id)
     == some(state.SavedDuty { details: duty.details, is_retired: false })
-  require gap.is_for(duty, days, run, ratings, trainings, workload)
+  require gap.is_for(duty, days, run, ratings, trainings, workload), gap.dates.first <= period.last
   claim gap.is_right(db, team, period, trainings)
 
   able = ratings.filter(it => it.answer.level is some(:alone | :teach))
@@ -220,10 +285,11 @@ proof fn gap_is_right(
   }
 
   prove every day: Date {
-    if is_worked(db, gap.dates, day) { is_worked(db, period, day) }
+    if is_worked(db, gap.dates, day) { days.any(it => it.date == day) }
   }
 
   prove gap.is_real(db, team, period)
+  proof end_is_true(db, team, period, duty, days, run, ratings, gap)
   prove every a: Text {
     every b: Text {
       handover.are_in_time(days, run, a, b) == are_in_time(db, period, gap.dates, a, b)
@@ -260,7 +326,7 @@ proof fn gaps_are_right(
     ratings.map(it => it.person_id) == team
   require db.duties.row(duty.id)
     == some(state.SavedDuty { details: duty.details, is_retired: false })
-  require are_the_gaps(found, duty, days, ratings, trainings, workload)
+  require are_the_gaps(found, duty, period, days, ratings, trainings, workload)
   claim warns_of(found, db, team, period, duty.id)
   claim every it in found {
     it.duty_id == duty.id and it.is_right(db, team, period, trainings)
@@ -277,7 +343,9 @@ proof fn gaps_are_right(
   }
 
   prove every day in days {
-    if is_short_on(db, team, duty.id, day.date) { found.any(it => it.dates.includes(day.date)) }
+    if day.date <= period.last and is_short_on(db, team, duty.id, day.date) {
+      found.any(it => it.dates.includes(day.date))
+    }
   } by {
     cover_agrees(db, team, duty, ratings, day)
   }
@@ -310,4 +378,19 @@ proof fn none_is_lost(
   }
 
   prove every duty in duties { warns_of(found, db, team, period, duty.id) }
+}
+
+proof fn learners_are_kept(
+  gap: Gap,
+  db: State,
+  team: [Text],
+  period: Dates,
+  trainings: [Training],
+) {
+  require gap.is_right(db, team, period, trainings)
+  claim gap.keeps_its_learners(db, team, trainings)
+
+  prove gap.has_true_end(db, team)
+    and gap.has_right_marks(db, period, trainings)
+    and gap.has_right_plan(db, period)
 }

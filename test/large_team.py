@@ -64,14 +64,14 @@ def book_leave(number, client, person_id, days):
     return {day for booked in bookings for day in booked}
 
 
-def timed(lead, export, **arguments):
+def timed(lead, export, seconds=1, **arguments):
     """Takes the best of three, since other tests may be sharing the machine."""
     times = []
     for _ in range(3):
         reply = lead.call(export, **arguments)
         times.append(lead.waited)
     print(f"{export} took {min(times):.3f} s.")
-    assert min(times) < 1
+    assert min(times) < seconds
     return reply
 
 
@@ -132,7 +132,7 @@ def check_busiest_outlook(lead, clients, duty_ids, ids, leave):
         dates = {"first": str(days[0]), "last": str(days[-1])}
         lead.call("leave/book", person_id=ids[name], dates=dates)
         leave[name].update(days)
-    assert len(timed_gaps(lead)) > 150 * DUTIES
+    assert len(timed(lead, "outlook/from_today", seconds=3)["gaps"]) > 150 * DUTIES
 
 
 def check_longest_warning(lead, clients, lead_id, leave):

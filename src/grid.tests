@@ -2,8 +2,8 @@ import test_tabs { BrowserTab, css }
 import server/scenarios { anonymous }
 import ./account { joined, signed_in }
 import ./duties { add_duty }
-import ./main { play }
-import ./sample_team { SampleTeam }
+import ./main { a4_sheets, play }
+import ./sample_team { Member, SampleTeam }
 import ./people
 
 with scenarios
@@ -108,5 +108,33 @@ test "only a lead gets the grid or its download" {
     ann = joined("ann")
     expect ann.send(Server.grid.whole()) fails e and e.kind is :forbidden
     expect ann.get("/skills.csv").status() == 403 and anonymous().get("/skills.csv").status() == 401
+  })
+}
+
+// ## On paper
+
+test "a printed grid has all of 40 people, each with a name on one line" with test_tabs {
+  set_time_limit(2m)
+  play(() => {
+    lead = signed_in("admin")
+    (payroll, tax) = (add_duty(lead, "Payroll", 1), add_duty(lead, "Tax", 1))
+    names = List.filled_by(38, n => "Christophe{Char(u8(n / 10 + 97))}{Char(u8(n % 10 + 97))}")
+    for n, name in names { Member(name).says(payroll, none, wants_to_learn: n % 2 == 0) }
+    Member("Zelda").says(tax, :alone)
+
+    tab = signed_in("admin").open_tab("/grid")  // Each invitation signed in, so `lead` has lapsed.
+    for (width, height) in a4_sheets {
+      tab.set_printing(true)
+      tab.resize(width, height)
+      headings = tab.texts(css("thead th"))
+      expect headings.filter(it => it != "Duty" and it != "Status") == ["Admin"] + names + ["Zelda"]
+      boxes = tab.bounding_boxes(css("thead th"))
+      expect boxes.all(it => it.x >= 0.0 and it.x + it.width <= F64(width) and it.height < 45.0)
+
+      (zelda, hers) = (boxes[boxes.size - 1], tab.bounding_box(css(".counts")))
+      expect zelda.x <= hers.x and hers.x + hers.width <= zelda.x + zelda.width
+      expect tab.texts(css("tr:has(.counts) a")) == ["Tax"]
+      tab.set_printing(false)
+    }
   })
 }

@@ -84,8 +84,8 @@ def pages_of(pdf):
     objects = dict(re.findall(r"(\d+) 0 obj\n(.*?)\nendobj", pdf.decode("latin-1"), re.S))
 
     def stream(owner, key):
-        packed = objects[re.search(rf"/{key} (\d+)", owner)[1]].split("stream\n", 1)[1]
-        return zlib.decompress(packed.encode("latin-1")).decode("latin-1")
+        head, body = objects[re.search(rf"/{key} (\d+)", owner)[1]].split("stream\n", 1)
+        return zlib.decompress(body.encode("latin-1")).decode("latin-1") if "/Filter" in head else body
 
     def letters(font):
         table = stream(objects[font], "ToUnicode").split("endcodespacerange")[1]

@@ -52,6 +52,23 @@ def check_outlook(tab):
             assert those_of(whole_months, page) == whole_months, page
 
 
+def check_grid(tab):
+    """Each duty meets each person on a page that has both of their names, unbroken."""
+    tab.visit("/grid", ".answer")
+    team = NAMES + ["Admin"]
+    for scrolled, is_landscape in product((0, 2000), (False, True)):
+        tab.evaluate(f"document.querySelector('.skills-grid').scrollTo({scrolled}, {scrolled})")
+        pages = tab.printed(is_landscape)
+        pages[0] = pages[0][pages[0].index("Skills grid"):]  # Above it is who is signed in.
+        met = [it for page in pages for it in product(those_of(DUTIES, page), those_of(team, page))]
+        missing = set(product(DUTIES, team)) - set(met)
+        assert not missing, sorted({name for _, name in missing})
+
+        # Each answer that isn't rated is a dash.
+        dashes = those_of(["–"], chain(*pages))
+        assert len(dashes) == len(DUTIES) * len(team) - len(NAMES), len(dashes)
+
+
 if not CHROMIUM:
     Path(os.environ["SKIP_FILE"]).write_text("Chromium isn't on the PATH.")
     sys.exit()
@@ -59,3 +76,4 @@ if not CHROMIUM:
 with running_server() as admin, narrow_tab(admin) as admin_tab:
     make_team(admin)
     check_outlook(admin_tab)
+    check_grid(admin_tab)

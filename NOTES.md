@@ -64,7 +64,7 @@ One server is for one team, and people get in by a lead's invitation. A lead is 
 - A suggested handover is always in time, and a gap that needs one gets one whenever a pair fits. Its learner has no pairing under way for that duty.
 
 ### Printouts
-- A printout of Outlook leaves out no day and no person that its screen has.
+- A printout of Outlook or the grid leaves out no day and no person that its screen has.
 
 ## Other rules that a user would notice
 - A duty that needs one person and has exactly one is a weak spot, since it rests on them. One that needs two and has two is "just enough", and isn't.
@@ -90,6 +90,7 @@ One server is for one team, and people get in by a lead's invitation. A lead is 
 - People names the sender beside each pending invitation. If a disabling or a lower role would withdraw any, the page first names those invited people and asks. If more are invited while it's asking, it asks once more and no further, so that nobody can put off their own removal.
 - Someone who has been invited is listed in the team at once, with nothing rated. Someone who is enabled again gets their ratings back.
 - In the grid, the people's columns are equally wide. A phone that's 390 pixels wide shows each duty, its status and at least three people. If there are more to the side, the page says so, and the duty stays in view as they scroll.
+- A printed grid has a table for every six people, in the screen's order of duties, with each status under its duty. Each page has its people's and its duties' names.
 - Leave is listed until its last day has passed, so a refusal for overlapping it gives its dates. It may begin in the past, and may be booked for someone who has yet to accept their invitation.
 - Cover names whoever is on leave today beside its trial of absences, so not until there's a duty. Its button adds them to any trial that's already there.
 - A warning is under its form's buttons, and its start is in view without scrolling. A long one scrolls by itself.

@@ -138,3 +138,25 @@ test "a printed grid has all of 40 people, each with a name on one line" with te
     }
   })
 }
+
+test "a printed grid has the screen's order, and leaves the screen as it was" with test_tabs {
+  play(() => {
+    lead = SampleTeam().lead
+    for name in ["Ed", "Flo"] {
+      lead.send(Server.people.invite(name, "{name}@example.com", :member))
+    }
+
+    tab = lead.open_tab("/grid")
+    tab.resize(600, 800)
+    tab.click("Status")
+    tab.scroll_by(css(".skills-grid"), 100.0, 0.0)
+    (duties, places) = (tab.texts(css("tbody a")), tab.bounding_boxes(css(".answer")))
+    expect duties != duties.sorted()
+
+    tab.set_printing(true)
+    expect tab.texts(css("thead tr")) == ["Duty Admin Ann Bo Cy Di Ed", "Duty Flo"]
+    expect tab.texts(css("tbody a")) == duties + duties
+    tab.set_printing(false)
+    expect tab.texts(css("tbody a")) == duties and tab.bounding_boxes(css(".answer")) == places
+  })
+}

@@ -16,7 +16,7 @@ NAMES = """
     Leonardo Margaret Maximilian Mohammed Nathaniel Olivia Penelope Quentin Rosalind Sebastian
     Theodore Ursula Valentina Wilhelmina Xavier Yasmin Zachary Zelda
 """.split()
-DUTIES = [f"Duty {n}" for n in range(len(NAMES))]
+DUTIES = [f"Duty {n}" for n in range(100)]  # A screen doesn't draw this many rows at once.
 
 
 def make_team(lead):
@@ -46,7 +46,7 @@ def check_outlook(tab):
         tab.evaluate(f"document.querySelector('.timeline').scrollTo({scrolled}, {scrolled})")
         pages = tab.printed(is_landscape)
         assert those_of(NAMES, chain(*pages)) == NAMES, pages
-        assert those_of(DUTIES, chain(*pages)) == DUTIES, pages
+        assert those_of(DUTIES, chain(*pages)) == DUTIES[:len(NAMES)], pages
         for page in (it for it in pages if those_of(NAMES, it)):
             assert those_of(mondays, page) == mondays, page
             assert those_of(whole_months, page) == whole_months, page
@@ -63,6 +63,10 @@ def check_grid(tab):
         met = [it for page in pages for it in product(those_of(DUTIES, page), those_of(team, page))]
         missing = set(product(DUTIES, team)) - set(met)
         assert not missing, sorted({name for _, name in missing})
+
+        # No row is cut in two.
+        for page in pages:
+            assert len(those_of(DUTIES, page)) == len(those_of(["Rests on one", "Uncovered"], page)), page
 
         # Each answer that isn't rated is a dash.
         dashes = those_of(["–"], chain(*pages))

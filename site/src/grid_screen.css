@@ -32,4 +32,11 @@
 
 @media screen {
   .skills-grid { max-height: max(20rem, calc(100dvh - 12rem)) }
+  .on-paper { display: none }
+}
+
+@media print {
+  .on-screen { display: none }
+  .on-paper :global(table) { table-layout: fixed }
+  .on-paper :global(tr) { break-inside: avoid }
 }

@@ -360,3 +360,24 @@ test "no warning moves a control in either form, and each starts in view and can
     }
   })
 }
+
+// ## Dates that a form refuses
+
+test "a year that isn't in full gets no warning, though leave may begin in the past"
+    with test_tabs {
+  play(() => {
+    ann = team_with_no_leave().ann
+    tab = new_booking(ann.client)
+    fill_in(tab, between("0027-03-15", "2027-03-26"))
+    expect shown(tab).is_empty()
+    tab.click("Book")
+    expect tab.is_visible("Enter the year in full.") and shown(tab).is_empty()
+
+    tab.type("First day", "2027-03-15")
+    expect shown(tab) == ["Payroll: 10 working days"]
+    fill_in(tab, between("2026-12-14", "2027-03-02"))
+    expect shown(tab) == ["Payroll: 2 working days"]
+    tab.click("Book")
+    expect ann.next_leave().dates == between("2026-12-14", "2027-03-02")
+  })
+}

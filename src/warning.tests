@@ -2,6 +2,7 @@
 import calls { Edit }
 import test_tabs { BoundingBox, BrowserTab, css, wait }
 import server/scenarios { TestClient, move_clock }
+import ../share/weekday { Weekday }
 import ./duties { add_duty, retire_duty }
 import ./holiday_team { HolidayTeam, between, march }
 import ./main { play }
@@ -379,5 +380,55 @@ test "a year that isn't in full gets no warning, though leave may begin in the p
     expect shown(tab) == ["Payroll: 2 working days"]
     tab.click("Book")
     expect ann.next_leave().dates == between("2026-12-14", "2027-03-02")
+  })
+}
+
+// Ann alone can do Payroll, and every day is worked, so any leave that's accepted makes it short.
+test "each form warns of just those dates that it then accepts" with test_tabs {
+  set_time_limit(2m)
+  is_new = each(true, false)
+  first_year = each(
+    "0001",
+    "0027",
+    "0099",
+    "0100",
+    "0202",
+    "0999",
+    "1000",
+    "1899",
+    "2026",
+    "2027",
+    "2028",
+    "9999",
+  )
+  last_day = each("", "0027-03-26", "2027-02-26", "2027-03-26", "2029-03-01")
+  play(() => {
+    HolidayTeam { lea, ann, .. } = HolidayTeam()
+    _ = lea.send(
+      Server.calendar.update(Edit.of(Calendar {}, Calendar { working_days: Weekday.all }))
+    )
+    if is_new { ann.cancels_next_leave() }
+    tab = ann.client.open_tab("/leave")
+    tab.click(if is_new { "Book leave" } else { "Change Ann's leave, 15 to 26 March 2027" })
+    tab.type("First day", "{first_year}-02-15")
+    tab.type("Last day", last_day)
+
+    was_warned = not shown(tab).is_empty()
+    tab.click(if is_new { "Book" } else { "Save" })
+    is_refused = tab.count(css("dialog[open]")) == 1
+    expect was_warned == not is_refused and shown(tab).is_empty()
+  })
+}
+
+test "a warning goes if its dates come to be refused while the form is open" with test_tabs {
+  is_overlapped = each(true, false)
+  play(() => {
+    ann = team_with_no_leave().ann
+    tab = new_booking(ann.client)
+    fill_in(tab, march(1, 1))
+    expect shown(tab) == ["Payroll: 1 working day"]
+    if is_overlapped { ann.books(march(1, 2)) } else { move_clock(15h) }
+    wait(5s)
+    expect shown(tab).is_empty()
   })
 }

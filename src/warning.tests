@@ -432,3 +432,20 @@ test "a warning goes if its dates come to be refused while the form is open" wit
     expect shown(tab).is_empty()
   })
 }
+
+test "a warning that's late or lost holds up no change either" with test_tabs {
+  is_lost = each(false, true)
+  play(() => {
+    ann = HolidayTeam().ann
+    tab = ann.client.open_tab("/leave")
+    tab.click("Change Ann's leave, 15 to 26 March 2027")
+    tab.set_network(
+      if is_lost { :lost_request(100) } else { :late_reply(20s) },
+      only: "short_duties",
+    )
+    tab.type("Last day", "2027-03-17")
+    expect shown(tab).is_empty()
+    tab.click("Save")
+    expect ann.next_leave().dates == march(15, 17) and tab.count(css("dialog[open]")) == 0
+  })
+}

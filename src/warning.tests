@@ -1,5 +1,6 @@
 // These read warnings back, against answers worked out by hand from holiday_team.tests.
 import calls { Edit }
+import test_server { NetworkMode }
 import test_tabs { BoundingBox, BrowserTab, css, wait }
 import server/scenarios { TestClient, move_clock }
 import ../share/weekday { Weekday }
@@ -362,6 +363,59 @@ test "no warning moves a control in either form, and each starts in view and can
   })
 }
 
+test "a warning that's late or lost holds up no change either" with test_tabs {
+  is_lost = each(false, true)
+  play(() => {
+    ann = HolidayTeam().ann
+    tab = ann.client.open_tab("/leave")
+    tab.click("Change Ann's leave, 15 to 26 March 2027")
+    tab.set_network(
+      if is_lost { :lost_request(100) } else { :late_reply(20s) },
+      only: "short_duties",
+    )
+    tab.type("Last day", "2027-03-17")
+    expect shown(tab).is_empty()
+    tab.click("Save")
+    expect ann.next_leave().dates == march(15, 17) and tab.count(css("dialog[open]")) == 0
+  })
+}
+
+test "whatever has become of its warning, either form is sent by one press or by Enter"
+    with test_tabs {
+  set_time_limit(2m)
+  (is_new, is_by_lead, is_by_key) = (each(true, false), each(false, true), each(false, true))
+  (is_first_warning, fault) = (each(false, true), each(0..4))
+  play(() => {
+    HolidayTeam { lea, ann, .. } = if is_new { team_with_no_leave() } else { HolidayTeam() }
+    tab = (if is_by_lead { lea } else { ann.client }).open_tab("/leave")
+    faults: List<NetworkMode> = [
+      :late_request(20s),
+      :late_reply(20s),
+      :lost_request(100),
+      :lost_reply(100),
+    ]
+    if is_first_warning { tab.set_network(faults[fault], only: "short_duties") }
+    tab.click(if is_new { "Book leave" } else { "Change Ann's leave, 15 to 26 March 2027" })
+    if is_new and is_by_lead { tab.type("Whose leave", "Ann") }
+    if is_new { fill_in(tab, march(15, 26)) }
+    if not is_first_warning {
+      tab.set_network(faults[fault], only: "short_duties")
+      tab.type("Last day", "2027-03-17")
+    }
+
+    expect shown(tab).is_empty()
+    if is_by_key {
+      tab.press_in("Last day", "enter")
+    } else {
+      tab.click(if is_new { "Book" } else { "Save" })
+    }
+
+    expect tab.count(css("dialog[open]")) == 0
+    wait(30s)
+    expect ann.next_leave().dates == march(15, if is_first_warning { 26 } else { 17 })
+  })
+}
+
 // ## Dates that a form refuses
 
 test "a year that isn't in full gets no warning, though leave may begin in the past"
@@ -430,22 +484,5 @@ test "a warning goes if its dates come to be refused while the form is open" wit
     if is_overlapped { ann.books(march(1, 2)) } else { move_clock(15h) }
     wait(5s)
     expect shown(tab).is_empty()
-  })
-}
-
-test "a warning that's late or lost holds up no change either" with test_tabs {
-  is_lost = each(false, true)
-  play(() => {
-    ann = HolidayTeam().ann
-    tab = ann.client.open_tab("/leave")
-    tab.click("Change Ann's leave, 15 to 26 March 2027")
-    tab.set_network(
-      if is_lost { :lost_request(100) } else { :late_reply(20s) },
-      only: "short_duties",
-    )
-    tab.type("Last day", "2027-03-17")
-    expect shown(tab).is_empty()
-    tab.click("Save")
-    expect ann.next_leave().dates == march(15, 17) and tab.count(css("dialog[open]")) == 0
   })
 }

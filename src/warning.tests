@@ -126,6 +126,7 @@ fn fill_in(tab: BrowserTab, dates: Dates) {
 }
 
 fn shown(tab: BrowserTab) -> List<Text> {
+  wait(200ms)  // It's asked for once the typing has paused.
   lines = tab.texts(css(".short-duties li"))
   expect tab.count(css("dialog [role=status] > *")) == min(lines.size, 1)
   lines

@@ -52,7 +52,7 @@ One server is for one team, and people get in by a lead's invitation. A lead is 
 - A lead's warning counts who is left as Outlook does. A member's counts nobody else as on leave, so it may have fewer duties or days.
 - A duty that I'm warned of really would be short during that leave, on at least as many working days as the warning says.
 - A warning never stops a booking or a change, and seeing one saves nothing.
-- A warning never costs me a press. Its form doesn't wait for it, and the fields and buttons stay put as it appears, changes or goes.
+- A warning never costs me a press, and is never about dates that its form would refuse. Its form doesn't wait for it, and the fields and buttons stay put as it appears, changes or goes.
 
 ### Gaps and handovers
 - Outlook covers 182 days from today. On each working day of those, a current duty is in a gap exactly when someone who could cover it is on leave, and trying that day's leave on Cover would show it uncovered or short-handed. Being in training closes no gap.

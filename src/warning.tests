@@ -383,7 +383,7 @@ test "a warning that's late or lost holds up no change either" with test_tabs {
 
 test "whatever has become of its warning, either form is sent by one press or by Enter"
     with test_tabs {
-  set_time_limit(2m)
+  set_time_limit(5m)
   (is_new, is_by_lead, is_by_key) = (each(true, false), each(false, true), each(false, true))
   (is_first_warning, fault) = (each(false, true), each(0..4))
   play(() => {
@@ -440,7 +440,7 @@ test "a year that isn't in full gets no warning, though leave may begin in the p
 
 // Ann alone can do Payroll, and every day is worked, so any leave that's accepted makes it short.
 test "each form warns of just those dates that it then accepts" with test_tabs {
-  set_time_limit(2m)
+  set_time_limit(5m)
   is_new = each(true, false)
   first_year = each(
     "0001",

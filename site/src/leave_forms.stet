@@ -1,6 +1,5 @@
 // The forms for booking leave and changing it.
 import editing { Draft }
-import time { Date }
 import widgets/dialog
 import ../../share/dates { Dates }
 import ../../share/diary { Booking, Diary }
@@ -11,8 +10,7 @@ import ./leave_warning { LeaveWarning }
 // `diaries` are those that the user may book in. A member has just their own, so isn't asked whose.
 pub view BookLeaveDialog(diaries: List<Diary>, on.close) {
   var chosen_id = ""
-  var first: Date? = none
-  var last: Date? = none
+  var draft = Draft<Dates>.blank()
   live whose = if diaries is [own] {
     some(own)
   } else {
@@ -22,8 +20,9 @@ pub view BookLeaveDialog(diaries: List<Diary>, on.close) {
   <dialog.Dialog class="leave-dialog" aria-label="New leave" on.close={on.close()}>
     <h2>"New leave"</h2>
     <form
+      edits={edit @draft}
+      key="new"
       on.submit={
-        // allow(unchecked-edit): it only adds, and the hidden field says whose leave it is
         _ = await Server.leave.book(form)
         on.close()
       }
@@ -41,30 +40,15 @@ pub view BookLeaveDialog(diaries: List<Diary>, on.close) {
           </label>
         </div>
       }
-      <div class="both-days">
-        <Field
-          label="First day"
-          name="first"
-          type="date"
-          required
-          on.input={@first = Date.parse(value)}
-        />
-        <Field
-          label="Last day"
-          name="last"
-          type="date"
-          required
-          on.input={@last = Date.parse(value)}
-        />
-      </div>
+      <DateFields dates={edit @draft}/>
       <footer>
         <button type="button" on.click={on.close()}>"Close"</button>
         <button class="primary">"Book"</button>
       </footer>
     </form>
     <div class="warning-room">
-      if @whose is some(diary) and @first is some(first) and @last is some(last) {
-        <LeaveWarning person_id={diary.person_id} dates={Dates { first, last }}/>
+      if @whose is some(diary) and @draft.value() is some(dates) {
+        <LeaveWarning person_id={diary.person_id} dates={dates}/>
       }
     </div>
   </dialog.Dialog>
@@ -83,10 +67,7 @@ pub view ChangeLeaveDialog(name: Text, booking: Booking, on.close) {
         on.close()
       }
     >
-      <div class="both-days">
-        <Field label="First day" type="date" value={edit @draft.first} required/>
-        <Field label="Last day" type="date" value={edit @draft.last} required/>
-      </div>
+      <DateFields dates={edit @draft}/>
       <footer>
         <button type="button" on.click={on.close()}>"Close"</button>
         <button class="primary">"Save"</button>
@@ -98,4 +79,12 @@ pub view ChangeLeaveDialog(name: Text, booking: Booking, on.close) {
       }
     </div>
   </dialog.Dialog>
+}
+
+// The form and its warning both read this draft, which has no value if a field would be refused.
+view DateFields(edit dates: Draft<Dates>) {
+  <div class="both-days">
+    <Field label="First day" type="date" value={edit @dates.first} required/>
+    <Field label="Last day" type="date" value={edit @dates.last} required/>
+  </div>
 }

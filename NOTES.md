@@ -1,7 +1,7 @@
 # Notes
 
 ## Open questions
-- Should a member's warning count other people's leave, as Outlook does? It doesn't, since by trying dates a member could then tell when a colleague is on leave, and that has to stay private. So if Ann and Di are two of three people for a duty that needs two, Di isn't warned when her dates meet Ann's, though a lead who books them for her is.
+None.
 
 ## Rules that always hold
 
@@ -49,7 +49,7 @@ One server is for one team, and people get in by a lead's invitation. A lead is 
 ### Warnings of short duties
 - Once a form for booking or changing leave has its person and both dates, it lists the duties that the leave would leave short, in order of name, each with its number of days. If there are none, or the dates would be refused, it shows nothing.
 - A day counts for a current duty if it's a working day of that leave, today or later, its person could cover the duty, and fewer people than it needs would be left. Days beyond Outlook's 182 count too.
-- A lead's warning counts who is left as Outlook does. A member's counts nobody else as on leave, so it may have fewer duties or days.
+- A lead's warning counts who is left as Outlook does. A member's counts nobody else as on leave, since leave is private, so it may have fewer duties or days.
 - A duty that I'm warned of really would be short during that leave, on at least as many working days as the warning says.
 - A warning never stops a booking or a change, and seeing one saves nothing.
 - A warning never costs me a press, and is never about dates that its form would refuse. Its form doesn't wait for it, and the fields and buttons stay put as it appears, changes or goes.

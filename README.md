@@ -13,9 +13,20 @@ Open http://127.0.0.1:8081 and sign in as that admin, who is the first lead. Pre
 
 ## Limits
 - Public holidays, half days and duties' due dates aren't known. Outlook counts every working weekday as a whole day, and shows a gap whether or not the duty falls due in it.
-- A member's warning doesn't count other people's leave, which is private. So it misses a duty that's only short because two people's leave overlaps. A lead's warning and Outlook show that.
+- A member's warning doesn't count other people's leave, which is private. So it misses a duty that's only short because two people's leave overlaps. A lead's warning and Outlook show that. The member is only told that others' leave isn't counted if they get a warning.
 - An invitation from before the app recorded senders has no known sender, so it stays when whoever sent it is disabled or demoted. Withdraw it in People, or send it again to become its sender.
 - Names with look-alike letters, such as a Latin and a Cyrillic a, count as different. So a teammate who sets out to can pass for another. People shows the leads each one's address.
+- The blank Braille character, U+2800, counts as visible, so a name can show nothing or look just like another.
+- A name that ends in U+202B is accepted, and scrambles the sentences that it's in.
+- In a warning, a duty with a right-to-left name is drawn between its count and "working days".
+- On a phone, the form for changing leave scrolls sideways if its person's name has a very long word.
+- On a phone, a long link in a duty's description makes that duty's screen scroll sideways.
+- If ADMIN_EMAIL's domain has an accent, as in lea@müller.example, that admin is added but can't sign in on the page.
+- Inviting a pending address again under another name gives the new name the old one's leave, with no warning.
+- People still says "invited" if the relay refused the mail, or if disabling and enabling the invitee ended their link. Send the invitation again.
+- "Withdraw invitation" deletes that person's leave at one press, with no question.
+- In a window that's too small to hold a form for leave, its warning has to be scrolled to.
+- A printout of Outlook has at most 10,000 gaps, which is Stet's limit for a long list.
 - One person's calls aren't limited, since everyone is an invited colleague. One with a script could keep the server busy or make its data grow.
 
 ## What's proved
@@ -57,9 +68,11 @@ These hold whatever is saved. A teammate is someone who hasn't been disabled, an
 
 **Outlook** (src/outlook_spec.stet, src/gaps.stet and src/handover_spec.stet)
 - On each working day of the 182 from today, a current duty is in a gap exactly when a teammate who could cover it is on leave, and fewer are left than it needs. The gap has the right status, and says truly how many it has and needs.
+- Each gap begins in those 182 days, and ends on the last working day before the people who are missing change, however much later that is.
+- Nobody who is suggested as a gap's learner, or marked as in time for it, is on leave on any of its working days, wherever it ends.
 - A gap comes with its duty's pairings that are under way, each rightly marked as in time or not. If those in time wouldn't make up its shortfall, it suggests a pair, or gives a reason if no pair fits. Otherwise it does neither.
 - A suggested pair are teammates, and are in time. The learner has asked, can't yet do it alone and has no pairing under way for it, and the teacher can teach it.
-- The step that finds gaps makes each as long as it can be while the same people are missing.
+- The step that finds gaps starts each as early as it can while the same people are missing.
 - The step that chooses a pair takes the best that fits: a learner who is able with help, then the most shared days, then the fewest pairings. Its count of shared days is right, and its reason is the first that applies. Counting each person's pairings, and that Outlook lists what these two steps find just once and unchanged, are only tested.
 
 **People** (src/people.stet)
@@ -92,7 +105,9 @@ These hold whatever is saved. A teammate is someone who hasn't been disabled, an
 - The order of lists, and sharing suggestions among equals, in which a finished pairing counts for nothing. How many duties each person has still to rate, the duty's name on a pairing, and the list of retired duties.
 - The order of gaps, the names of a gap's duty and missing people, choosing between equal handovers by name, the leave on Outlook's timeline, and who Cover says is on leave today. src/outlook_model.tests compares all of Outlook's gaps, and the warnings, with a plain model, which tries each day's leave on Cover. That an unknown time zone is refused, and that a disabled person's own leave is kept.
 - That valid changes to duties, people, leave and the settings, and removing a pairing or leave, are accepted. That changes are kept through races, lost replies and restarts, and that older data opens (src/older_data.tests).
-- Everything that the page shows, that a form doesn't wait for its warning, and the CSV file. test/large_team.py checks the built server with 50 people, 100 duties and 500 pending invitations, before and after some of them leave. With ten bookings each, it checks that Outlook, and the warning for two years of leave, each answer in under a second.
+- That a warning moves no field or button, holds up no press, and is only about dates that its form accepts.
+- Printouts. test/printouts.py has Chromium print Outlook and the grid on A4, for 40 people and 100 duties, and reads each page back. No other browser is tried.
+- Everything else that the page shows, and the CSV file. test/large_team.py checks the built server with 50 people, 100 duties and 500 pending invitations, before and after some of them leave. With ten bookings each, over half a year or two years, it checks that Outlook answers in under a second, as does the warning for two years of leave.
 
 ## Reading the code
 NOTES.md has the rules in a user's words. src/ is the server: start at state.stet and access.stet. site/src/ is the page, and share/ has the definitions that both use. The screens are read back against the teams in src/sample_team.tests and src/holiday_team.tests.

@@ -69,7 +69,10 @@ view GridTables(whole: Grid) {
 
   fn follow_device(element: HTMLElement) {
     @width = element.client_width
-    ResizeObserver(_ => if not @is_printing { @width = element.client_width }).observe(element)
+
+    // It has no width while it's hidden for printing, and has to come back as it was.
+    ResizeObserver(_ => if element.client_width > 0 { @width = element.client_width })
+      .observe(element)
     window.on_beforeprint(_ => @is_printing = true)
     window.on_afterprint(_ => @is_printing = false)
   }

@@ -4,17 +4,17 @@ import server/scenarios { Reply, TestClient, anonymous }
 import server/two_worlds
 import ../share/answer { Level }
 import ../share/diary { Booking }
-import ./account { joined, signed_in }
-import ./duties { add_duty }
-import ./holiday_team { march }
 import ./leave
 import ./main { play }
-import ./people { id_of, invited }
-import ./sample_team { Member }
+import ./people
 import ./skills
 import ./state { DutyName }
 import ./training
 import ./warning
+import ./account
+import ./helpers/as_lead { add_duty, pair_up }
+import ./helpers/days { march }
+import ./helpers/member { Member, id_of, signed_in }
 
 // This fails if a member can see or change what's another's, or use what's only for leads. It finds
 // each export by itself, so the list has just what the app is meant to share.
@@ -39,19 +39,19 @@ fn ask_for_warning(outsider: TestClient, person_id: Str) {
 test "only a lead can tell what a member's email address is" with scenarios {
   set_time_limit(5m)
   two_worlds.run(play, worlds => {
-    (admin, (bo, bo_id)) = (signed_in("admin"), invited("bo"))
+    (admin, bo) = (signed_in("admin"), Member("bo"))
     _ = worlds.secretly_either(
       owner: admin,
-      outsiders: [bo, anonymous()],
+      outsiders: [bo.client, anonymous()],
       () => admin.post_call(Server.people.invite("Ann", "ann@example.com", :member)),
       () => admin.post_call(Server.people.invite("Ann", "amy@example.com", :member)),
     )
 
     // two_worlds can't make up this call by itself here.
     invitee = admin.send(Server.people.list()).filter(it => it.is_invited)[0]
-    for outsider in [bo, anonymous()] {
+    for outsider in [bo.client, anonymous()] {
       _ = outsider.post_call(Server.people.withdraw(invitee.id))
-      for id in [bo_id, invitee.id] { ask_for_warning(outsider, id) }
+      for id in [bo.id, invitee.id] { ask_for_warning(outsider, id) }
     }
   })
 }
@@ -60,17 +60,16 @@ test "a member can't tell that another needs help, wants to learn or is being ta
     with scenarios {
   set_time_limit(5m)
   two_worlds.run(play, worlds => {
-    (lead, (ann, ann_id), (cy, cy_id)) = (signed_in("admin"), invited("ann"), invited("cy"))
-    (payroll, bo) = (add_duty(lead, "Payroll", 3), joined("bo"))
-    bo.send(Server.skills.rate(payroll, :teach))
-    cy.send(Server.skills.rate(payroll, :teach))
-    _ = worlds.secretly(owner: ann, outsiders: [bo, anonymous()], () => {
-      ann.send(Server.skills.rate(payroll, :with_help))
-      ann.send(Server.skills.ask_to_learn(payroll, true))
-      lead.post_call(Server.training.start(payroll, ann_id, cy_id))
+    (lead, ann, cy) = (signed_in("admin"), Member("ann"), Member("cy"))
+    (payroll, bo) = (add_duty(lead, "Payroll", 3), Member("bo"))
+    for teacher in [bo, cy] { teacher.says(payroll, :teach) }
+    _ = worlds.secretly(owner: ann.client, outsiders: [bo.client, anonymous()], () => {
+      ann.says(payroll, :with_help)
+      ann.client.send(Server.skills.ask_to_learn(payroll, true))
+      lead.post_call(Server.training.start(payroll, ann.id, cy.id))
     })
 
-    for outsider in [bo, anonymous()] { ask_for_warning(outsider, id_of(lead, "bo")) }
+    for outsider in [bo.client, anonymous()] { ask_for_warning(outsider, bo.id) }
   })
 }
 
@@ -82,7 +81,7 @@ fn Classroom.new(is_paired: Bool = false) -> Classroom {
   payroll = add_duty(lead, "Payroll", 3)
   ann.says(payroll, none, wants_to_learn: true)
   bo.says(payroll, :teach)
-  if is_paired { lead.send(Server.training.start(payroll, ann.id, bo.id)) }
+  if is_paired { pair_up(lead, payroll, ann, bo) }
   Classroom { lead, ann, bo, payroll }
 }
 
@@ -98,14 +97,14 @@ test "a member can't tell someone who is unfamiliar from someone who hasn't answ
     with scenarios {
   set_time_limit(5m)
   two_worlds.run(play, worlds => {
-    (payroll, ann) = (add_duty(signed_in("admin"), "Payroll", 3), joined("ann"))
-    (bo, bo_id) = invited("bo")
+    (payroll, ann) = (add_duty(signed_in("admin"), "Payroll", 3), Member("ann").client)
+    bo = Member("bo")
     _ = worlds.secretly(
       owner: ann,
-      outsiders: [bo],
+      outsiders: [bo.client],
       () => ann.post_call(Server.skills.rate(payroll, :unfamiliar)),
     )
-    ask_for_warning(bo, bo_id)
+    ask_for_warning(bo.client, bo.id)
   })
 }
 
@@ -238,20 +237,18 @@ const only_for_admins = """
 // This is called for each of two users, on one server. If the test can't make an export work, it
 // prints a line to add here, and a release waits for that.
 fn set_up_users(name: Str) -> Customer {
-  ((user, user_id), signed_out, admin) = (invited(name), joined("old-{name}"), signed_in("admin"))
+  (user, signed_out, admin) = (Member(name), Member("old-{name}").client, signed_in("admin"))
   expect signed_out.post("/_calls/sign_out", "").status() == 204
-  ((clerk, _), (leaver, leaver_id)) =
-    (invited("clerk-{name}", :lead), invited("left-{name}", :lead))
+  (clerk, leaver) = (Member("clerk-{name}", :lead).client, Member("left-{name}", :lead))
   duty_id = add_duty(admin, DutyName.of("Duty of {name}") else panic("that's a short name"), 2)
-  user.send(Server.skills.rate(duty_id, :with_help))
-  user.send(Server.skills.ask_to_learn(duty_id, true))
-  _ = user.send(Server.leave.book(user_id, march(15, 26)))
-  leaver.send(Server.skills.rate(duty_id, :teach))
-  admin.send(Server.training.start(duty_id, user_id, leaver_id))
+  user.says(duty_id, :with_help, wants_to_learn: true)
+  user.books(march(15, 26))
+  leaver.says(duty_id, :teach)
+  pair_up(admin, duty_id, user, leaver)
   clerk.send(Server.people.invite("new-{name}", "new-{name}@example.com", :member))
   admin.send(Server.people.withdraw(id_of(admin, "new-{name}")))
   Customer {
-    people: [user],
+    people: [user.client],
     staff: [copy admin, copy clerk],  // They may see every user's data.
     staff_only: [
       "/_calls/people/*",
@@ -264,6 +261,6 @@ fn set_up_users(name: Str) -> Customer {
       "/_calls/duties/* except /_calls/duties/list /_calls/duties/one",
     ],
     refused: [(signed_out, "/_calls/account/my_name"), (clerk, only_for_admins)],
-    leavers: [(leaver, admin.new_call(Server.people.set_disabled(leaver_id, true)))],
+    leavers: [(leaver.client, admin.new_call(Server.people.set_disabled(leaver.id, true)))],
   }
 }

@@ -1,6 +1,6 @@
 import server/scenarios { kill, start }
-import ./account { joined, signed_in }
 import ./main { play }
+import ./helpers/member { Member, signed_in }
 
 test "today is the date in the team's time zone" {
   noon = time.parse("2027-03-12T12:00:00Z") else panic("that's a time")
@@ -21,7 +21,7 @@ test "only a lead changes the settings, which outlast a restart" with scenarios 
     expect lead.send(Server.calendar.settings()) == usual
     wanted = Calendar { working_days: [:sunday, :monday, :sunday], time_zone: "Asia/Tokyo" }
     change = Server.calendar.update(Edit.of(usual, wanted))
-    expect joined("bo").send(change) fails e and e.kind is :forbidden
+    expect Member("bo").client.send(change) fails e and e.kind is :forbidden
     _ = lead.send(change)
     kill()
     start([])

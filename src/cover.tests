@@ -1,7 +1,4 @@
-// In these tests, a person's id is their name.
-pub fn rated(name: Str, level: Level?, wants_to_learn: Bool = false) -> Rating {
-  Rating { person_id: name, name, answer: Answer { level, wants_to_learn } }
-}
+import ./helpers/ratings { rated }
 
 fn one_of_each() -> List<Rating> {
   [

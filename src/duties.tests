@@ -1,21 +1,13 @@
 import test_tabs { css, open_tab }
 import server/scenarios { TestClient, anonymous, becomes_true, kill, start, wait }
-import ./account { join_by_form, joined, signed_in }
 import ./main { play }
-import ./people { invited }
-import ./sample_team { SampleTeam }
-import ./state { DutyName, Needed }
+import ./people
+import ./helpers/as_lead { add_duty }
+import ./helpers/member { Member, signed_in }
+import ./helpers/sample_team { SampleTeam }
+import ./helpers/screens { sign_in_by_form }
 
 with scenarios
-
-// Returns the new duty's id.
-pub fn add_duty(lead: TestClient, name: DutyName, needed: Needed) -> Text {
-  lead.send(Server.duties.add(DutyDetails { name, needed }))
-}
-
-pub fn retire_duty(lead: TestClient, id: Str) {
-  lead.send(Server.duties.retire(Seen.of(lead.send(Server.duties.one(id)).cover.duty)))
-}
 
 fn saved_details(user: TestClient) -> List<DutyDetails> {
   user.send(Server.duties.list()).map(it => it.duty.details)
@@ -89,7 +81,7 @@ test "a duty is added once whatever the network does, and outlasts a restart" wi
 
 test "a member can't add a duty, and a visitor can't see any" with test_tabs {
   play(() => {
-    ann = joined("ann")
+    ann = Member("ann").client
     expect not ann.open_tab("/duties").is_visible("Add a duty")
     expect add_duty(ann, "Payroll", 1) fails e and e.kind is :forbidden
     expect anonymous().send(Server.duties.list()) fails e and e.kind is :signed_out
@@ -99,8 +91,8 @@ test "a member can't add a duty, and a visitor can't see any" with test_tabs {
 test "a sign-out clears the duties from every tab" with test_tabs {
   play(() => {
     _ = add_duty(signed_in("admin"), "Payroll", 1)
-    tab = open_tab("/duties")
-    join_by_form(tab, "ann")
+    (_, tab) = (Member("ann"), open_tab("/duties"))
+    sign_in_by_form(tab, "ann", "a-password")
     expect tab.screen().contains("Payroll")
     open_tab("/duties").click("Sign out")
     expect tab.is_visible("Sign in") and not tab.screen().contains("Payroll")
@@ -109,7 +101,7 @@ test "a sign-out clears the duties from every tab" with test_tabs {
 
 test "a lead's edit doesn't overwrite another's until they say so" with test_tabs {
   play(() => {
-    (admin, (lee, _)) = (signed_in("admin"), invited("lee", :lead))
+    (admin, lee) = (signed_in("admin"), Member("lee", :lead).client)
     address = "/duties/{add_duty(admin, "Payroll", 1)}"
     (first, second) = (admin.open_tab(address), lee.open_tab(address))
     first.click("Edit")
@@ -159,7 +151,7 @@ test "a duty isn't retired from a screen that's out of date, or renamed to anoth
 
 test "a member can't edit a duty, retire it or bring it back" with test_tabs {
   play(() => {
-    (id, ann) = (add_duty(signed_in("admin"), "Payroll", 2), joined("ann"))
+    (id, ann) = (add_duty(signed_in("admin"), "Payroll", 2), Member("ann").client)
     tab = ann.open_tab("/duties/{id}")
     expect tab.is_visible("Payroll") and not tab.is_visible("Edit") and not tab.is_visible("Retire")
     details = DutyDetails { name: "Payroll" }

@@ -1,10 +1,11 @@
 import test_tabs { BrowserTab, css }
 import server/scenarios { anonymous }
-import ./account { joined, signed_in }
-import ./duties { add_duty }
-import ./main { a4_sheets, play }
-import ./sample_team { Member, SampleTeam }
+import ./main { play }
 import ./people
+import ./helpers/as_lead { add_duty }
+import ./helpers/member { Member, signed_in }
+import ./helpers/sample_team { SampleTeam }
+import ./helpers/screens { a4_sheets }
 
 with scenarios
 
@@ -95,7 +96,7 @@ test "the download keeps a spreadsheet from reading a name as a date or a number
       add_duty(lead, "1-1", 2),
       add_duty(lead, "1:1", 2),
       add_duty(lead, "24/7", 2),
-      joined("007"),
+      Member("007").client,
     )
     sheet = lead.get("/skills.csv").body.replace("\"", "")
     expect sheet.contains("Status,'007,Admin")
@@ -105,7 +106,7 @@ test "the download keeps a spreadsheet from reading a name as a date or a number
 
 test "only a lead gets the grid or its download" {
   play(() => {
-    ann = joined("ann")
+    ann = Member("ann").client
     expect ann.send(Server.grid.whole()) fails e and e.kind is :forbidden
     expect ann.get("/skills.csv").status() == 403 and anonymous().get("/skills.csv").status() == 401
   })

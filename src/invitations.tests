@@ -2,32 +2,22 @@
 import tasks
 import test_tabs { BrowserTab, css }
 import server/scenarios { TestClient, anonymous, checkpoint }
-import ./account { mailed_code, signed_in }
 import ./main { play }
-import ./people { id_of, invited }
+import ./people
 import ./reset
 import ./roles { Role }
 import ./grid
+import ./account
+import ./helpers/member { Member, accept, id_of, send_invitation, signed_in }
 
 with scenarios
 
-// Returns the code in the link that they're mailed.
-fn send_invitation(sender: TestClient, name: Str, role: Role) -> Text {
-  since = checkpoint()
-  sender.send(Server.people.invite(name, "{name.lower_ascii()}@example.com", role))
-  mailed_code(name, since)
-}
-
-fn accept(code: Str) {
-  anonymous().send(Server.reset.set_password(code, "a-password"))
-}
-
 test "an admin who is disabled or demoted can't come back through a second address" {
   play(() => {
-    (admin, (di, di_id)) = (signed_in("admin"), invited("Di", :admin))
-    code = send_invitation(di, "Dee", :admin)
+    (admin, di) = (signed_in("admin"), Member("Di", :admin))
+    code = send_invitation(di.client, "Dee", :admin)
     admin.send(
-      each(Server.people.set_disabled(di_id, true), Server.people.set_role(di_id, :member))
+      each(Server.people.set_disabled(di.id, true), Server.people.set_role(di.id, :member))
     )
     expect accept(code) fails e and e.code == "bad-link"
   })
@@ -36,13 +26,13 @@ test "an admin who is disabled or demoted can't come back through a second addre
 test "an invitation that's sent or opened as its sender is removed isn't left pending" {
   set_time_limit(2m)
   play(() => {
-    (admin, (di, di_id)) = (signed_in("admin"), invited("Di", :admin))
-    code = send_invitation(di, "Dee", :admin)
-    removal = each(Server.people.set_disabled(di_id, true), Server.people.set_role(di_id, :lead))
+    (admin, di) = (signed_in("admin"), Member("Di", :admin))
+    code = send_invitation(di.client, "Dee", :admin)
+    removal = each(Server.people.set_disabled(di.id, true), Server.people.set_role(di.id, :lead))
     together = [
       admin.new_call(removal),
       anonymous().new_call(Server.reset.set_password(code, "a-password")),
-      di.new_call(Server.people.invite("Ed", "ed@example.com", :admin)),
+      di.client.new_call(Server.people.invite("Ed", "ed@example.com", :admin)),
     ]
     replies = simulate(only: [], () => tasks.map_index(3, i => together[i].send()))
     everyone = admin.send(Server.people.list())
@@ -68,7 +58,7 @@ fn is_asked(tab: BrowserTab, about: Str) -> Bool {
 
 test "disabling someone withdraws just their pending invitations, for good" with test_tabs {
   play(() => {
-    (admin, (di, _)) = (signed_in("admin"), invited("Di", :admin))
+    (admin, di) = (signed_in("admin"), Member("Di", :admin).client)
     (dee_code, _) = (send_invitation(di, "Dee", :admin), send_invitation(di, "Ed", :member))
     accept(send_invitation(di, "Flo", :member))
     ed_code = send_invitation(admin, "Ed", :member)
@@ -101,7 +91,8 @@ test "disabling someone withdraws just their pending invitations, for good" with
 
 test "lowering a role asks first, and withdraws what the new role couldn't send" with test_tabs {
   play(() => {
-    (admin, (di, _), (lea, _)) = (signed_in("admin"), invited("Di", :admin), invited("Lea", :lead))
+    (admin, di, lea) =
+      (signed_in("admin"), Member("Di", :admin).client, Member("Lea", :lead).client)
     _ = (send_invitation(di, "Gus", :lead), send_invitation(di, "Hal", :member))
     _ = send_invitation(lea, "Ivy", :member)
     di.send(Server.people.set_role(id_of(di, "Ivy"), :admin))
@@ -131,7 +122,7 @@ test "lowering a role asks first, and withdraws what the new role couldn't send"
 test "an invitation that's sent during the question is named too, but can't put off a disabling"
     with test_tabs {
   play(() => {
-    (admin, (di, _)) = (signed_in("admin"), invited("Di", :lead))
+    (admin, di) = (signed_in("admin"), Member("Di", :lead).client)
     tab = admin.open_tab("/people")
     choose_for_di(tab, "Disable…")
     expect not tab.screen().contains("withdrawn")
@@ -223,7 +214,7 @@ test "an invitation lasts just as long as its sender could send it, whatever is 
 ) {
   set_time_limit(5m)
   play(() => {
-    (admin, _, _) = (signed_in("admin"), invited("di", :admin), invited("lea", :admin))
+    (admin, _, _) = (signed_in("admin"), Member("di", :admin), Member("lea", :admin))
     opening: List<Step> = [
       :invite(:di, :gus, :admin), :invite(:di, :hal, :member), :invite(:lea, :ivy, :lead),
     ]

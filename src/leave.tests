@@ -1,11 +1,13 @@
 import tasks
 import test_tabs { css }
 import server/scenarios { TestClient, kill, move_clock, start }
-import ./account { signed_in }
-import ./holiday_team { HolidayTeam, between, march }
 import ./main { play }
-import ./people { id_of }
-import ./report { weak_spots }
+import ./people
+import ./report
+import ./helpers/days { between, march }
+import ./helpers/holiday_team { HolidayTeam }
+import ./helpers/member { Member, id_of, signed_in }
+import ./helpers/screens { weak_spots }
 
 with scenarios
 
@@ -106,10 +108,10 @@ test "leave that has changed since it was shown isn't changed or cancelled" {
 
 test "of a member and a lead who book overlapping leave at once, the second is told" {
   play(() => {
-    (bo, bo_id) = people.invited("Bo")
-    callers = [bo, signed_in("admin")]
+    bo = Member("Bo")
+    callers = [bo.client, signed_in("admin")]
     replies = simulate(only: [], () => tasks.map_index(2, i => {
-      callers[i].post_call(Server.leave.book(bo_id, march(8 + i, 9 + i)))
+      callers[i].post_call(Server.leave.book(bo.id, march(8 + i, 9 + i)))
     }))
 
     expect replies.count(it => it.status() == 200) == 1
@@ -135,7 +137,7 @@ test "a disabled person's leave is hidden, and stays as it is, until they're ena
 test "an invitee's leave goes when their invitation is withdrawn, or its sender is disabled" {
   is_by_hand = each(true, false)
   play(() => {
-    (admin, (lea, lea_id)) = (signed_in("admin"), people.invited("Lea", :lead))
+    (admin, lea) = (signed_in("admin"), Member("Lea", :lead).client)
     invitation = Server.people.invite("Ed", "ed@example.com", :member)
     lea.send(invitation)
     _ = lea.send(Server.leave.book(id_of(lea, "ed"), march(8, 9)))
@@ -143,7 +145,7 @@ test "an invitee's leave goes when their invitation is withdrawn, or its sender 
     if is_by_hand {
       lea.send(Server.people.withdraw(id_of(lea, "ed")))
     } else {
-      admin.send(Server.people.set_disabled(lea_id, true))
+      admin.send(Server.people.set_disabled(id_of(admin, "Lea"), true))
     }
 
     admin.send(invitation)

@@ -1,6 +1,6 @@
 // Scenes run the real main on a simulated network, disk and clock.
 import server/scenarios
-import ./account { joined }  // so that stet eval has it
+import ./helpers/member { Member }  // so that stet eval has it
 
 // Starts the server and runs a scene.
 pub fn play(scene: fn()) {
@@ -14,6 +14,3 @@ pub fn play(scene: fn()) {
 
   scenarios.run(main, settings: settings, scene)
 }
-
-// The pixels inside A4's usual margins, in portrait and in landscape.
-pub const a4_sheets: List<(Int, Int)> = [(717, 1046), (1046, 717)]

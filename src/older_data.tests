@@ -8,14 +8,14 @@ import server/saved_state
 import server/scenarios
 import server/store
 import ../share/answer { Answer }
-import ./account { signed_in }
 import ./calendar
 import ./leave
 import ./main
-import ./people { id_of }
+import ./people
 import ./roles { Role }
 import ./skills
 import ./state { Calendar, DutyDetails, DutyIndexes, SavedDuty, UserName }
+import ./helpers/member { id_of, signed_in }
 
 data OlderPairing { teacher_id: Text, started_at: Moment }
 

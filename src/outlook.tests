@@ -2,13 +2,15 @@
 import calls { Edit }
 import test_tabs { BrowserTab, css }
 import server/scenarios { kill, move_clock, start }
-import ./duties { retire_duty }
-import ./holiday_team { HolidayTeam, between, march }
-import ./main { a4_sheets, play }
+import ./duties
+import ./main { play }
 import ./people
-import ./report { weak_spots }
 import ./state { DutyDetails }
 import ./skills
+import ./helpers/as_lead { pair_up, retire_duty }
+import ./helpers/days { between, march }
+import ./helpers/holiday_team { HolidayTeam }
+import ./helpers/screens { a4_sheets, weak_spots }
 
 with scenarios, test_tabs
 
@@ -175,7 +177,7 @@ test "among equals it's the pair with the fewest pairings, and then the first by
     for learner in [team.cy, team.bo] { learner.says(team.tax, none, wants_to_learn: true) }
     team.di.books(march(15, 26))
     expect plans(team)[1] == "Tax | 15 to 26 March 2027 | Bo | Ann | 10 shared days"
-    team.lea.send(Server.training.start(team.payroll, team.bo.id, team.ann.id))
+    pair_up(team.lea, team.payroll, team.bo, team.ann)
     expect plans(team)[1] == "Tax | 15 to 26 March 2027 | Cy | Di | 10 shared days"
   })
 }
@@ -284,7 +286,7 @@ test "a gap runs to its true end, and its learner has to be there until then" {
     expect tab.texts(css(".lane .name")) == ["Ann"] and bars(tab) == ["180 to 182"]
     tab.close()
 
-    team.lea.send(Server.training.start(team.payroll, team.bo.id, team.ann.id))
+    pair_up(team.lea, team.payroll, team.bo, team.ann)
     paired = "{gap} | Bo is learning it from Ann."
     expect plans(team) == ["{paired} | Not in time | No willing learner is free."]
     team.bo.moves_next_leave(between("2027-09-13", "2027-09-17"))

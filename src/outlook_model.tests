@@ -8,7 +8,6 @@ import server/scenarios { TestClient, move_clock }
 import ../share/answer { Level }
 import ../share/dates { Dates }
 import ../share/weekday { Weekday }
-import ./account { signed_in }
 import ./calendar
 import ./duties
 import ./handover { Handover, Plan }
@@ -16,11 +15,12 @@ import ./main { play }
 import ./outlook { Gap }
 import ./people
 import ./report { Finding }
-import ./sample_team { Member }
 import ./state { Calendar, DutyDetails }
 import ./training
 import ./warning { ShortDuty }
 import ./leave
+import ./helpers/as_lead { retire_duty }
+import ./helpers/member { Member, signed_in }
 
 with scenarios
 
@@ -74,7 +74,7 @@ fn World.new(seed: Int) -> World {
     }
 
     team[dice.below(team.size)].says(id, Level.all.get(dice.below(5)))
-    if dice.below(10) == 0 { duties.retire_duty(lead, id) }
+    if dice.below(10) == 0 { retire_duty(lead, id) }
   }
 
   for member in team {

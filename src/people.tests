@@ -1,26 +1,11 @@
 import calls { Edit }
-import test_tabs { open_tab }
-import server/scenarios { TestClient, anonymous, checkpoint }
-import ./account { mailed_code, signed_in }
+import test_tabs
+import server/scenarios { anonymous, checkpoint }
 import ./main { play }
 import ./people
 import ./reset
-import ./roles { Role }
 import ./grid
-
-// Returns someone whom the admin has invited, and their account's id.
-pub fn invited(name: Str, role: Role = :member) -> (TestClient, Text) {
-  (admin, since) = (signed_in("admin"), checkpoint())
-  admin.send(Server.people.invite(name, "{name.lower_ascii()}@example.com", role))
-  anonymous().send(Server.reset.set_password(mailed_code(name, since), "a-password"))
-  (signed_in(name), id_of(admin, name))
-}
-
-pub fn id_of(staff: TestClient, name: Str) -> Text {
-  everyone = staff.send(Server.people.list())
-  copy (everyone.first_where(it => it.email == "{name.lower_ascii()}@example.com")
-    else panic("not listed")).id
-}
+import ./helpers/member { Member, accept, id_of, mailed_code, send_invitation, signed_in }
 
 test "an admin invites someone as a lead, demotes them, and disables them"
     with scenarios, test_tabs {
@@ -31,7 +16,7 @@ test "an admin invites someone as a lead, demotes them, and disables them"
     office.type("Their email", "ann@example.com")
     office.type("Their role", "lead")
     office.click("Invite")
-    anonymous().send(Server.reset.set_password(mailed_code("ann", since), "a-password"))
+    accept(mailed_code("ann", since))
 
     ann = signed_in("ann")
     expect ann.send(Server.people.list()).size == 2
@@ -47,7 +32,7 @@ test "an admin invites someone as a lead, demotes them, and disables them"
 
 test "a lead can't give a role, or change their equals or an admin" with scenarios {
   play(() => {
-    ((ann, _), _) = (invited("ann", :lead), invited("bo", :lead))
+    (ann, _) = (Member("ann", :lead).client, Member("bo", :lead))
     inviting = Server.people.invite("cy", "cy@example.com", :lead)
     expect ann.send(inviting) fails e and e.kind is :forbidden
     for person in ann.send(Server.people.list()) {
@@ -58,30 +43,30 @@ test "a lead can't give a role, or change their equals or an admin" with scenari
 
 test "an admin can disable another, even the first, but not themselves" with scenarios {
   play(() => {
-    ((ann, ann_id), first) = (invited("ann", :admin), signed_in("admin"))
-    ann.send(Server.people.set_disabled(id_of(ann, "admin"), true))
+    (ann, first) = (Member("ann", :admin), signed_in("admin"))
+    ann.client.send(Server.people.set_disabled(id_of(first, "admin"), true))
     expect first.send(Server.people.list()) fails e and e.kind is :signed_out
-    expect ann.send(Server.people.set_disabled(ann_id, true)) fails e and e.kind is :forbidden
+    expect ann.client.send(Server.people.set_disabled(ann.id, true)) fails e
+      and e.kind is :forbidden
   })
 }
 
 test "an invitation that's withdrawn leaves the team, and its link stops working"
     with scenarios, test_tabs {
   play(() => {
-    (admin, since) = (signed_in("admin"), checkpoint())
-    admin.send(Server.people.invite("ann", "ann@example.com", :member))
-    (code, tab) = (mailed_code("ann", since), admin.open_tab("/people"))
+    admin = signed_in("admin")
+    (code, tab) = (send_invitation(admin, "ann", :member), admin.open_tab("/people"))
     tab.click("Change ann@example.com")
     tab.click("Withdraw invitation")
     expect admin.send(Server.grid.whole()).people.size == 1
-    expect anonymous().send(Server.reset.set_password(code, "a-password")) fails _
+    expect accept(code) fails _
   })
 }
 
 test "inviting someone again doesn't rename a teammate, or bring back one who was disabled"
     with scenarios {
   play(() => {
-    (admin, _) = (signed_in("admin"), invited("ann"))
+    (admin, _) = (signed_in("admin"), Member("ann"))
     expect admin.send(Server.people.invite("amy", "ann@example.com", :member)) fails _
     admin.send(Server.people.invite("bo", "bo@example.com", :member))
     admin.send(Server.people.set_disabled(id_of(admin, "bo"), true))
@@ -128,14 +113,14 @@ test "the team is just those whose accounts aren't disabled, whatever is tried" 
 
 test "someone isn't enabled again while a teammate has their name" with scenarios {
   play(() => {
-    (admin, (_, sam_id), (kim, _)) = (signed_in("admin"), invited("sam"), invited("kim"))
-    admin.send(Server.people.set_disabled(sam_id, true))
+    (admin, sam, kim) = (signed_in("admin"), Member("sam"), Member("kim").client)
+    admin.send(Server.people.set_disabled(sam.id, true))
     _ = kim.send(Server.account.rename(Edit.of("kim", "Sam")))
-    enabling = Server.people.set_disabled(sam_id, false)
+    enabling = Server.people.set_disabled(sam.id, false)
     expect admin.send(enabling) fails e
       and e.message
         == "Someone else in the team is now called sam. Ask them to add a surname or an initial first."
-    expect admin.send(Server.people.list()).any(it => it.id == sam_id and it.is_disabled)
+    expect admin.send(Server.people.list()).any(it => it.id == sam.id and it.is_disabled)
     _ = kim.send(Server.account.rename(Edit.of("Sam", "Sam K")))
     admin.send(enabling)
     expect admin.send(Server.grid.whole()).people.map(it => it.name) == ["Admin", "sam", "Sam K"]
@@ -144,7 +129,7 @@ test "someone isn't enabled again while a teammate has their name" with scenario
 
 test "each admin who is added by ADMIN_EMAIL gets in, under a name of their own" with scenarios {
   play(() => {
-    _ = invited("ann").0.send(Server.account.rename(Edit.of("ann", "admin 3")))
+    _ = Member("ann").client.send(Server.account.rename(Edit.of("ann", "admin 3")))
     for name in ["second", "third"] { scenarios.start(["ADMIN_EMAIL={name}@example.com"]) }
     expect signed_in("admin").send(Server.account.my_name()) == "Admin"
     expect signed_in("second").send(Server.account.my_name()) == "Admin 2"

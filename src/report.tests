@@ -1,24 +1,18 @@
 // These read the Cover screen back, against answers worked out by hand from sample_team.tests.
 import test_tabs { BrowserTab, css }
 import server/scenarios { becomes_true, wait }
-import ./account { joined, signed_in }
-import ./duties { add_duty, retire_duty }
+import ./duties
 import ./main { play }
-import ./sample_team { SampleTeam }
 import ./skills
 import ./state { DutyDetails }
-import ./training { pair_up }
+import ./training
 import ./people
+import ./helpers/as_lead { add_duty, pair_up, retire_duty }
+import ./helpers/member { Member, signed_in }
+import ./helpers/sample_team { SampleTeam }
+import ./helpers/screens { weak_spots }
 
 with scenarios, test_tabs
-
-// Gives each weak spot's duty, status, cover, suggested learner and suggested teacher.
-pub fn weak_spots(tab: BrowserTab) -> List<Text> {
-  List.filled_by(tab.count(css(".weak-spot")), i => {
-    parts = ":is(h3, .badge, .seats, .pair .name, .pair p)"
-    tab.texts(css(".weak-spot:nth-of-type({i + 1}) {parts}")).join(" | ")
-  })
-}
 
 fn totals(tab: BrowserTab) -> List<Text> { tab.texts(css(".stats dt + dd")) }
 
@@ -81,7 +75,7 @@ test "suggestions are shared out among equals, and the more frequent duty choose
 test "a new lead is told how to begin, and a member can't see the report" {
   play(() => {
     expect signed_in("admin").open_tab("/").is_visible("List the duties")
-    ann = joined("ann")
+    ann = Member("ann").client
     expect ann.open_tab("/").texts(css("nav a")) == ["My skills", "Leave", "Duties"]
     expect ann.send(Server.report.without([])) fails e and e.kind is :forbidden
   })
@@ -240,7 +234,7 @@ test "learners are suggested until there are enough, or none is left" {
     audit = add_duty(team.lead, "Audit", 4)
     team.ann.says(audit, :teach)
     for learner in [team.bo, team.cy] { learner.says(audit, :with_help, wants_to_learn: true) }
-    pair_up(team, audit, team.bo, team.ann)
+    pair_up(team.lead, audit, team.bo, team.ann)
     tab = team.lead.open_tab("/cover")
     expect weak_spots(tab)[1] == "Audit | Short-handed | Has 1, needs 4 | Cy | Ann"
     tab.click("Pair them for Audit")
@@ -253,7 +247,7 @@ test "a teacher who already has a learner is passed over for one who hasn't" {
     team = SampleTeam()
     audit = add_duty(team.lead, "Audit", 3)
     for teacher in [team.bo, team.cy] { teacher.says(audit, :teach) }
-    pair_up(team, team.rota, team.di, team.bo)
+    pair_up(team.lead, team.rota, team.di, team.bo)
     expect weak_spots(team.lead.open_tab("/cover"))[1]
       == "Audit | Short-handed | Has 2, needs 3 | Nobody has asked to learn it. | Cy"
   })
@@ -264,7 +258,7 @@ test "a teacher isn't passed over for a learner who is away" {
     team = SampleTeam()
     audit = add_duty(team.lead, "Audit", 3)
     for teacher in [team.bo, team.cy] { teacher.says(audit, :teach) }
-    pair_up(team, team.rota, team.di, team.bo)
+    pair_up(team.lead, team.rota, team.di, team.bo)
     expect weak_spots(team.lead.open_tab("/cover?away={team.di.id}"))[1]
       == "Audit | Short-handed | Has 2, needs 3 | Nobody has asked to learn it. | Bo"
   })
@@ -291,7 +285,7 @@ test "a pairing changes no suggestion while either of its people is away" {
 
     trials.retain(away => away.has(learner.id) or away.has(teacher.id))
     unpaired = trials.map(away => suggested_names(team, away))
-    pair_up(team, duty_id, learner, teacher)
+    pair_up(team.lead, duty_id, learner, teacher)
     for i, away in trials { expect suggested_names(team, away) == unpaired[i] }
   })
 }
@@ -305,7 +299,7 @@ fn suggested_names(team: SampleTeam, away: [Text]) -> List<Text> {
 test "if a learner is away, another is suggested" {
   play(() => {
     team = SampleTeam()
-    pair_up(team, team.backups, team.bo, team.ann)
+    pair_up(team.lead, team.backups, team.bo, team.ann)
     tab = team.lead.open_tab("/cover?away={team.bo.id}")
     expect weak_spots(tab).last() == "Backups | Rests on one | Has 1, needs 1 | Cy | Ann"
   })
@@ -314,7 +308,7 @@ test "if a learner is away, another is suggested" {
 test "if a learner's teacher is away, another is suggested" {
   play(() => {
     team = SampleTeam()
-    pair_up(team, team.rota, team.di, team.bo)
+    pair_up(team.lead, team.rota, team.di, team.bo)
     tab = team.lead.open_tab("/cover?away={team.ann.id},{team.bo.id}")
     expect weak_spots(tab).last() == "Rota | Rests on one | Has 1, needs 1 | Di | Cy"
     expect not tab.is_visible("Pair them for Rota")

@@ -1,10 +1,11 @@
 import tasks
 import test_tabs { css }
 import server/scenarios { TestClient, anonymous, wait }
-import ./account { joined, signed_in }
-import ./duties { add_duty, retire_duty }
+import ./duties
 import ./main { play }
-import ./sample_team { SampleTeam }
+import ./helpers/as_lead { add_duty, retire_duty }
+import ./helpers/member { Member, signed_in }
+import ./helpers/sample_team { SampleTeam }
 
 with scenarios
 
@@ -14,7 +15,7 @@ fn answers_of(person: TestClient) -> List<Answer> {
 
 test "a rating and a tick are saved apart, and only for whoever gave them" {
   play(() => {
-    (lead, ann) = (signed_in("admin"), joined("ann"))
+    (lead, ann) = (signed_in("admin"), Member("ann").client)
     (payroll, _) = (add_duty(lead, "Payroll", 1), add_duty(lead, "Rota", 1))
     ann.send(Server.skills.ask_to_learn(payroll, true))
     ann.send(Server.skills.rate(payroll, :with_help))
@@ -26,7 +27,7 @@ test "a rating and a tick are saved apart, and only for whoever gave them" {
 
 test "nobody asks to learn what they can already do alone" {
   play(() => {
-    (payroll, ann) = (add_duty(signed_in("admin"), "Payroll", 1), joined("ann"))
+    (payroll, ann) = (add_duty(signed_in("admin"), "Payroll", 1), Member("ann").client)
     ann.send(Server.skills.rate(payroll, :alone))
     expect ann.send(Server.skills.ask_to_learn(payroll, true)) fails e
       and e.message == "You've said that you can already do this one alone."
@@ -35,7 +36,7 @@ test "nobody asks to learn what they can already do alone" {
 
 test "a retired duty can't be rated, and comes back with its ratings" {
   play(() => {
-    (lead, ann) = (signed_in("admin"), joined("ann"))
+    (lead, ann) = (signed_in("admin"), Member("ann").client)
     payroll = add_duty(lead, "Payroll", 1)
     ann.send(Server.skills.rate(payroll, :alone))
     retire_duty(lead, payroll)
@@ -59,7 +60,7 @@ test "a visitor can't rate anything, and nobody can rate a made-up duty" {
 test "ratings and ticks that arrive at the same time are all kept" {
   play(() => {
     payroll = add_duty(signed_in("admin"), "Payroll", 1)
-    people = ["ann", "bo", "cy"].map(name => joined(name))
+    people = ["ann", "bo", "cy"].map(name => Member(name).client)
     changes = [Server.skills.rate(payroll, :with_help), Server.skills.ask_to_learn(payroll, true)]
     simulate(only: [], () => {
       _ = tasks.map_index(6, i => people[i / 2].post_call(changes[i % 2]))
@@ -73,7 +74,7 @@ test "ratings and ticks that arrive at the same time are all kept" {
 
 test "a rating that's sent again after a crash or a failed disk is saved" {
   play(() => {
-    (payroll, ann) = (add_duty(signed_in("admin"), "Payroll", 1), joined("ann"))
+    (payroll, ann) = (add_duty(signed_in("admin"), "Payroll", 1), Member("ann").client)
     same_call = ann.with_header("idempotency-key", "first-rating")
     _ = simulate(() => same_call.post_call(Server.skills.rate(payroll, :alone)))
     same_call.send(Server.skills.rate(payroll, :alone))
@@ -85,7 +86,7 @@ test "a rating that's sent again after a crash or a failed disk is saved" {
 
 test "a member rates themselves, ticks a duty and takes a rating back" with test_tabs {
   play(() => {
-    (lead, ann) = (signed_in("admin"), joined("ann"))
+    (lead, ann) = (signed_in("admin"), Member("ann").client)
     tab = ann.open_tab("/")
     expect tab.screen().contains("There's nothing to rate")
     _ = (add_duty(lead, "Backups", 1), add_duty(lead, "Payroll", 1), add_duty(lead, "Rota", 1))
@@ -108,7 +109,7 @@ test "a member rates themselves, ticks a duty and takes a rating back" with test
 test "a rating shows at once, and goes back if it can't be saved" with test_tabs {
   play(() => {
     _ = add_duty(signed_in("admin"), "Payroll", 1)
-    tab = joined("ann").open_tab("/my-skills")
+    tab = Member("ann").client.open_tab("/my-skills")
     tab.set_network(:offline)
     tab.click("Payroll: Alone")
     expect tab.is_visible("You count as cover")
@@ -119,7 +120,7 @@ test "a rating shows at once, and goes back if it can't be saved" with test_tabs
 
 test "the last of two quick choices stands, on a bad network" with test_tabs {
   play(() => {
-    (_, ann) = (add_duty(signed_in("admin"), "Payroll", 1), joined("ann"))
+    (_, ann) = (add_duty(signed_in("admin"), "Payroll", 1), Member("ann").client)
     tab = ann.open_tab("/my-skills")
     tab.set_network(each(:late_request(5s), :lost_request(1), :lost_reply(1), :repeat(5s)))
     tab.click("Payroll: Alone")
@@ -132,7 +133,7 @@ test "the last of two quick choices stands, on a bad network" with test_tabs {
 
 test "a double click on a rating doesn't take it back" with test_tabs {
   play(() => {
-    (_, ann) = (add_duty(signed_in("admin"), "Payroll", 1), joined("ann"))
+    (_, ann) = (add_duty(signed_in("admin"), "Payroll", 1), Member("ann").client)
     ann.open_tab("/my-skills").double_click("Payroll: Alone")
     expect answers_of(ann) == [Answer { level: :alone }]
   })

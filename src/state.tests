@@ -2,7 +2,7 @@
 // would notice if a rule were weakened or removed.
 
 import ../share/answer { Level }
-import ./holiday_team { march }
+import ./helpers/days { march }
 
 fn duty_called(name: DutyName) -> SavedDuty { SavedDuty { details: DutyDetails { name } } }
 

@@ -1,4 +1,4 @@
-import ./cover { rated }
+import ./helpers/ratings { rated }
 
 // Everyone in `busy` is part of one pairing already.
 fn suggested(ratings: [Rating], away: [Text] = [], busy: [Text] = []) -> Text {

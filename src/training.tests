@@ -2,19 +2,17 @@ import tasks
 import test_tabs { css }
 import server/scenarios { TestClient, kill, wait }
 import ../share/answer { Level }
-import ./account { signed_in }
-import ./duties { add_duty, retire_duty }
+import ./duties
 import ./main { play }
 import ./people
-import ./report { weak_spots }
-import ./sample_team { Member, SampleTeam }
+import ./report
 import ./skills
+import ./helpers/as_lead { add_duty, pair_up, retire_duty }
+import ./helpers/member { Member, signed_in }
+import ./helpers/sample_team { SampleTeam }
+import ./helpers/screens { weak_spots }
 
 with scenarios
-
-pub fn pair_up(team: SampleTeam, duty_id: Str, learner: Member, teacher: Member) {
-  team.lead.send(Server.training.start(duty_id, learner.id, teacher.id))
-}
 
 fn described(it: Training) -> Text {
   "{it.duty_name}: {it.learner.name} from {it.teacher.name}, {it.stage.name}"
@@ -30,7 +28,7 @@ fn own(member: Member) -> List<Text> {
 test "a pairing is seen by the leads and its two people, and outlasts a restart" {
   play(() => {
     team = SampleTeam()
-    pair_up(team, team.payroll, team.bo, team.ann)
+    pair_up(team.lead, team.payroll, team.bo, team.ann)
     kill()
     scenarios.start([])
     expect seen_by(team.lead) == ["Payroll: Bo from Ann, under_way"]
@@ -44,14 +42,14 @@ test "a pairing is seen by the leads and its two people, and outlasts a restart"
 test "only a willing learner and a teacher who are both in the team can be paired" {
   play(() => {
     team = SampleTeam()
-    expect pair_up(team, team.payroll, team.cy, team.ann) fails e
+    expect pair_up(team.lead, team.payroll, team.cy, team.ann) fails e
       and e.message == "Cy isn't asking to learn this duty."
-    expect pair_up(team, team.invoices, team.bo, team.ann) fails e
+    expect pair_up(team.lead, team.invoices, team.bo, team.ann) fails e
       and e.message == "Bo isn't asking to learn this duty."
-    expect pair_up(team, team.rota, team.di, team.ann) fails e
+    expect pair_up(team.lead, team.rota, team.di, team.ann) fails e
       and e.message == "Ann doesn't rate themselves as able to teach this duty."
     team.lead.send(Server.people.set_disabled(team.bo.id, true))
-    expect pair_up(team, team.rota, team.di, team.bo) fails e
+    expect pair_up(team.lead, team.rota, team.di, team.bo) fails e
       and e.message == "Bo has left the team."
     expect seen_by(team.lead).is_empty()
   })
@@ -60,9 +58,9 @@ test "only a willing learner and a teacher who are both in the team can be paire
 test "a pairing follows its people's answers, and only the lead sees one that has ended" {
   play(() => {
     team = SampleTeam()
-    pair_up(team, team.backups, team.bo, team.ann)
-    pair_up(team, team.payroll, team.di, team.ann)
-    pair_up(team, team.rota, team.di, team.cy)
+    pair_up(team.lead, team.backups, team.bo, team.ann)
+    pair_up(team.lead, team.payroll, team.di, team.ann)
+    pair_up(team.lead, team.rota, team.di, team.cy)
     team.bo.says(team.backups, :alone)
     team.di.client.send(Server.skills.ask_to_learn(team.payroll, false))
     team.cy.says(team.rota, :alone)
@@ -74,7 +72,7 @@ test "a pairing follows its people's answers, and only the lead sees one that ha
     expect own(team.ann).is_empty()
     expect team.ann.client.send(Server.duties.one(team.payroll)).trainings.is_empty()
 
-    pair_up(team, team.rota, team.di, team.bo)
+    pair_up(team.lead, team.rota, team.di, team.bo)
     expect own(team.di) == ["Rota: Di from Bo, under_way"]
   })
 }
@@ -83,7 +81,7 @@ test "a learned pairing doesn't start again when its learner lowers their rating
   play(() => {
     team = SampleTeam()
     team.cy.says(team.payroll, :with_help, wants_to_learn: true)
-    pair_up(team, team.payroll, team.bo, team.ann)
+    pair_up(team.lead, team.payroll, team.bo, team.ann)
     team.bo.says(team.payroll, :alone)
     team.bo.says(team.payroll, :unfamiliar)
     expect own(team.ann).is_empty() and own(team.bo).is_empty()
@@ -101,13 +99,13 @@ test "a finished pairing changes no suggestion, and can be replaced with another
       (team.backups, team.bo, team.ann),
       (team.rota, team.di, team.bo),
     ] {
-      pair_up(team, duty_id, learner, teacher)
+      pair_up(team.lead, duty_id, learner, teacher)
       learner.says(duty_id, :teach)
       learner.says(duty_id, :with_help)
       expect team.lead.send(Server.report.without([])) == unpaired
     }
 
-    pair_up(team, team.rota, team.di, team.cy)
+    pair_up(team.lead, team.rota, team.di, team.cy)
     team.lead.send(Server.people.set_disabled(team.bo.id, true))
     expect seen_by(team.lead)
       == ["Backups: Bo from Ann, learner_stopped", "Rota: Di from Cy, under_way"]
@@ -120,8 +118,8 @@ test "a finished pairing changes no suggestion, and can be replaced with another
 test "a pairing stops when either person leaves, and goes with a retired duty" {
   play(() => {
     team = SampleTeam()
-    pair_up(team, team.payroll, team.bo, team.ann)
-    pair_up(team, team.rota, team.di, team.bo)
+    pair_up(team.lead, team.payroll, team.bo, team.ann)
+    pair_up(team.lead, team.rota, team.di, team.bo)
     team.lead.send(Server.people.set_disabled(team.bo.id, true))
     expect seen_by(team.lead)
       == ["Payroll: Bo from Ann, learner_stopped", "Rota: Di from Bo, needs_teacher"]
@@ -149,11 +147,11 @@ test "a member can't start or remove a pairing, and nor can a lead remove one th
     team = SampleTeam()
     expect team.di.client.send(Server.training.start(team.rota, team.di.id, team.bo.id)) fails e
       and e.kind is :forbidden
-    pair_up(team, team.rota, team.di, team.bo)
+    pair_up(team.lead, team.rota, team.di, team.bo)
     removal = Server.training.remove(Seen.of(team.lead.send(Server.training.list())[0]))
     expect team.di.client.send(removal) fails e and e.kind is :forbidden
     team.lead.send(removal)
-    pair_up(team, team.rota, team.di, team.cy)
+    pair_up(team.lead, team.rota, team.di, team.cy)
     expect team.lead.send(removal) fails e and e.code == "changed_elsewhere"
   })
 }
@@ -193,7 +191,7 @@ test "a learner is in training only if they haven't been able since a lead paire
           can_teach = can
         }
         :pair => if is_ticked and can_teach and not is_able {
-          lead.send(Server.training.start(payroll, bo.id, ann.id))
+          pair_up(lead, payroll, bo, ann)
           (is_paired, has_learned) = (true, false)
         }
         :remove => if is_paired {
@@ -248,7 +246,7 @@ test "finished training needs a refresher, until a lead pairs them afresh" with 
     ann.says(payroll, :teach)
     bo.says(payroll, :unfamiliar, wants_to_learn: true)
     cy.says(payroll, :with_help, wants_to_learn: true)
-    lead.send(Server.training.start(payroll, bo.id, ann.id))
+    pair_up(lead, payroll, bo, ann)
     scenarios.move_clock(72h)
     tab = lead.open_tab("/cover")
     expect weak_spots(tab) == ["Payroll | Short-handed | Has 1, needs 2"]
@@ -291,8 +289,8 @@ test "a rating that's replaced at once still finishes a pairing, which is listed
     with test_tabs {
   play(() => {
     team = SampleTeam()
-    for learner in [team.bo, team.cy] { pair_up(team, team.backups, learner, team.ann) }
-    pair_up(team, team.payroll, team.bo, team.ann)
+    for learner in [team.bo, team.cy] { pair_up(team.lead, team.backups, learner, team.ann) }
+    pair_up(team.lead, team.payroll, team.bo, team.ann)
     team.cy.client.send(Server.skills.ask_to_learn(team.backups, false))
     tab = team.bo.client.open_tab("/my-skills")
     tab.set_network(:late_request(5s))
@@ -306,7 +304,7 @@ test "a rating that's replaced at once still finishes a pairing, which is listed
 test "a lead is asked before ending a pairing that's under way" with test_tabs {
   play(() => {
     team = SampleTeam()
-    pair_up(team, team.rota, team.di, team.bo)
+    pair_up(team.lead, team.rota, team.di, team.bo)
     tab = team.lead.open_tab("/training")
     tab.click("Remove Di from Rota")
     tab.click("Cancel")

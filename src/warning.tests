@@ -4,13 +4,14 @@ import test_server { NetworkMode }
 import test_tabs { BoundingBox, BrowserTab, css, wait }
 import server/scenarios { TestClient, move_clock }
 import ../share/weekday { Weekday }
-import ./duties { add_duty, retire_duty }
-import ./holiday_team { HolidayTeam, between, march }
+import ./duties
 import ./main { play }
 import ./people
-import ./sample_team { Member }
 import ./state { Calendar, DutyDetails, DutyName }
-import ./training
+import ./helpers/as_lead { add_duty, pair_up, retire_duty }
+import ./helpers/days { between, march }
+import ./helpers/holiday_team { HolidayTeam }
+import ./helpers/member { Member }
 
 with scenarios
 
@@ -85,7 +86,7 @@ test "a warning has the current duties in order of name, and a learner isn't cov
     _ = lea.send(Server.duties.update(invoices, Edit.of(usual, DutyDetails { ..usual, needed: 3 })))
     expect own_warning(ann, march(15, 19)) == "Invoices 5, Payroll 5"
     retire_duty(lea, invoices)
-    lea.send(Server.training.start(payroll, bo.id, ann.id))
+    pair_up(lea, payroll, bo, ann)
     expect own_warning(ann, march(15, 19)) == "Payroll 5"
     bo.says(payroll, :alone)
     expect own_warning(ann, march(15, 19)) == ""

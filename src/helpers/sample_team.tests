@@ -6,18 +6,9 @@
 //   Payroll   2       teach   unfamiliar*  help          *
 //   Rota      1       alone   teach        teach         help*
 //   Tax       1               help
-import calls { Edit, Seen }
 import server/scenarios { TestClient }
-import ../share/answer { Level }
-import ../share/dates { Dates }
-import ../share/diary { Booking }
-import ./account { signed_in }
-import ./duties { add_duty }
-import ./leave
-import ./people { invited }
-import ./skills
-
-pub data Member { client: TestClient, id: Text }
+import ./as_lead { add_duty }
+import ./member { Member, signed_in }
 
 pub data SampleTeam {
   lead: TestClient,
@@ -31,27 +22,6 @@ pub data SampleTeam {
   rota: Text,
   tax: Text,
 }
-
-pub fn Member.new(name: Str) -> Member {
-  (client, id) = invited(name)
-  Member { client, id }
-}
-
-pub fn Member.says(self, duty_id: Str, level: Level?, wants_to_learn: Bool = false) {
-  if wants_to_learn { @client.send(Server.skills.ask_to_learn(duty_id, true)) }
-  @client.send(Server.skills.rate(duty_id, level))
-}
-
-pub fn Member.books(self, dates: Dates) { _ = @client.send(Server.leave.book(@id, dates)) }
-
-pub fn Member.next_leave(self) -> Booking { @client.send(Server.leave.list())[0].bookings[0] }
-
-pub fn Member.moves_next_leave(self, dates: Dates) {
-  booking = @next_leave()
-  _ = @client.send(Server.leave.update(@id, booking.id, Edit.of(booking.dates, dates)))
-}
-
-pub fn Member.cancels_next_leave(self) { @client.send(Server.leave.cancel(Seen.of(@next_leave()))) }
 
 // People and duties are added out of order, so that a list that isn't sorted shows up.
 pub fn SampleTeam.new() -> SampleTeam {

@@ -5,12 +5,10 @@
 //   Invoices  2       alone   alone                 alone
 //   Payroll   1       teach   help*   unfamiliar*
 //   Tax       1
-import time { Date }
 import server/scenarios { TestClient }
-import ../share/dates { Dates }
-import ./duties { add_duty }
-import ./people { invited }
-import ./sample_team { Member }
+import ./as_lead { add_duty }
+import ./days { march }
+import ./member { Member }
 
 pub data HolidayTeam {
   lea: TestClient,
@@ -24,7 +22,7 @@ pub data HolidayTeam {
 }
 
 pub fn HolidayTeam.new() -> HolidayTeam {
-  (lea, _) = invited("Lea", :lead)
+  lea = Member("Lea", :lead).client
   (di, bo, ann, cy) = (Member("Di"), Member("Bo"), Member("Ann"), Member("Cy"))
   (payroll, tax, invoices) =
     (add_duty(lea, "Payroll", 1), add_duty(lea, "Tax", 1), add_duty(lea, "Invoices", 2))
@@ -34,15 +32,4 @@ pub fn HolidayTeam.new() -> HolidayTeam {
   for member in [ann, bo, di] { member.says(invoices, :alone) }
   ann.books(march(15, 26))
   HolidayTeam { lea, ann, bo, cy, di, invoices, payroll, tax }
-}
-
-pub fn between(first: Str, last: Str) -> Dates {
-  Dates {
-    first: Date.parse(first) else panic("not a date"),
-    last: Date.parse(last) else panic("not a date"),
-  }
-}
-
-pub fn march(first: Int, last: Int) -> Dates {
-  between("2027-03-{first.zero_pad(2)}", "2027-03-{last.zero_pad(2)}")
 }

@@ -1,0 +1,20 @@
+// What a lead does to set a scene.
+import calls { Seen }
+import server/scenarios { TestClient }
+import ../duties
+import ../state { DutyDetails, DutyName, Needed }
+import ../training
+import ./member { Member }
+
+// Returns the new duty's id.
+pub fn add_duty(lead: TestClient, name: DutyName, needed: Needed) -> Text {
+  lead.send(Server.duties.add(DutyDetails { name, needed }))
+}
+
+pub fn retire_duty(lead: TestClient, id: Str) {
+  lead.send(Server.duties.retire(Seen.of(lead.send(Server.duties.one(id)).cover.duty)))
+}
+
+pub fn pair_up(lead: TestClient, duty_id: Str, learner: Member, teacher: Member) {
+  lead.send(Server.training.start(duty_id, learner.id, teacher.id))
+}

@@ -1,13 +1,11 @@
 // These read Outlook back, against answers worked out by hand from holiday_team.tests.
-import calls { Edit }
 import test_tabs { BrowserTab, css }
 import server/scenarios { kill, move_clock, start }
 import ./duties
 import ./main { play }
 import ./people
 import ./state { DutyDetails }
-import ./skills
-import ./helpers/as_lead { pair_up, retire_duty }
+import ./helpers/as_lead { pair_up, retire_duty, set_needed }
 import ./helpers/days { between, march }
 import ./helpers/holiday_team { HolidayTeam }
 import ./helpers/screens { a4_sheets, weak_spots }
@@ -45,12 +43,7 @@ test "a gap runs over working days, for as long as the same people are missing" 
     ]
     expect plans(team)[1] == "Invoices | 22 to 23 March 2027 | No willing learner is free."
 
-    usual = DutyDetails { name: "Invoices", needed: 2 }
-    _ = team.lea.send(Server.duties.update(team.invoices, Edit.of(usual, DutyDetails {
-      ..usual,
-      needed: 3,
-    })))
-
+    set_needed(team.lea, team.invoices, 3)
     expect shown_gaps(team) == [
       payroll_gap,
       "Invoices | Short-handed | Has 2, needs 3 | 15 to 19 March 2027, without Ann",
@@ -185,8 +178,7 @@ test "among equals it's the pair with the fewest pairings, and then the first by
 test "if no pair fits, a gap gives the first reason that applies" {
   set_time_limit(2m)
   play(() => {
-    team = HolidayTeam()
-    team.ann.moves_next_leave(march(1, 2))
+    team = HolidayTeam(anns_leave: march(1, 2))
     expect plans(team) == ["Payroll | 1 to 2 March 2027 | No shared day is left."]
     team.ann.says(team.payroll, :alone)
     expect plans(team) == ["Payroll | 1 to 2 March 2027 | Nobody can teach it."]
@@ -200,8 +192,7 @@ test "if no pair fits, a gap gives the first reason that applies" {
 test "a day that isn't worked doesn't break a gap, and Outlook's heading has 182 days" {
   set_time_limit(2m)
   play(() => {
-    team = HolidayTeam()
-    team.ann.moves_next_leave(march(15, 19))
+    team = HolidayTeam(anns_leave: march(15, 19))
     team.ann.books(march(22, 26))
     team.ann.books(between("2027-08-23", "2027-09-10"))
     expect plans(team) == [
@@ -263,18 +254,10 @@ test "Outlook begins on today's date in the team's time zone" {
 
 // ## Gaps that run on after the 182 days, the last of which is Sunday 29 August
 
-// Only Bo wants to learn Payroll, and Ann has just this leave.
-fn team_with_ann_away(first: Str, last: Str) -> HolidayTeam {
-  team = HolidayTeam()
-  team.cy.client.send(Server.skills.ask_to_learn(team.payroll, false))
-  team.ann.moves_next_leave(between(first, last))
-  team
-}
-
 test "a gap runs to its true end, and its learner has to be there until then" {
   set_time_limit(2m)
   play(() => {
-    team = team_with_ann_away("2027-08-27", "2027-09-10")
+    team = HolidayTeam(anns_leave: between("2027-08-27", "2027-09-10"), has_cy_ticked: false)
     gap = "Payroll | 27 August to 10 September 2027"
     expect cards(team, ".situation") == ["{gap}, without Ann"]
     expect plans(team) == ["{gap} | Bo | Ann | 129 shared days"]
@@ -296,7 +279,7 @@ test "a gap runs to its true end, and its learner has to be there until then" {
 
 test "a gap may last as long as any leave, and ends when others are missing" {
   play(() => {
-    team = team_with_ann_away("2027-08-27", "2029-02-28")
+    team = HolidayTeam(anns_leave: between("2027-08-27", "2029-02-28"), has_cy_ticked: false)
     team.di.books(between("2027-08-23", "2027-09-03"))
     expect cards(team, ".situation") == [
       "Payroll | 27 August 2027 to 28 February 2029, without Ann",
@@ -307,7 +290,7 @@ test "a gap may last as long as any leave, and ends when others are missing" {
 
 test "a gap runs on through a booking that begins after the 182 days" {
   play(() => {
-    team = team_with_ann_away("2027-08-27", "2027-08-27")
+    team = HolidayTeam(anns_leave: between("2027-08-27", "2027-08-27"), has_cy_ticked: false)
     team.ann.books(between("2027-08-30", "2027-09-03"))
     team.ann.books(between("2027-09-07", "2027-09-10"))
     expect cards(team, ".situation") == ["Payroll | 27 August to 3 September 2027, without Ann"]
@@ -316,7 +299,7 @@ test "a gap runs on through a booking that begins after the 182 days" {
 
 test "a gap isn't listed until its first working day is among the 182" {
   play(() => {
-    team = team_with_ann_away("2027-08-28", "2027-09-10")
+    team = HolidayTeam(anns_leave: between("2027-08-28", "2027-09-10"), has_cy_ticked: false)
     expect shown_gaps(team).is_empty()
     move_clock(24h)
     expect cards(team, ".situation") == ["Payroll | 30 August to 10 September 2027, without Ann"]

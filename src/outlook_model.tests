@@ -1,14 +1,12 @@
 // Compares Outlook and the warnings with a slow, plain model on drawn teams. The model tries each
 // day's leave on Cover, and every pair for every gap. A day is a number here, where 0 is Monday
 // 1 March 2027.
-import calls { Edit }
 import random
 import time { Date }
 import server/scenarios { TestClient, move_clock }
 import ../share/answer { Level }
 import ../share/dates { Dates }
 import ../share/weekday { Weekday }
-import ./calendar
 import ./duties
 import ./handover { Handover, Plan }
 import ./main { play }
@@ -19,7 +17,7 @@ import ./state { Calendar, DutyDetails }
 import ./training
 import ./warning { ShortDuty }
 import ./leave
-import ./helpers/as_lead { retire_duty }
+import ./helpers/as_lead { retire_duty, set_calendar }
 import ./helpers/member { Member, signed_in }
 
 with scenarios
@@ -82,8 +80,7 @@ fn World.new(seed: Int) -> World {
   }
 
   weekdays: List<Int> = List.filled_by(1 + dice.below(12), _ => dice.below(7))
-  week = Calendar { working_days: weekdays.map(it => Weekday.all[it]) }
-  _ = lead.send(Server.calendar.update(Edit.of(Calendar {}, week)))
+  set_calendar(lead, Calendar { working_days: weekdays.map(it => Weekday.all[it]) })
   today = dice.below(7)
   move_clock(24h * today)
   World { lead, team, today, weekdays, holidays }

@@ -1,25 +1,17 @@
 // These read warnings back, against answers worked out by hand from holiday_team.tests.
-import calls { Edit }
 import test_server { NetworkMode }
 import test_tabs { BoundingBox, BrowserTab, css, wait }
 import server/scenarios { TestClient, move_clock }
 import ../share/weekday { Weekday }
-import ./duties
 import ./main { play }
 import ./people
-import ./state { Calendar, DutyDetails, DutyName }
-import ./helpers/as_lead { add_duty, pair_up, retire_duty }
+import ./state { Calendar, DutyName }
+import ./helpers/as_lead { add_duty, pair_up, retire_duty, set_calendar, set_needed }
 import ./helpers/days { between, march }
 import ./helpers/holiday_team { HolidayTeam }
 import ./helpers/member { Member }
 
 with scenarios
-
-fn team_with_no_leave() -> HolidayTeam {
-  team = HolidayTeam()
-  team.ann.cancels_next_leave()
-  team
-}
 
 fn warned(client: TestClient, whose: Member, dates: Dates, in_place_of: Text? = none) -> Text {
   client.send(Server.warning.short_duties(whose.id, dates, in_place_of))
@@ -31,7 +23,7 @@ fn own_warning(member: Member, dates: Dates) -> Text { warned(member.client, mem
 
 test "a warning counts the working days from today on, even beyond Outlook's" {
   play(() => {
-    HolidayTeam { lea, ann, .. } = team_with_no_leave()
+    HolidayTeam { lea, ann, .. } = HolidayTeam(anns_leave: none)
     expect own_warning(ann, march(15, 26)) == "Payroll 10"
     expect own_warning(ann, march(20, 21)) == ""
     expect own_warning(ann, between("2027-02-25", "2027-03-02")) == "Payroll 2"
@@ -39,18 +31,17 @@ test "a warning counts the working days from today on, even beyond Outlook's" {
     expect own_warning(ann, between("2027-12-06", "2027-12-17")) == "Payroll 10"
     expect warned(lea, ann, between("2027-03-01", "2029-02-28")) == "Payroll 523"
 
-    longer = Calendar { working_days: Calendar {}.working_days + [:saturday] }
-    _ = lea.send(Server.calendar.update(Edit.of(Calendar {}, longer)))
+    set_calendar(lea, Calendar { working_days: Calendar {}.working_days + [:saturday] })
     expect own_warning(ann, march(20, 21)) == "Payroll 1"
   })
 }
 
 test "a warning goes by today's date in the team's time zone" {
   play(() => {
-    HolidayTeam { lea, ann, .. } = team_with_no_leave()
+    HolidayTeam { lea, ann, .. } = HolidayTeam(anns_leave: none)
     move_clock(8h)
     expect own_warning(ann, march(1, 5)) == "Payroll 5"
-    _ = lea.send(Server.calendar.update(Edit.of(Calendar {}, Calendar { time_zone: "Asia/Tokyo" })))
+    set_calendar(lea, Calendar { time_zone: "Asia/Tokyo" })
     expect own_warning(ann, march(1, 5)) == "Payroll 4"
     expect own_warning(ann, march(1, 1)) == ""
   })
@@ -81,9 +72,8 @@ test "a member's warning counts nobody else's leave, and they can't ask for anot
 
 test "a warning has the current duties in order of name, and a learner isn't cover" {
   play(() => {
-    HolidayTeam { lea, ann, bo, invoices, payroll, .. } = team_with_no_leave()
-    usual = DutyDetails { name: "Invoices", needed: 2 }
-    _ = lea.send(Server.duties.update(invoices, Edit.of(usual, DutyDetails { ..usual, needed: 3 })))
+    HolidayTeam { lea, ann, bo, invoices, payroll, .. } = HolidayTeam(anns_leave: none)
+    set_needed(lea, invoices, 3)
     expect own_warning(ann, march(15, 19)) == "Invoices 5, Payroll 5"
     retire_duty(lea, invoices)
     pair_up(lea, payroll, bo, ann)
@@ -141,7 +131,7 @@ const only_own_leave = "Other people's leave is private, so it isn't counted."
 
 test "seeing a warning saves nothing, and one press books in spite of it" with test_tabs {
   play(() => {
-    HolidayTeam { lea, ann, .. } = team_with_no_leave()
+    HolidayTeam { lea, ann, .. } = HolidayTeam(anns_leave: none)
     tab = new_booking(ann.client)
     fill_in(tab, march(15, 26))
     expect shown(tab) == ["Payroll: 10 working days"] and tab.is_visible(only_own_leave)
@@ -160,7 +150,7 @@ test "seeing a warning saves nothing, and one press books in spite of it" with t
 
 test "the warning follows the dates, the settings and the duties" with test_tabs {
   play(() => {
-    HolidayTeam { lea, ann, invoices, .. } = team_with_no_leave()
+    HolidayTeam { lea, ann, invoices, .. } = HolidayTeam(anns_leave: none)
     tab = new_booking(ann.client)
     fill_in(tab, between("2027-02-25", "2027-03-02"))
     expect shown(tab) == ["Payroll: 2 working days"]
@@ -169,10 +159,8 @@ test "the warning follows the dates, the settings and the duties" with test_tabs
     fill_in(tab, march(20, 21))
     expect shown(tab).is_empty()
 
-    longer = Calendar { working_days: Calendar {}.working_days + [:saturday] }
-    _ = lea.send(Server.calendar.update(Edit.of(Calendar {}, longer)))
-    usual = DutyDetails { name: "Invoices", needed: 2 }
-    _ = lea.send(Server.duties.update(invoices, Edit.of(usual, DutyDetails { ..usual, needed: 3 })))
+    set_calendar(lea, Calendar { working_days: Calendar {}.working_days + [:saturday] })
+    set_needed(lea, invoices, 3)
     wait(5s)
     expect shown(tab) == ["Invoices: 1 working day", "Payroll: 1 working day"]
   })
@@ -232,7 +220,7 @@ test "a warning that's late or lost holds up no booking, and the old one doesn't
     with test_tabs {
   (is_lost, is_by_lead) = (each(false, true), each(false, true))
   play(() => {
-    HolidayTeam { lea, ann, .. } = team_with_no_leave()
+    HolidayTeam { lea, ann, .. } = HolidayTeam(anns_leave: none)
     tab = new_booking(if is_by_lead { lea } else { ann.client })
     if is_by_lead { tab.type("Whose leave", "Ann") }
     fill_in(tab, march(15, 26))
@@ -251,7 +239,7 @@ test "a warning that's late or lost holds up no booking, and the old one doesn't
 
 test "on a phone, a long warning can be read to its end, and the leave booked" with test_tabs {
   play(() => {
-    HolidayTeam { lea, ann, .. } = team_with_no_leave()
+    HolidayTeam { lea, ann, .. } = HolidayTeam(anns_leave: none)
     for n in 10..39 {
       name = DutyName.of("{n}{"W".repeat(n * 2)}") else panic("that's up to 80 characters")
       ann.says(add_duty(lea, name, 1), :alone)
@@ -295,7 +283,7 @@ test "a press on Book or Save counts once, though a warning comes in the middle 
   set_time_limit(2m)
   width = each(1280, 390)
   play(() => {
-    tab = new_booking(team_with_no_leave().ann.client)
+    tab = new_booking(HolidayTeam(anns_leave: none).ann.client)
     tab.resize(width, 800)
     tab.type("First day", "2027-03-15")
     press_as_warning_comes(tab, "2027-03-26", "Book", "Payroll: 10 working days")
@@ -345,7 +333,7 @@ test "no warning moves a control in either form, and each starts in view and can
   set_time_limit(5m)
   (is_by_lead, duty_count) = (each(false, true), each(1, 30))
   play(() => {
-    HolidayTeam { lea, ann, .. } = team_with_no_leave()
+    HolidayTeam { lea, ann, .. } = HolidayTeam(anns_leave: none)
     for n in 1..duty_count { ann.says(add_duty(lea, "Duty {n}", 1), :alone) }
     tab = (if is_by_lead { lea } else { ann.client }).open_tab("/leave")
     for (width, height) in [(1280, 800), (390, 800), (1280, 544), (320, 568), (844, 390)] {
@@ -388,7 +376,12 @@ test "whatever has become of its warning, either form is sent by one press or by
   (is_new, is_by_lead, is_by_key) = (each(true, false), each(false, true), each(false, true))
   (is_first_warning, fault) = (each(false, true), each(0..4))
   play(() => {
-    HolidayTeam { lea, ann, .. } = if is_new { team_with_no_leave() } else { HolidayTeam() }
+    HolidayTeam { lea, ann, .. } = if is_new {
+      HolidayTeam(anns_leave: none)
+    } else {
+      HolidayTeam()
+    }
+
     tab = (if is_by_lead { lea } else { ann.client }).open_tab("/leave")
     faults: List<NetworkMode> = [
       :late_request(20s),
@@ -423,7 +416,7 @@ test "whatever has become of its warning, either form is sent by one press or by
 test "a year that isn't in full gets no warning, though leave may begin in the past"
     with test_tabs {
   play(() => {
-    ann = team_with_no_leave().ann
+    ann = HolidayTeam(anns_leave: none).ann
     tab = new_booking(ann.client)
     fill_in(tab, between("0027-03-15", "2027-03-26"))
     expect shown(tab).is_empty()
@@ -459,11 +452,13 @@ test "each form warns of just those dates that it then accepts" with test_tabs {
   )
   last_day = each("", "0027-03-26", "2027-02-26", "2027-03-26", "2029-03-01")
   play(() => {
-    HolidayTeam { lea, ann, .. } = HolidayTeam()
-    _ = lea.send(
-      Server.calendar.update(Edit.of(Calendar {}, Calendar { working_days: Weekday.all }))
-    )
-    if is_new { ann.cancels_next_leave() }
+    HolidayTeam { lea, ann, .. } = if is_new {
+      HolidayTeam(anns_leave: none)
+    } else {
+      HolidayTeam()
+    }
+
+    set_calendar(lea, Calendar { working_days: Weekday.all })
     tab = ann.client.open_tab("/leave")
     tab.click(if is_new { "Book leave" } else { "Change Ann's leave, 15 to 26 March 2027" })
     tab.type("First day", "{first_year}-02-15")
@@ -479,7 +474,7 @@ test "each form warns of just those dates that it then accepts" with test_tabs {
 test "a warning goes if its dates come to be refused while the form is open" with test_tabs {
   is_overlapped = each(true, false)
   play(() => {
-    ann = team_with_no_leave().ann
+    ann = HolidayTeam(anns_leave: none).ann
     tab = new_booking(ann.client)
     fill_in(tab, march(1, 1))
     expect shown(tab) == ["Payroll: 1 working day"]

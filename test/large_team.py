@@ -10,6 +10,7 @@ from built_server import invited, running_server, signed_in
 
 PEOPLE, DUTIES, INVITATIONS = 50, 100, 500
 LEVELS = [None] * 8 + ["unfamiliar"] * 12 + ["with_help"] * 4 + ["alone", "teach"]
+WEEK = ["monday", "tuesday", "wednesday", "thursday", "friday", "saturday", "sunday"]
 
 
 def answer_everything(number, client, duty_ids):
@@ -79,17 +80,36 @@ def timed_gaps(lead):
     return timed(lead, "outlook/from_today")["gaps"]
 
 
-def cancel_all_leave(lead):
+def days_from_today(lead):
+    """Today, and each later day on which leave may end."""
+    today = date.fromisoformat(lead.call("outlook/from_today")["period"]["first"])
+    return [today + timedelta(n) for n in range(731)]
+
+
+def set_week(lead, working_days):
+    saved = lead.call("calendar/settings")
+    lead.call("calendar/update", change={"was": saved, "now": saved | {"working_days": working_days}})
+
+
+def replace_all_leave(lead, clients, ids, days):
+    """Leaves everyone with just ten bookings among those days. Returns each person's days off."""
     for diary in lead.call("leave/list"):
         for booking in diary["bookings"]:
             lead.call("leave/cancel", seen=booking)
+    return {str(n): book_leave(n, clients[n], ids[str(n)], days) for n in range(PEOPLE)}
+
+
+def send_everyone_away(lead, ids, days):
+    dates = {"first": str(days[0]), "last": str(days[-1])}
+    for n in range(PEOPLE):
+        lead.call("leave/book", person_id=ids[str(n)], dates=dates)
 
 
 def check_outlook(lead, clients, ids, team, spread):
     """Everyone's leave is spread over that many days."""
-    today = date.fromisoformat(lead.call("outlook/from_today")["period"]["first"])
-    days = [today + timedelta(n) for n in range(spread)]
-    leave = {str(n): book_leave(n, clients[n], ids[str(n)], days) for n in range(PEOPLE)}
+    set_week(lead, WEEK[:5])
+    days = days_from_today(lead)[:spread]
+    leave = replace_all_leave(lead, clients, ids, days)
     working_days = [day for day in days if day.weekday() < 5]
     expected = []
     for duty in (cover["duty"] for cover in lead.call("duties/list")):
@@ -104,10 +124,9 @@ def check_outlook(lead, clients, ids, team, spread):
         for gap in timed_gaps(lead)
     ]
     assert expected and sorted(found) == sorted(expected)
-    return leave
 
 
-def check_busiest_outlook(lead, clients, duty_ids, ids, leave):
+def check_busiest_outlook(lead, clients, duty_ids, ids):
     """Half the team can teach and half want to learn, and nearly every day begins a new gap."""
     def take_sides(number, client):
         for duty_id in duty_ids:
@@ -120,22 +139,17 @@ def check_busiest_outlook(lead, clients, duty_ids, ids, leave):
     for duty in (cover["duty"] for cover in lead.call("duties/list")):
         change = {"was": duty["details"], "now": duty["details"] | {"needed": 99}}
         lead.call("duties/update", id=duty["id"], change=change)
-    usual = lead.call("calendar/settings")
-    week = usual["working_days"] + ["saturday", "sunday"]
-    lead.call("calendar/update", change={"was": usual, "now": usual | {"working_days": week}})
+    set_week(lead, WEEK)
+    days = days_from_today(lead)
+    replace_all_leave(lead, clients, ids, days[:182])
     assert len(timed_gaps(lead)) > 150 * DUTIES
 
     # Then everyone stays away from the day after Outlook's last, for as long as can be booked.
-    today = date.fromisoformat(lead.call("outlook/from_today")["period"]["first"])
-    days = [today + timedelta(n) for n in range(182, 731)]
-    for name in leave:
-        dates = {"first": str(days[0]), "last": str(days[-1])}
-        lead.call("leave/book", person_id=ids[name], dates=dates)
-        leave[name].update(days)
+    send_everyone_away(lead, ids, days[182:])
     assert len(timed(lead, "outlook/from_today", seconds=3)["gaps"]) > 150 * DUTIES
 
 
-def check_longest_warning(lead, clients, lead_id, leave):
+def check_longest_warning(lead, clients, ids):
     """Everyone can do every duty, and the lead tries the longest leave that could be booked."""
     def become_able(client):
         for duty in duties:
@@ -148,13 +162,17 @@ def check_longest_warning(lead, clients, lead_id, leave):
         change = {"was": duty["details"], "now": duty["details"] | {"needed": n % 99 + 1}}
         duty["details"] = lead.call("duties/update", id=duty["id"], change=change)
 
-    # It starts tomorrow, since today may end during the run. By now every weekday is worked.
-    today = date.fromisoformat(lead.call("outlook/from_today")["period"]["first"])
-    days = [today + timedelta(n) for n in range(1, 731)]
-    left = [sum(day not in booked for booked in leave.values()) for day in days]
+    set_week(lead, WEEK)
+    days = days_from_today(lead)
+    leave = replace_all_leave(lead, clients, ids, days[:182])
+    send_everyone_away(lead, ids, days[182:])
+
+    # It starts tomorrow, since today may end during the run.
+    left = [sum(day not in booked for booked in leave.values()) for day in days[1:182]]
+    left += [0] * len(days[182:])
     expected = [(it["id"], sum(n < it["details"]["needed"] for n in left)) for it in duties]
-    dates = {"first": str(days[0]), "last": str(days[-1])}
-    found = timed(lead, "warning/short_duties", person_id=lead_id, dates=dates, in_place_of=None)
+    dates = {"first": str(days[1]), "last": str(days[-1])}
+    found = timed(lead, "warning/short_duties", person_id=ids["Admin"], dates=dates, in_place_of=None)
     assert [(it["id"], it["days"]) for it in found] == [it for it in expected if it[1] > 0]
 
 
@@ -188,8 +206,7 @@ def check_large_team(lead):
     everyone = {str(n): answers[n] for n in range(PEOPLE)}
     check_reports(lead, ids, everyone)
     check_outlook(lead, clients, ids, everyone, spread=731)
-    cancel_all_leave(lead)
-    leave = check_outlook(lead, clients, ids, everyone, spread=182)
+    check_outlook(lead, clients, ids, everyone, spread=182)
 
     check_withdrawals(lead, clients[0], ids["0"])
     leavers = {str(n) for n in range(0, PEOPLE, 7)}
@@ -200,8 +217,8 @@ def check_large_team(lead):
     for name in leavers:
         lead.call("people/set_disabled", id=ids[name], is_disabled=False)
         clients[int(name)] = signed_in(f"person{name}@example.com")
-    check_busiest_outlook(lead, clients, duty_ids, ids, leave)
-    check_longest_warning(lead, clients, ids["Admin"], leave)
+    check_busiest_outlook(lead, clients, duty_ids, ids)
+    check_longest_warning(lead, clients, ids)
 
 
 with running_server() as admin:

@@ -65,7 +65,7 @@ test "a member can't tell that another needs help, wants to learn or is being ta
     for teacher in [bo, cy] { teacher.says(payroll, :teach) }
     _ = worlds.secretly(owner: ann.client, outsiders: [bo.client, anonymous()], () => {
       ann.says(payroll, :with_help)
-      ann.client.send(Server.skills.ask_to_learn(payroll, true))
+      ann.ticks(payroll)
       lead.post_call(Server.training.start(payroll, ann.id, cy.id))
     })
 

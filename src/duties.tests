@@ -4,6 +4,7 @@ import ./main { play }
 import ./people
 import ./helpers/as_lead { add_duty }
 import ./helpers/member { Member, signed_in }
+import ./helpers/payroll_team { PayrollTeam }
 import ./helpers/sample_team { SampleTeam }
 import ./helpers/screens { sign_in_by_form }
 
@@ -46,6 +47,29 @@ test "a duty needs somebody, and a name of its own" with test_tabs {
     tab.click("Add duty")
     expect tab.is_visible("There's already a duty called “Payroll”.")
     expect saved_details(lead).size == 1
+  })
+}
+
+test "a duty's name, description and need may each be at its limit, and no more" with test_tabs {
+  play(() => {
+    lea = PayrollTeam().lea
+    tab = lea.open_tab("/duties")
+    tab.click("Add a duty")
+    for (letters, described_in, needed, answer) in [
+      (80, 600, 99, "Added “{"n".repeat(80)}”."),
+      (81, 600, 99, "Name the duty, in up to 80 characters."),
+      (80, 601, 99, "Keep it to 600 characters."),
+      (80, 600, 100, "Choose a number from 1 to 99."),
+    ] {
+      tab.type("Name", "n".repeat(letters))
+      tab.type("What it involves", "d".repeat(described_in))
+      tab.type("Capable people needed", "{needed}")
+      tab.click("Add duty")
+      expect tab.is_visible(answer)
+    }
+
+    expect saved_details(lea).map(it => "{it.name.size} {it.description.size} {it.needed}")
+      == ["80 600 99", "7 0 1"]
   })
 }
 

@@ -1,12 +1,13 @@
 import tasks
 import test_tabs { css }
-import server/scenarios { TestClient, kill, move_clock, start }
+import server/scenarios { TestClient, kill, move_clock, start, wait }
 import ./main { play }
 import ./people
 import ./report
 import ./helpers/days { between, march }
 import ./helpers/holiday_team { HolidayTeam }
 import ./helpers/member { Member, id_of, signed_in }
+import ./helpers/payroll_team { PayrollTeam }
 import ./helpers/screens { weak_spots }
 
 with scenarios
@@ -190,6 +191,18 @@ test "a lead books leave for someone else, and sees everyone's, earliest first" 
     tab.click("Book")
     expect tab.texts(css("tbody :is(.name, .dates)"))
       == ["Di", "8 to 16 March 2027", "Ann", "15 to 26 March 2027"]
+  })
+}
+
+test "a lead searches the bookings by name" with test_tabs {
+  play(() => {
+    PayrollTeam { lea, ann, di, .. } = PayrollTeam()
+    ann.books(march(15, 26))
+    di.books(march(18, 19))
+    tab = lea.open_tab("/leave")
+    tab.type("Search by name", "di")
+    wait(1s)
+    expect tab.texts(css("tbody :is(.name, .dates)")) == ["Di", "18 to 19 March 2027"]
   })
 }
 

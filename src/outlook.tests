@@ -8,6 +8,7 @@ import ./state { DutyDetails }
 import ./helpers/as_lead { pair_up, retire_duty, set_needed }
 import ./helpers/days { between, march }
 import ./helpers/holiday_team { HolidayTeam }
+import ./helpers/payroll_team { PayrollTeam }
 import ./helpers/screens { a4_sheets, weak_spots }
 
 with scenarios, test_tabs
@@ -224,6 +225,15 @@ test "the form says why a week with no working day or an unknown time zone is re
     tab.type(css("[role=combobox]"), "Mars/Olympus")
     tab.click("Save")
     expect tab.is_visible("Choose a known time zone, such as Europe/London.")
+  })
+}
+
+test "a time zone is found by its city, typed with a space" {
+  play(() => {
+    tab = PayrollTeam().lea.open_tab("/outlook")
+    tab.click("Working days and time zone")
+    tab.type(css("[role=combobox]"), "new york")
+    expect tab.texts(css("[role=option]")) == ["America/New_York"]
   })
 }
 

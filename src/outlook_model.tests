@@ -7,7 +7,6 @@ import ./handover { Handover, Plan }
 import ./main { play }
 import ./outlook { Gap }
 import ./report { Finding }
-import ./training
 import ./helpers/drawn_team { DrawnTeam, date_of }
 
 with scenarios

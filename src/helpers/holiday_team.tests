@@ -22,7 +22,10 @@ pub data HolidayTeam {
   tax: Text,
 }
 
-pub fn HolidayTeam.new(anns_leave: Dates? = march(15, 26), has_cy_ticked: Bool = true) -> HolidayTeam {
+pub fn HolidayTeam.new(
+  anns_leave: Dates? = march(15, 26),
+  has_cy_ticked: Bool = true,
+) -> HolidayTeam {
   lea = Member("Lea", :lead).client
   (di, bo, ann, cy) = (Member("Di"), Member("Bo"), Member("Ann"), Member("Cy"))
   (payroll, tax, invoices) =

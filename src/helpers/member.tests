@@ -62,8 +62,10 @@ pub fn mailed_code(name: Str, since: Checkpoint) -> Text {
 
 // ## What a member does
 
+pub fn Member.ticks(self, duty_id: Str) { @client.send(Server.skills.ask_to_learn(duty_id, true)) }
+
 pub fn Member.says(self, duty_id: Str, level: Level?, wants_to_learn: Bool = false) {
-  if wants_to_learn { @client.send(Server.skills.ask_to_learn(duty_id, true)) }
+  if wants_to_learn { @ticks(duty_id) }
   @client.send(Server.skills.rate(duty_id, level))
 }
 

@@ -1,5 +1,7 @@
-// What the server saves, and the rules that it follows. Rows are held in memory, and each change is
-// synced to a log on disk before the reply is sent.
+// What the server saves. Rows are held in memory, and each change is synced to a log on disk before
+// the reply is sent. state_rules.stet has the rules that a change has to pass.
+part state_rules
+
 import time { Date }
 import server/members
 import server/private_rows { Private }
@@ -48,11 +50,6 @@ pub DutyIndexes is store.Indexes<Text, SavedDuty> {
 // A pairing is finished if `is_finished` is set, or if its learner can do the duty alone now. Older
 // data has only the rating to show it, so the field is also set when such a rating is replaced.
 pub data Pairing { teacher_id: Text, started_at: Moment, is_finished: Bool = false }
-
-// Whether a change marks a pairing as finished, and does nothing else to it.
-fn only_finishes(earlier: Pairing?, later: Pairing?) -> Bool {
-  earlier is some(pairing) and later == Pairing { ..pairing, is_finished: true }
-}
 
 pub data SavedLeave { dates: Dates }
 
@@ -116,23 +113,6 @@ pub fn State.is_name_taken(self, name: Str, own_id: Str) -> Bool {
   @names.all().to_list().any(((id, other)) => {
     id != own_id and not @departures.has(id) and naming.key_of(other) == wanted
   })
-}
-
-fn State.has_namesake(self, id: Str) -> Bool {
-  not @departures.has(id) and @names.get(id) is some(name) and @is_name_taken(name, id)
-}
-
-fn State.agrees_with_account(self, accounts: members.Members, id: Str) -> Bool {
-  account = accounts.get(id) else return true
-  @names.has(id) and @departures.has(id) == account.disabled
-}
-
-fn could_still_send(accounts: members.Members, sender_id: Str, invitee_id: Str) -> Bool {
-  sender = accounts.get(sender_id) else return false
-  invitee = accounts.get(invitee_id) else return false
-  invitee.invited
-    and not sender.disabled
-    and roles.with_rank(sender.role).may_invite(roles.with_rank(invitee.role))
 }
 
 // What a person last saved for a duty. The claims about what's shown are all in terms of this.
@@ -258,11 +238,6 @@ pub fn State.remove_all_leave(edit self, person_id: Str) {
   _ = @leave.remove_range(:under(person_id))
 }
 
-fn is_or_was_able(before: State, after: State, duty_id: Str, person_id: Str) -> Bool {
-  before.whole_answer(duty_id, person_id).level is some(:alone | :teach)
-    or after.whole_answer(duty_id, person_id).level is some(:alone | :teach)
-}
-
 pub const database = saved_state.Database<State>.new()
 
 // Users sign in with an email address that they've shown is theirs. Their session is in a cookie.
@@ -273,164 +248,4 @@ pub const store_options: saved_state.Options = saved_state.Options {
     // So that an admin who leaves can be removed by another.
     top_role: Role.admin.rank(),
   },
-}
-
-pub State is saved_state.Stored {
-  keeps_members = true
-  keeps_jobs = true
-  staff_role = Role.lead.rank()  // The lowest rank for an export that takes `Staff`.
-
-  // This runs after every change, whichever mutation, job or sign-up made it. If a rule is broken,
-  // nothing is saved. Each `proved require` has the prover show that no mutation breaks its rule.
-  fn rules(before: State, after: State, edit tx: saved_state.Tx) {
-    State { names, departures, senders, duties, settings, answers, pairings, leave } = after
-    is_lead = tx.role >= Role.lead.rank()
-
-    only_own_name = names.all_changes(before.names, (member_id, _, _) => member_id == tx.user_id)
-    tx.guard_rule("only a lead can set someone else's name", only_own_name or is_lead)
-
-    are_readable = names.all_new_values(
-      before.names,
-      name => name,
-      name => naming.is_readable(name),
-    )
-      and duties.all_new_values(
-        before.duties,
-        duty => duty.details.name,
-        name => naming.is_readable(name),
-      )
-    tx.guard_rule(
-      "a name can be read",
-      are_readable,
-      message: "That name wouldn't show properly. Type it again.",
-    )
-
-    duty_names_differ = duties.all_new_values(
-      before.duties,
-      duty => duty.details.name,
-      name => duties.count_by(it => it.name, naming.key_of(name)) == 1,
-    )
-    tx.guard_rule("no duty takes another's name", duty_names_differ)
-
-    // The screens show people only by name, so a lead couldn't tell two Sams apart.
-    names_differ = names.all_changes(before.names, (id, _, _) => not after.has_namesake(id))
-      and departures.all_changes(before.departures, (id, _, _) => not after.has_namesake(id))
-    tx.guard_rule(
-      "nobody takes a teammate's name, or comes back under it",
-      names_differ,
-      message: "Someone in the team already has that name. Add a surname or an initial.",
-    )
-
-    same_team = departures.all_changes(before.departures, (_, _, _) => false)
-    kept_team = tx.keeps_rule("only a lead says who has left the team", is_lead or same_team)
-    proved require kept_team
-
-    agrees = names.all_changes(
-      before.names,
-      (id, _, _) => after.agrees_with_account(tx.members, id),
-    )
-      and departures.all_changes(
-        before.departures,
-        (id, _, _) => after.agrees_with_account(tx.members, id),
-      )
-    tx.guard_rule("someone with an account is in the team unless it's disabled", agrees)
-
-    // Sending an invitation sets its role too.
-    new_roles = tx.members.new_roles()
-    are_recorded = new_roles.all(it => {
-      tx.members.get(it.id)?.invited != true or senders.get(it.id) == tx.user_id
-    })
-
-    same_senders = senders.all_changes(before.senders, (_, _, _) => false)
-    are_backed = (same_senders and same_team and new_roles.is_empty())
-      or senders.all()
-        .to_list()
-        .all(((id, sender_id)) => could_still_send(tx.members, sender_id, id))
-    tx.guard_rule("whoever gives an invitation its role is its sender", are_recorded)
-    tx.guard_rule("an invitation lasts only while its sender could still send it", are_backed)
-
-    same_duties = duties.all_changes(before.duties, (_, _, _) => false)
-    kept_duties = tx.keeps_rule("only a lead changes the duties", is_lead or same_duties)
-    proved require kept_duties
-
-    kept_settings =
-      tx.keeps_rule("only a lead changes the settings", is_lead or settings == before.settings)
-    proved require kept_settings
-
-    only_own_answers = answers.all_changes(before.answers, (key, _, _) => key.1 == tx.user_id)
-      and answers.all_new_values(before.answers, row => row.owner, id => id == tx.user_id)
-    kept_answers = tx.keeps_rule("nobody changes someone else's ratings or ticks", only_own_answers)
-    proved require kept_answers
-
-    only_own_finished = pairings.all_changes(before.pairings, (key, earlier, later) => {
-      key.1 == tx.user_id and only_finishes(earlier, later)
-    })
-
-    kept_pairings = tx.keeps_rule(
-      "apart from its learner finishing it, only a lead changes a pairing",
-      is_lead or only_own_finished,
-    )
-    proved require kept_pairings
-
-    are_earned = pairings.all_changes(before.pairings, ((duty_id, id), earlier, later) => {
-      later?.is_finished != true
-        or (id == tx.user_id
-          and only_finishes(earlier, later)
-          and is_or_was_able(before, after, duty_id, id))
-    })
-
-    kept_earned = tx.keeps_rule("a pairing is finished only by its learner's rating", are_earned)
-    proved require kept_earned
-
-    // An answer can only be read if it's under its owner's id.
-    are_marked = only_own_answers and answers.all_changes(before.answers, ((duty_id, id), _, _) => {
-      pairing = pairings.get((duty_id, id)) else return true
-      pairing.is_finished or not is_or_was_able(before, after, duty_id, id)
-    })
-
-    kept_marked =
-      tx.keeps_rule("a learner who has been able has finished their pairing", are_marked)
-    proved require kept_marked
-
-    are_suited = pairings.all_changes(before.pairings, ((duty_id, learner_id), earlier, later) => {
-      pairing = later else return true
-      if only_finishes(earlier, later) { return true }
-      after.whole_answer(duty_id, learner_id)
-          is Answer { level: none | some(:unfamiliar | :with_help), wants_to_learn: true }
-        and after.whole_answer(duty_id, pairing.teacher_id).level is some(:teach)
-    })
-
-    kept_suited = tx.keeps_rule("a pairing starts with a willing learner and a teacher", are_suited)
-    proved require kept_suited
-
-    are_teammates = pairings.all_changes(before.pairings, ((_, learner_id), earlier, later) => {
-      pairing = later else return true
-      if only_finishes(earlier, later) { return true }
-      names.has(learner_id)
-        and not departures.has(learner_id)
-        and names.has(pairing.teacher_id)
-        and not departures.has(pairing.teacher_id)
-    })
-
-    kept_teammates = tx.keeps_rule("a pairing starts with two current teammates", are_teammates)
-    proved require kept_teammates
-
-    only_own_leave = leave.all_changes(before.leave, (key, _, _) => key.0 == tx.user_id)
-    kept_leave =
-      tx.keeps_rule("only a lead changes someone else's leave", is_lead or only_own_leave)
-    proved require kept_leave
-
-    are_apart = leave.all_changes(before.leave, ((person_id, id), _, later) => {
-      saved = later else return true
-      after.bookings(person_id).all(it => it.id == id or not it.dates.overlaps(saved.dates))
-    })
-
-    tx.guard_rule("nobody's leave overlaps their other leave", are_apart)
-
-    has_owner = leave.all_changes(
-      before.leave,
-      (key, _, later) => later is none or names.has(key.0),
-    ) and names.all_changes(before.names, (id, _, _) => names.has(id) or leave.count_under(id) == 0)
-    tx.guard_rule("leave goes with its person", has_owner)
-  }
 }

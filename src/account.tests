@@ -34,6 +34,10 @@ test "a visitor can't create an account, on the page or by a direct request"
         and e.message == "You need an invitation to join."
     }
 
+    // A request that's written by hand also depends on the fields' names.
+    by_hand = `{"name": "Ed", "email": "ed@example.com", "password": "a-password", "code": "1"}`
+    expect anonymous().post("/_calls/account/join", by_hand).status() == 403
+
     expect anonymous().send(Server.account.sign_in("ed@example.com", "a-password")) fails _
     _ = send_invitation(lea, "Flo", :member)  // Other mail does go out.
     wait(20s)

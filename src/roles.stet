@@ -5,7 +5,7 @@ import calls
 
 pub type Role = member | lead | admin
 
-// The gap is for roles that you add later, since a saved rank can't change its meaning.
+// Ranks are saved, so these numbers can't change.
 pub table Role.rank(self) -> Int {
   :member => 0
   :lead   => 1

@@ -17,7 +17,6 @@ import ./state { database }
 import ./training
 import ./warning
 
-// To keep one user from filling the server, add `calls_per_tenant` (`stet doc OVERLOAD`).
 pub fn config() -> http.Config {
   http.Config {
     logged_params: ["id"],  // The log shows each mutation's id, so it mustn't be a secret.
@@ -40,7 +39,6 @@ pub fn add(edit router: backend.Router) {
   warning.add_routes(edit router)
   router.read("GET /skills.csv", grid.download)
   backend.add_sign_out(edit router, database)
-  router.background(() => account_mail.send_codes(database))
   router.background(() => account_mail.send_links(database))
 }
 

@@ -18,7 +18,6 @@ import ./skills_screen
 import ./training_screen
 import ./welcome { Welcome }
 
-// The page's settings, which an ordinary app leaves as they are.
 const config = site.Config {}
 
 view Home() at "/" in Shell {

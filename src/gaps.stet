@@ -1,10 +1,7 @@
 // When leave leaves a duty with too few people. These are pure functions. `days` is always the
 // working days from today on, in order, and `able` is those who could cover the duty.
-import time { Date }
 import ./cover { Rating }
-
-// `on_leave` has people's ids.
-pub data WorkingDay { date: Date, on_leave: Set<Text> }
+import ./workdays { WorkingDay }
 
 // It stands for `days[start..end]`.
 pub data Run { start: Size, end: Size } where start < end

@@ -4,8 +4,9 @@ part handover_spec
 part proofs/handover
 
 import ./cover { Rating }
-import ./gaps { Run, WorkingDay }
+import ./gaps { Run }
 import ./suggest { Workload }
+import ./workdays { WorkingDay }
 
 // When a learner and a teacher are at work. It's worked out once for all of a duty's gaps.
 // `shared_before[i]` is how many days they share before `days[i]`.

@@ -11,14 +11,15 @@ import ./access
 import ./access { Duty }
 import ./calendar
 import ./cover { Rating }
-import ./gaps { Run, WorkingDay }
+import ./gaps { Run }
 import ./handover { Choices, Plan, Timing }
 import ./leave
 import ./report
 import ./roles { Role }
-import ./state { Calendar, State }
+import ./state { State }
 import ./suggest { Workload }
 import ./training { Training }
+import ./workdays { WorkingDay }
 
 const days_covered = 182
 
@@ -64,7 +65,7 @@ export query from_today(lead: Staff, db: State, now: Now) -> Outlook {
   last = today.plus_days(days_covered - 1) else panic("today is long before the year 9999")
   (period, diaries) = (Dates { first: today, last }, leave.diaries(db, user, today))
   reach = through_all_leave(period, diaries)
-  (days, team) = (working_days(reach, db.settings.calendar, diaries), access.team(db))
+  (days, team) = (workdays.within(reach, db.settings.calendar, diaries), access.team(db))
   prove if access.is_lead(user) { are_the_days(days, db, period) } by {
     days_are_right(db, period, reach, diaries, days)
   }
@@ -126,16 +127,6 @@ fn through_all_leave(period: Dates, diaries: [Diary]) -> Dates {
   Dates { ..period, last: max(period.last, latest) }
 }
 
-pub fn working_days(period: Dates, week: Calendar, diaries: [Diary]) -> List<WorkingDay> {
-  claim are_made_from(result, period, week, diaries)
-  claim result.map(it => it.date) == period.first.through(period.last)
-    .filter(day => week.working_days.any(it => it.number == time.weekday_of(day)))
-
-  period.first.through(period.last)
-    .filter(date => week.working_days.any(it => it.number == date.weekday()))
-    .map(date => WorkingDay { date, on_leave: Set.of(diary.ids_on_leave(diaries, date)) })
-}
-
 // Returns those that begin in the period. `days` goes on after it, so that each has its true end.
 fn gaps_of(
   duty: Duty,
@@ -145,7 +136,7 @@ fn gaps_of(
   trainings: [Training],
   workload: Workload,
 ) -> List<Gap> {
-  proved require are_in_order(days)
+  proved require workdays.are_in_order(days)
   claim are_the_gaps(result, duty, period, days, ratings, trainings, workload)
 
   able = cover.covering(ratings, [])

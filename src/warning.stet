@@ -10,11 +10,10 @@ import ./access
 import ./access { Duty }
 import ./calendar
 import ./cover { Rating }
-import ./gaps { WorkingDay }
 import ./leave
-import ./outlook
 import ./roles { Role }
 import ./state { State }
+import ./workdays { WorkingDay }
 
 // `days` is how many working days it would be short on.
 pub data ShortDuty { key id: Text, name: Text, days: Size }
@@ -65,7 +64,7 @@ fn days_of(db: State, user: User, dates: Dates, today: Date) -> List<WorkingDay>
 
   period = Dates { first: max(dates.first, today), last: dates.last }
   diaries = leave.diaries(db, user, today)
-  days = outlook.working_days(period, db.settings.calendar, diaries)
+  days = workdays.within(period, db.settings.calendar, diaries)
   proof days_are_as_seen(db, user, period, today, diaries, days)
   days
 }

@@ -2,15 +2,9 @@
 // claims about saved data.
 part of outlook
 
-spec fn are_in_order(days: [WorkingDay]) -> Bool {
-  every i, a in days {
-    every j, b in days { (a.date < b.date) == (i < j) }
-  }
-}
-
 // They're the working days from the period's first on, until it's over and so is all leave.
 spec fn are_the_days(days: [WorkingDay], db: State, period: Dates) -> Bool {
-  are_in_order(days)
+  workdays.are_in_order(days)
     and every it in days {
       is_working_day(db, it.date)
         and period.first <= it.date
@@ -35,24 +29,6 @@ spec fn takes_in(reach: Dates, period: Dates, diaries: [Diary]) -> Bool {
   }
 }
 
-pub spec fn are_made_from(
-  days: [WorkingDay],
-  period: Dates,
-  week: Calendar,
-  diaries: [Diary],
-) -> Bool {
-  are_in_order(days)
-    and every day: Date {
-      days.any(it => it.date == day)
-        == (period.includes(day) and week.working_days.any(it => it.number == time.weekday_of(day)))
-    }
-    and every day in days {
-      every id: Text {
-        day.on_leave.has(id) == diaries.any(it => it.person_id == id and it.is_on_leave(day.date))
-      }
-    }
-}
-
 proof fn days_are_right(
   db: State,
   period: Dates,
@@ -61,7 +37,7 @@ proof fn days_are_right(
   days: [WorkingDay],
 ) {
   require takes_in(reach, period, diaries)
-  require are_made_from(days, reach, db.settings.calendar, diaries)
+  require workdays.are_made_from(days, reach, db.settings.calendar, diaries)
   require every it in diaries { leave.is_as_saved(it, db, period.first) }
   require every id: Text {
     db.is_present(id, []) == diaries.any(it => it.person_id == id)

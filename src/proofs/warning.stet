@@ -17,7 +17,7 @@ proof fn days_are_as_seen(
   diaries: [Diary],
   days: [WorkingDay],
 ) {
-  require outlook.are_made_from(days, period, db.settings.calendar, diaries), today <= period.first
+  require workdays.are_made_from(days, period, db.settings.calendar, diaries), today <= period.first
   require leave.are_the_diaries(diaries, db, user, today)
   claim every it in days { is_as_seen(it, db, user) }
 

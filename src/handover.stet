@@ -5,8 +5,8 @@ part proofs/handover
 
 import ./cover { Rating }
 import ./gaps { Run }
-import ./suggest { Workload }
 import ./workdays { WorkingDay }
+import ./workload { Workload }
 
 // When a learner and a teacher are at work. It's worked out once for all of a duty's gaps.
 // `shared_before[i]` is how many days they share before `days[i]`.
@@ -82,7 +82,7 @@ fn Candidate.new(days: [WorkingDay], rating: Rating, workload: Workload) -> Cand
   Candidate {
     rating,
     is_off: days_off(days, rating.person_id),
-    pairings: workload.get(rating.person_id) else 0,
+    pairings: workload.of(rating.person_id),
   }
 }
 

@@ -33,7 +33,7 @@ pub spec fn fits(
 }
 
 spec fn pairings_of(workload: Workload, a: Rating, b: Rating) -> Int {
-  (workload.get(a.person_id) else 0) + (workload.get(b.person_id) else 0)
+  workload.of(a.person_id) + workload.of(b.person_id)
 }
 
 // `earlier` is the days before the gap.

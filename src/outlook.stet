@@ -14,12 +14,11 @@ import ./cover { Rating }
 import ./gaps { Run }
 import ./handover { Choices, Plan, Timing }
 import ./leave
-import ./report
 import ./roles { Role }
 import ./state { State }
-import ./suggest { Workload }
 import ./training { Training }
 import ./workdays { WorkingDay }
+import ./workload { Workload }
 
 const days_covered = 182
 
@@ -71,7 +70,7 @@ export query from_today(lead: Staff, db: State, now: Now) -> Outlook {
   }
 
   trainings = training.under_way(db, user)
-  workload = report.workload_from(trainings)
+  workload = Workload(trainings)
 
   // Sorts are stable, so gaps that begin together are in the order of weak spots.
   duties = access.duties(db).sorted_by(it => Int(it.details.cadence))

@@ -9,8 +9,9 @@ import ./cover { Rating }
 import ./duties { DutyCover }
 import ./roles { Role }
 import ./state { State }
-import ./suggest { Suggestion, Workload }
+import ./suggest { Suggestion }
 import ./training { Training }
+import ./workload { Workload }
 
 // `absent` has the answers of those who are away. A weak spot has a suggestion, unless enough
 // people are already learning it.
@@ -87,7 +88,7 @@ fn findings(assessed: [Assessed], away: [Text], under_way: [Training]) -> List<F
 
   claim every i, it in result { it.picks_people_from(assessed[i].ratings, away) }
 
-  var found = List<Finding>(), workload = workload_from(unaffected(under_way, away))
+  var found = List<Finding>(), workload = Workload(unaffected(under_way, away))
   for duty in assessed {
     trainings = under_way.filter(it => it.duty_id == duty.cover.duty.id)
     found.push(Finding {
@@ -105,16 +106,6 @@ fn findings(assessed: [Assessed], away: [Text], under_way: [Training]) -> List<F
 // A pairing is no help while either of its people is away, and keeps neither of them busy.
 fn unaffected(trainings: [Training], away: [Text]) -> List<Training> {
   trainings.filter(it => not away.has(it.learner.id) and not away.has(it.teacher.id))
-}
-
-pub fn workload_from(trainings: [Training]) -> Workload {
-  var workload = Workload()
-  for it in trainings {
-    workload.get_or_insert(it.learner.id, 0) += 1
-    workload.get_or_insert(it.teacher.id, 0) += 1
-  }
-
-  workload
 }
 
 spec fn is_helpful(it: Training, away: [Text]) -> Bool {
@@ -166,8 +157,8 @@ fn next_suggestion(
   if going_on.size >= wanted { return none }
 
   suggestion = suggest.pair(duty.ratings, away + going_on.map(it => it.learner.id), workload)
-  if suggestion.learner is some(it) { workload.get_or_insert(it.person_id, 0) += 1 }
-  if suggestion.teacher is some(it) { workload.get_or_insert(it.person_id, 0) += 1 }
+  if suggestion.learner is some(it) { workload.add(it.person_id) }
+  if suggestion.teacher is some(it) { workload.add(it.person_id) }
   suggestion
 }
 

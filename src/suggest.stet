@@ -2,9 +2,7 @@
 // the people who mustn't be chosen, such as those who are away.
 import ../share/answer { Level }
 import ./cover { Rating }
-
-// How many pairings each person is already part of, by id. It spreads the work among equals.
-pub type Workload = Map<Text, Int>
+import ./workload { Workload }
 
 pub data Suggestion { learner: Rating?, teacher: Rating? }
 
@@ -54,7 +52,7 @@ fn best_learner(ratings: [Rating], unavailable: [Text], workload: Workload) -> R
 
   willing =
     ratings.filter(it => it.answer.is_willing_learner() and not unavailable.has(it.person_id))
-  willing.min_by(it => (steps_to_go(it.answer.level), workload.get(it.person_id) else 0))
+  willing.min_by(it => (steps_to_go(it.answer.level), workload.of(it.person_id)))
 }
 
 // An unanswered rating counts for nothing, so it's as far off as an unfamiliar one.
@@ -68,5 +66,5 @@ fn best_teacher(ratings: [Rating], unavailable: [Text], workload: Workload) -> R
   claim is_right_teacher(result, ratings, unavailable)
 
   able = ratings.filter(it => it.answer.can_teach() and not unavailable.has(it.person_id))
-  able.min_by(it => workload.get(it.person_id) else 0)
+  able.min_by(it => workload.of(it.person_id))
 }

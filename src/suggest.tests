@@ -2,7 +2,9 @@ import ./helpers/ratings { rated }
 
 // Everyone in `busy` is part of one pairing already.
 fn suggested(ratings: [Rating], away: [Text] = [], busy: [Text] = []) -> Text {
-  found = pair(ratings, away, Map.of(busy, id => (id, 1)))
+  var workload = Workload([])
+  for id in busy { workload.add(id) }
+  found = pair(ratings, away, workload)
   "{found.learner?.name else "nobody"} from {found.teacher?.name else "nobody"}"
 }
 

@@ -23,7 +23,7 @@ pub spec fn Timing.is_of(self, days: [WorkingDay], learner_id: Str, teacher_id: 
 
 spec fn Candidate.is_of(self, days: [WorkingDay], workload: Workload) -> Bool {
   @is_off == days.map(it => it.on_leave.has(@rating.person_id))
-    and @pairings == (workload.get(@rating.person_id) else 0)
+    and @pairings == workload.of(@rating.person_id)
 }
 
 spec fn Pair.joins(self, learner: Candidate, teacher: Candidate) -> Bool {

@@ -32,7 +32,7 @@ pub spec fn fits(
     and are_in_time(days, gap, learner.person_id, teacher.person_id)
 }
 
-spec fn pairings_of(workload: Workload, a: Rating, b: Rating) -> Int {
+spec fn combined_workload(workload: Workload, a: Rating, b: Rating) -> Int {
   workload.of(a.person_id) + workload.of(b.person_id)
 }
 
@@ -48,7 +48,7 @@ spec fn Handover.is_as_good_as(
   if is_close != (learner.answer.level is some(:with_help)) { return is_close }
   theirs = shared_days(earlier, learner.person_id, teacher.person_id)
   if @shared_days != theirs { return @shared_days > theirs }
-  pairings_of(workload, @learner, @teacher) <= pairings_of(workload, learner, teacher)
+  combined_workload(workload, @learner, @teacher) <= combined_workload(workload, learner, teacher)
 }
 
 // It's the best pair that fits, or if none does, the first reason that applies.

@@ -41,7 +41,7 @@ export query without(lead: Staff, db: State, away: List<Text>) -> Report {
 
   // `Staff` is always a lead, but a proof doesn't know that.
   claim if succeeds and lead.role >= Role.lead.rank() {
-    every it in result.findings { it.has_right_plan(db, away) }
+    every it in result.findings { it.has_right_suggestion(db, away) }
   }
 
   claim if succeeds and lead.role >= Role.lead.rank() {
@@ -63,9 +63,9 @@ export query without(lead: Staff, db: State, away: List<Text>) -> Report {
   prove duties.are_the_covers(assessed.map(it => it.cover), db, away)
   found = findings(assessed, away, training.under_way(db, user))
   prove every i, it in found {
-    if access.is_lead(user) { it.has_right_plan(db, away) }
+    if access.is_lead(user) { it.has_right_suggestion(db, away) }
   } by {
-    plan_is_right(db, away, assessed[i], it)
+    suggestion_is_right(db, away, assessed[i], it)
   }
 
   prove every i, it in found {

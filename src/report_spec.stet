@@ -87,7 +87,7 @@ spec fn Finding.has_right_teacher(self, db: State, away: [Text]) -> Bool {
   may_teach(db, duty_id, chosen.person_id, away) and access.is_as_saved(chosen, db, duty_id, true)
 }
 
-spec fn Finding.has_right_plan(self, db: State, away: [Text]) -> Bool {
+spec fn Finding.has_right_suggestion(self, db: State, away: [Text]) -> Bool {
   training.are_those_under_way(@trainings, db, @cover.duty.id)
     and (@suggestion is not none) == @stays_weak(db, away)
     and @has_right_learner(db, away)

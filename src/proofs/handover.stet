@@ -54,7 +54,7 @@ proof fn pairs_are_right(
 
   claim every it in pairs {
     it.timing.is_of(days, it.learner.person_id, it.teacher.person_id)
-      and it.pairings == pairings_of(workload, it.learner, it.teacher)
+      and it.pairings == combined_workload(workload, it.learner, it.teacher)
   }
 
   prove every it in pairs {
@@ -82,7 +82,7 @@ pub spec fn Choices.are_for(
         and ratings.has(it.teacher)
         and it.teacher.answer.level is some(:teach)
         and it.timing.is_of(days, it.learner.person_id, it.teacher.person_id)
-        and it.pairings == pairings_of(workload, it.learner, it.teacher)
+        and it.pairings == combined_workload(workload, it.learner, it.teacher)
     }
     and every a in ratings {
       every b in ratings {

@@ -5,11 +5,11 @@ spec fn Assessed.is_as_saved(self, db: State, away: [Text], is_whole: Bool) -> B
   @cover.is_right(db, away) and access.are_the_ratings(@ratings, db, @cover.duty.id, is_whole)
 }
 
-proof fn plan_is_right(db: State, away: [Text], duty: Assessed, finding: Finding) {
+proof fn suggestion_is_right(db: State, away: [Text], duty: Assessed, finding: Finding) {
   require duty.is_as_saved(db, away, true), identical(finding.cover, duty.cover)
   require training.are_those_under_way(finding.trainings, db, duty.cover.duty.id)
   require is_right_suggestion(finding.suggestion, duty, away, finding.trainings)
-  claim finding.has_right_plan(db, away)
+  claim finding.has_right_suggestion(db, away)
 
   duty_id = duty.cover.duty.id
   prove every it in finding.trainings {

@@ -136,20 +136,6 @@ fn next_suggestion(
   trainings: [Training],
   edit workload: Workload,
 ) -> Suggestion? {
-  claim if result is some(pair) and pair.learner is some(it) {
-    duty.ratings.has(it) and it.answer.wants_to_learn and not away.has(it.person_id)
-  }
-
-  claim if result is some(pair) and pair.teacher is some(it) {
-    duty.ratings.has(it) and it.answer.level is some(:teach) and not away.has(it.person_id)
-  }
-
-  // With nobody in training, exactly the weak spots get a suggestion.
-  claim if trainings.is_empty() {
-    (result is not none)
-      == cover.status_of(duty.cover.covering.size, duty.cover.duty.details.needed).is_weak
-  }
-
   claim is_right_suggestion(result, duty, away, trainings)
 
   going_on = unaffected(trainings, away)

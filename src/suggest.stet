@@ -10,10 +10,6 @@ pub fn pair(ratings: [Rating], unavailable: [Text], workload: Workload) -> Sugge
   claim is_right_learner(result.learner, ratings, unavailable)
   claim is_right_teacher(result.teacher, ratings, unavailable)
 
-  // Nobody is sent to learn what they already know, or to learn it from someone who doesn't.
-  claim if result.learner is some(it) { it.answer.level is not some(:alone | :teach) }
-  claim if result.teacher is some(it) { it.answer.level is some(:teach) }
-
   Suggestion {
     learner: best_learner(ratings, unavailable, workload),
     teacher: best_teacher(ratings, unavailable, workload),

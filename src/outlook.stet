@@ -8,7 +8,7 @@ import ../share/dates { Dates }
 import ../share/diary { Diary }
 import ../share/status { Status }
 import ./access
-import ./access { Duty }
+import ./access { Duty, Teammate }
 import ./calendar
 import ./cover { Rating }
 import ./gaps { Run }
@@ -64,12 +64,8 @@ export query from_today(lead: Staff, db: State, now: Now) -> Outlook {
   last = today.plus_days(days_covered - 1) else panic("today is long before the year 9999")
   (period, diaries) = (Dates { first: today, last }, leave.diaries(db, user, today))
   reach = through_all_leave(period, diaries)
-  (days, team) = (workdays.within(reach, db.settings.calendar, diaries), access.team(db))
-  prove if access.is_lead(user) { are_the_days(days, db, period) } by {
-    days_are_right(db, period, reach, diaries, days)
-  }
-
-  trainings = training.under_way(db, user)
+  days = workdays.within(reach, db.settings.calendar, diaries)
+  (team, trainings) = (access.team(db), training.under_way(db, user))
   workload = Workload(trainings)
 
   // Sorts are stable, so gaps that begin together are in the order of weak spots.
@@ -79,42 +75,11 @@ export query from_today(lead: Staff, db: State, now: Now) -> Outlook {
     gaps_of(duty, period, days, ratings, trainings.filter(it => it.duty_id == duty.id), workload)
   })
 
-  prove every i, duty in duties {
-    if access.is_lead(user) {
-      are_right(by_duty[i], db, ids, period, trainings)
-        and warns_of(by_duty[i], db, ids, period, duty.id)
-    }
-  } by {
-    gaps_are_right(
-      db,
-      ids,
-      period,
-      duty,
-      days,
-      access.ratings(db, user, team, duty.id),
-      trainings.filter(it => it.duty_id == duty.id),
-      workload,
-      by_duty[i],
-    )
-  }
-
   var found = by_duty.flatten()
   found.sort_by(it => (it.dates.first, Int(it.status)))
-  prove if access.is_lead(user) {
-    are_right(found, db, ids, period, trainings)
-      and every duty_id: Text { warns_of(found, db, ids, period, duty_id) }
-  } by {
-    none_is_lost(db, ids, period, trainings, duties, by_duty, found)
-  }
 
-  prove every gap in found {
-    if access.is_lead(user) {
-      gap.keeps_its_learners(db, ids, trainings.filter(it => it.duty_id == gap.duty_id))
-    }
-  } by {
-    learners_are_kept(gap, db, ids, period, trainings.filter(it => it.duty_id == gap.duty_id))
-  }
-
+  proof days_are_right(db, user, period, reach, diaries, days)
+  proof outlook_is_right(db, user, team, period, days, trainings, workload, duties, by_duty, found)
   Outlook { period, diaries, trainings, gaps: found }
 }
 

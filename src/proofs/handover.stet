@@ -71,6 +71,8 @@ pub spec fn Choices.are_for(
   learning: [Text],
   workload: Workload,
 ) -> Bool {
+  opaque
+
   identical(@learners.map(it => it.rating), ratings.filter(it => may_learn(it, learning)))
     and every it in @learners {
       it.is_off == days.map(day => day.on_leave.has(it.rating.person_id))

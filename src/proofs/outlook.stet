@@ -31,6 +31,7 @@ spec fn takes_in(reach: Dates, period: Dates, diaries: [Diary]) -> Bool {
 
 proof fn days_are_right(
   db: State,
+  user: User,
   period: Dates,
   reach: Dates,
   diaries: [Diary],
@@ -38,13 +39,10 @@ proof fn days_are_right(
 ) {
   require takes_in(reach, period, diaries)
   require workdays.are_made_from(days, reach, db.settings.calendar, diaries)
-  require every it in diaries { leave.is_as_saved(it, db, period.first) }
-  require every id: Text {
-    db.is_present(id, []) == diaries.any(it => it.person_id == id)
-  }
+  require leave.are_the_diaries(diaries, db, user, period.first)
+  claim if access.is_lead(user) { are_the_days(days, db, period) }
 
-  claim are_the_days(days, db, period)
-
+  if not access.is_lead(user) { return }
   prove every it in days { is_worked(db, reach, it.date) }
   prove every it in diaries {
     every day in days {
@@ -369,4 +367,72 @@ proof fn learners_are_kept(
   prove gap.has_true_end(db, team)
     and gap.has_right_marks(db, period, trainings)
     and gap.has_right_plan(db, period)
+}
+
+// `by_duty` has what `gaps_of` found for each of `duties`, and `found` has all of those in any
+// order.
+proof fn outlook_is_right(
+  db: State,
+  user: User,
+  team: [Teammate],
+  period: Dates,
+  days: [WorkingDay],
+  trainings: [Training],
+  workload: Workload,
+  duties: [Duty],
+  by_duty: [List<Gap>],
+  found: [Gap],
+) {
+  spec ids = team.map(it => it.id)
+
+  require access.is_the_team(team, db), is_permutation(duties, access.duties(db))
+  require is_permutation(found, by_duty.flat_map(it => it)), by_duty.size == duties.size
+  require if access.is_lead(user) { are_the_days(days, db, period) }
+  require identical(trainings, training.under_way(db, user))
+  require every i, duty in duties {
+    own = trainings.filter(it => it.duty_id == duty.id)
+    access.ratings(db, user, team, duty.id) returns _
+      and are_the_gaps(
+        by_duty[i],
+        duty,
+        period,
+        days,
+        access.ratings(db, user, team, duty.id),
+        own,
+        workload,
+      )
+  }
+
+  claim if access.is_lead(user) {
+    are_right(found, db, ids, period, trainings)
+      and every duty_id: Text { warns_of(found, db, ids, period, duty_id) }
+      and every gap in found {
+        gap.keeps_its_learners(db, ids, trainings.filter(it => it.duty_id == gap.duty_id))
+      }
+  }
+
+  if not access.is_lead(user) { return }
+  prove every i, duty in duties {
+    are_right(by_duty[i], db, ids, period, trainings)
+      and warns_of(by_duty[i], db, ids, period, duty.id)
+  } by {
+    gaps_are_right(
+      db,
+      ids,
+      period,
+      duty,
+      days,
+      access.ratings(db, user, team, duty.id),
+      trainings.filter(it => it.duty_id == duty.id),
+      workload,
+      by_duty[i],
+    )
+  }
+
+  none_is_lost(db, ids, period, trainings, duties, by_duty, found)
+  prove every gap in found {
+    gap.keeps_its_learners(db, ids, trainings.filter(it => it.duty_id == gap.duty_id))
+  } by {
+    learners_are_kept(gap, db, ids, period, trainings.filter(it => it.duty_id == gap.duty_id))
+  }
 }

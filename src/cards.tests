@@ -20,7 +20,7 @@ fn card_on(team: PayrollTeam, address: Str) -> Card {
     seats: tab.texts(css("{within} .seats")).join(""),
     filled: tab.count(css("{within} .filled")),
     empty: tab.count(css("{within} .missing")),
-    suggested: tab.texts(css("{within} :is(.pair, .plan) :is(.name, .note, p, button)")),
+    suggested: tab.texts(css("{within} .suggestion :is(.name, .note, p, button)")),
   }
 
   tab.close()

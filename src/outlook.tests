@@ -111,7 +111,7 @@ test "a member can't get Outlook, or ask who is on leave today" {
 // ## Handovers
 
 fn plans(team: HolidayTeam) -> List<Text> {
-  cards(team, ".situation strong, .under-way > span, .plan :is(.name, p)")
+  cards(team, ".situation strong, .under-way > span, .suggestion :is(.name, p)")
 }
 
 test "a handover goes to the closest learner who is in time, with the most shared days" {

@@ -13,7 +13,7 @@ pub fn sign_in_by_form(tab: BrowserTab, name: Str, password: Str) {
 // Gives each weak spot's duty, status, cover, suggested learner and suggested teacher.
 pub fn weak_spots(tab: BrowserTab) -> List<Text> {
   List.filled_by(tab.count(css(".weak-spot")), i => {
-    parts = ":is(h3, .badge, .seats, .pair .name, .pair p)"
+    parts = ":is(h3, .badge, .seats, .suggestion .name, .suggestion p)"
     tab.texts(css(".weak-spot:nth-of-type({i + 1}) {parts}")).join(" | ")
   })
 }

@@ -1,42 +1,2 @@
 .legend { gap: 0.5rem 1.5rem }
 .legend > span { display: inline-flex; align-items: center; gap: 0.5rem }
-
-.skills-grid :global(:is(th, td):nth-child(n + 3)),
-.narrow-grid :global(:is(th, td):nth-child(2)) {
-  padding-inline: 0.125rem;
-  text-align: center;
-  white-space: normal;
-}
-.skills-grid :global(th *) { white-space: normal; overflow-wrap: anywhere }
-
-/* The people share any spare room, all of which the table would give to its last column. */
-.skills-grid :global(th:nth-child(n + 3)), .narrow-grid :global(th:nth-child(2)) { width: auto }
-
-.duty { display: grid; justify-items: start; gap: 0.25rem; overflow-wrap: anywhere }
-.narrow-grid :global(th) { font-size: 0.75rem }
-.narrow-grid .duty { padding-block: 0.5rem }
-
-.answer {
-  display: flex;
-  align-items: center;
-  justify-content: center;
-  gap: 0.375rem;
-  height: 2.25rem;
-  border-radius: var(--radius);
-  color: var(--muted-foreground);
-}
-.answer.counts {
-  background: color-mix(in srgb, var(--able) 15%, transparent);
-  print-color-adjust: exact;
-}
-
-@media screen {
-  .skills-grid { max-height: max(20rem, calc(100dvh - 12rem)) }
-  .on-paper { display: none }
-}
-
-@media print {
-  .on-screen { display: none }
-  .on-paper :global(table) { table-layout: fixed }
-  .on-paper :global(tr) { break-inside: avoid }
-}

@@ -6,7 +6,7 @@ None.
 ## Rules that always hold
 
 ### Who may see and do what
-One server is for one team, and people get in only by a lead's invitation. A lead is also a member, who rates themselves and counts as cover like anyone else.
+One server is for one team, and people get in only by a lead's invitation. A lead is also a member, who rates themselves and counts as cover like anyone else. Nobody may do more than this table allows.
 
 | Who | May |
 |-|-|

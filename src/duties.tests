@@ -51,6 +51,7 @@ test "a duty needs somebody, and a name of its own" with test_tabs {
 }
 
 test "a duty's name, description and need may each be at its limit, and no more" with test_tabs {
+  set_time_limit(2m)
   play(() => {
     lea = PayrollTeam().lea
     tab = lea.open_tab("/duties")

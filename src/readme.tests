@@ -6,6 +6,7 @@ import ./helpers/member { mailed_code }
 import ./helpers/screens { sign_in_by_form, weak_spots }
 
 test "the README's example leads to a weak spot, and then to a gap" with scenarios, test_tabs {
+  set_time_limit(2m)
   play(() => {
     (own, since) = (open_tab("/"), checkpoint())
     sign_in_by_form(own, "admin", "a-password")

@@ -88,7 +88,8 @@ def days_from_today(lead):
 
 def set_week(lead, working_days):
     saved = lead.call("calendar/settings")
-    lead.call("calendar/update", change={"was": saved, "now": saved | {"working_days": working_days}})
+    change = {"was": saved, "now": saved | {"working_days": working_days}}
+    lead.call("calendar/update", change=change)
 
 
 def replace_all_leave(lead, clients, ids, days):
@@ -172,7 +173,8 @@ def check_longest_warning(lead, clients, ids):
     left += [0] * len(days[182:])
     expected = [(it["id"], sum(n < it["details"]["needed"] for n in left)) for it in duties]
     dates = {"first": str(days[1]), "last": str(days[-1])}
-    found = timed(lead, "warning/short_duties", person_id=ids["Admin"], dates=dates, in_place_of=None)
+    question = {"person_id": ids["Admin"], "dates": dates, "in_place_of": None}
+    found = timed(lead, "warning/short_duties", **question)
     assert [(it["id"], it["days"]) for it in found] == [it for it in expected if it[1] > 0]
 
 
